@@ -1,0 +1,47 @@
+# Notes
+
+## Open questions
+
+The brief is silent on these. Each has the answer that the app gives today.
+
+- **Does whoever confirms a claim have to be an expert too?** No. Otherwise a service's first claim could never be confirmed. Everyone can see who confirmed it.
+- **Do weekends count?** Yes, since services break on Saturdays too. Someone is away only on the days that they've entered.
+- **Does a confirmation expire?** No, not even when the colleague who gave it leaves. Its date is shown, and it can be taken back.
+- **What stops someone confirming their own claim from a second account?** Accounts are by invitation only. A manager could still invite themselves twice, in full view of the team.
+- **Is there more than one team?** No. One server is one team.
+
+## Rules that must always hold
+
+### Who may see and do what
+
+| Person | Sees | Does |
+|-|-|-|
+| A visitor, or someone who has left | Nothing | Nothing |
+| An engineer | The services, all claims, the grid, and the dates of everyone's current and coming time off | Makes and withdraws their own claims, confirms colleagues' claims, and enters their own time off |
+| A manager | That, email addresses, and the departure preview | That, and lists the services, sends claims back, invites engineers and marks them as having left |
+| An admin | The same as a manager | That, and gives out roles |
+
+### Coverage
+
+- A service is covered on a day only if someone with a confirmed claim is not away that day.
+- Someone who has left covers nothing.
+- Previewing a departure never changes anything that other people see.
+
+### Claims
+
+- Nobody can confirm their own claim.
+- Nobody can confirm in someone else's name, and a confirmation is for the words that were confirmed.
+- Nobody can make, reword or withdraw someone else's claim. Claims do go when their service is removed.
+- Only the colleague who gave a confirmation, or a manager, can take it back.
+- Only a manager can send someone's claim back to learning.
+- Every claim is for a service that's listed.
+
+### Services, time off and people
+
+- Only a manager can add, change or remove a service, and no two services have the same name.
+- Nobody can enter, change or remove someone else's time off.
+- Time off never ends before it starts, and one person's entries never overlap.
+- Nobody else can read the note on your time off, not even an admin.
+- Only a manager can say that someone has left or is back.
+
+## Other rules that a user would notice
