@@ -1,0 +1,69 @@
+import test_tabs { css }
+import server/scenarios { TestClient, anonymous, kill, start }
+import ../share/directory { Importance, ServiceName }
+import ./account { joined, signed_in }
+import ./main { play }
+import ./team
+
+with scenarios
+
+pub fn add_service(
+  manager: TestClient,
+  name: ServiceName,
+  importance: Importance = :standard,
+) -> Text {
+  manager.send(Server.services.add(ServiceDetails { name, importance }))
+}
+
+test "a manager lists services, which show by importance and then by name" with test_tabs {
+  play(() => {
+    tab = signed_in("admin").open_tab("/")
+    expect tab.is_visible("No services yet. A manager lists them here.")
+    for (name, importance) in [
+      ("Wiki", "standard"), ("api", "standard"), ("Payments", "critical"),
+    ] {
+      tab.click("Add a service")
+      tab.type("Name", name)
+      tab.type(css("dialog select"), importance)
+      tab.click("Add")
+    }
+
+    expect tab.texts(css(".titled b")) == ["Payments", "api", "Wiki"]
+  })
+}
+
+test "a name that's taken, or a link that isn't one, is explained" with test_tabs {
+  play(() => {
+    admin = signed_in("admin")
+    _ = add_service(admin, "Payments")
+    tab = admin.open_tab("/")
+    tab.click("Add a service")
+    tab.type("Name", " PAYMENTS ")
+    tab.click("Add")
+    expect tab.is_visible("There's already a service with that name.")
+    tab.type("Runbook link", "javascript:alert(1)")
+    tab.click("Add")
+    expect tab.is_visible("Enter a link that starts with https:// or http://.")
+  })
+}
+
+test "an engineer can't add a service, and a visitor can't see any" with test_tabs {
+  play(() => {
+    ann = joined("ann")
+    expect not ann.open_tab("/").is_visible("Add a service")
+    expect add_service(ann, "Wiki") fails e and e.message == "Only a manager can add a service."
+    expect anonymous().send(Server.team.overview()) fails e and e.kind is :signed_out
+  })
+}
+
+test "a service is added once, even if it's sent again after the server is killed" {
+  play(() => {
+    admin = signed_in("admin")
+    same_call = admin.with_header("idempotency-key", "k1")
+    id = add_service(same_call, "Wiki")
+    kill()
+    start([])
+    expect add_service(same_call, "Wiki") == id
+    expect admin.send(Server.team.overview()).services.size == 1
+  })
+}
