@@ -17,3 +17,10 @@ fieldset[name=code] { display: contents }
 .titled { display: grid; min-width: 0; overflow-wrap: anywhere }
 .titled > :first-child { font-weight: 600 }
 .titled small { color: var(--muted-foreground); font-weight: 400 }
+
+.side-by-side {
+  display: grid;
+  grid-template-columns: repeat(auto-fit, minmax(min(100%, 11rem), 1fr));
+  gap: 1rem;
+  align-items: start;
+}

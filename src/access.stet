@@ -3,7 +3,7 @@ import calls
 import server/backend { User }
 import ./roles { Role }
 
-pub fn is_manager(user: User) -> Bool { user.role >= Role.staff.rank() }
+pub fn is_manager(user: User) -> Bool { user.role >= Role.manager.rank() }
 
 // `deed` ends the sentence "Only a manager can …".
 pub fn check_manager(user: User, deed: Str) {

@@ -11,6 +11,9 @@ import ./roles { Role }
 pub type UserName = Text
   where not it.is_blank() and it.char_count() <= 100, "Enter a name of up to 100 characters."
 
+// Someone who has left keeps their rows, so that they count again if they come back.
+pub data Person { name: UserName, has_left: Bool = false }
+
 pub data Service { details: ServiceDetails }
 
 pub data ServiceIndexes { name: store.Index<Text> }
@@ -23,7 +26,7 @@ pub ServiceIndexes is store.Indexes<Text, Service> {
 
 pub type State {
   // By user id. Show these to others, and not email addresses.
-  pub names: store.Table<Text, UserName> = store.Table(),
+  pub people: store.Table<Text, Person> = store.Table(),
   // by id
   pub services: store.Table<Text, Service, store.InMemory, ServiceIndexes> = store.Table(),
 }
@@ -37,8 +40,7 @@ pub const store_options: saved_state.Options = saved_state.Options {
   members: members.Options {
     token_transport: :cookie,
     names: :confirmed_emails,
-    // So that an admin who leaves can be removed by another. Any admin can then demote or disable
-    // the rest, so say that in your README.
+    // So that an admin who leaves can be removed by another.
     top_role: Role.admin.rank(),
   },
 }
@@ -46,23 +48,24 @@ pub const store_options: saved_state.Options = saved_state.Options {
 pub State is saved_state.Stored {
   keeps_members = true
   keeps_jobs = true
-  staff_role = Role.staff.rank()  // The lowest rank for an export that takes `Staff`.
+  staff_role = Role.manager.rank()  // The lowest rank for an export that takes `Staff`.
 
   // This runs after every change, whichever mutation, job or sign-up made it. If a rule is broken,
-  // nothing is saved. To add a rule, copy one of these, and test it in state.tests.
+  // nothing is saved. state.tests breaks each one on purpose.
   fn rules(before: State, after: State, edit tx: saved_state.Tx) {
     // A new table won't compile until it's listed here. Give it a rule, or write `name: _`.
-    State { names, services } = after
+    State { people, services } = after
+    is_manager = tx.role >= Role.manager.rank()
 
-    only_own_name = names.all_changes(before.names, (member_id, _, _) => member_id == tx.user_id)
-    tx.guard_rule(
-      "only staff can set someone else's name",
-      only_own_name or tx.role >= Role.staff.rank(),
-    )
+    only_own_name = people.all_changes(before.people, (id, old_person, new_person) => {
+      id == tx.user_id and new_person?.has_left == (old_person?.has_left else false)
+    })
+
+    tx.guard_rule("only a manager can say who is on the team", is_manager or only_own_name)
 
     kept_services = tx.keeps_rule(
       "only a manager can add, change or remove a service",
-      tx.role >= Role.staff.rank() or services.all_changes(before.services, (_, _, _) => false),
+      is_manager or services.all_changes(before.services, (_, _, _) => false),
     )
     proved require kept_services
   }

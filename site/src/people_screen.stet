@@ -1,77 +1,118 @@
-// The staff's list of accounts. For anyone else the query is refused, and they get the error page.
+// A manager's list of accounts. For anyone else the query is refused, and they get the error page.
+import fields
+import icons { Icon }
+import extra/data_table { DataTable }
+import widgets/dialog
+import widgets/menus { Menu, MenuItem }
+import widgets/toasts
 import ../../src/account
-import ../../src/people { Person }
+import ../../src/people { Account }
 import ../../src/roles { Role }
 import ./layout { Field, Shell }
 
-view PeopleScreen() at "/people" in Shell {
+data Listing { id: Text, name: Text, email: Text, role: Text, status: Text }
+
+Listing is fields.Fields
+
+fn Listing.new(person: Account) -> Listing {
+  status = if person.has_left {
+    "Has left"
+  } else if person.is_invited {
+    "Invited"
+  } else {
+    "Active"
+  }
+
+  Listing { id: person.id, name: person.name, email: person.email, role: person.role.name, status }
+}
+
+view PeopleScreen() at "/team/accounts" in Shell {
   live everyone = await Server.people.list()
   live is_admin = await Server.account.is_admin()
+  live columns = [
+    data_table.column("name", "Name"),
+    data_table.column("email", "Email"),
+    data_table.column("role", "Role"),
+    data_table.column("status", "Status", filter: true),
+    data_table.actions_column("Actions"),
+  ]
+  live listings = @everyone.map(person => Listing(person))
+  live table = data_table.table(@listings, listing => listing.id, @columns, default_sort: "name")
 
-  <title>"People"</title>
-  <nav><a href="/account">"Back"</a></nav>
-  <h1>"People"</h1>
-  <ul class="list">
-    for person in @everyone { <PersonRow person={person} is_admin={@is_admin}/> }
-  </ul>
-  <h2>"Invite someone"</h2>
+  <title>"Accounts"</title>
+  <hgroup>
+    <h1>"Accounts"</h1><p>"People join by invitation, and choose their own password."</p>
+  </hgroup>
+  <InviteForm is_admin={@is_admin}/>
+  <DataTable table={@table} label="All accounts">
+    view cell(listing, field) {
+      if field != "actions" {
+        "{@table.cell_text(listing, field)}"
+      } else if @everyone.first_where(it => it.id == listing.id and it.may_change) is some(person) {
+        <AccountMenu person={person} is_admin={@is_admin}/>
+      }
+    }
+  </DataTable>
+}
+
+view InviteForm(is_admin: Bool) {
   <form
     class="card"
     on.submit={
       await Server.people.invite(form)
       form.reset()
+      toasts.show("The invitation is on its way.", kind: :success)
     }
   >
-    <Field label="Their name" name="name" required autocomplete="off"/>
-    <Field label="Their email" name="email" type="email" required autocomplete="off"/>
-    <label>
-      "Their role"
-      <select name="role">
-        for role in Role.all.filter(it => @is_admin or it is :member) key role {
-          <option value={role}>{role.name}</option>
-        }
-      </select>
-    </label>
-    if @is_admin {
-      <p class="muted">"An admin can demote or disable any other admin, including you."</p>
-    }
-    <button class="primary">"Invite"</button>
+    <div class="side-by-side">
+      <Field label="Their name" name="name" required autocomplete="off"/>
+      <Field label="Their email" name="email" type="email" required autocomplete="off"/>
+      <label>
+        "Their role"
+        <select name="role">
+          for role in Role.all.filter(it => is_admin or it is :engineer) key role {
+            <option value={role}>{role.name}</option>
+          }
+        </select>
+      </label>
+    </div>
+    <div class="row">
+      <button class="primary">"Invite"</button>
+      if is_admin {
+        <small class="muted">
+          "An admin can demote or lock out any other admin, including you."
+        </small>
+      }
+    </div>
   </form>
 }
 
-view PersonRow(person: Person, is_admin: Bool) {
-  <li tabindex="-1">
-    <div>
-      "{person.name} ({person.email})"
-      <small>
-        {person.role.name}
-        if person.is_invited { ", invited" }
-      </small>
-    </div>
-    if person.may_change {
-      for role in Role.all.filter(it => is_admin and it != person.role) key role {
-        <button
-          aria-label="Make {person.email} {role.name}"
-          on.click={await Server.people.set_role(person.id, role)}
-        >
-          "Make {role.name}"
-        </button>
-      }
-      verb = if person.is_disabled { "Enable" } else { "Disable" }
-      <button
-        aria-label="{verb} {person.email}"
-        on.click={await Server.people.set_disabled(person.id, not person.is_disabled)}
-      >
-        {verb}
-      </button>
-      if person.is_invited {
-        <button
-          aria-label="Delete {person.email}"
-          on.click={await Server.people.withdraw(person.id)}
-        >
-          "Delete"
-        </button>
-      }
+view AccountMenu(person: Account, is_admin: Bool) {
+  action mark_as_left() {
+    skip if running
+
+    detail = "They'll be signed out, and their claims will stop counting for everyone. This isn't a preview."
+    if await dialog.confirm(
+      "Has {person.name} left?",
+      detail,
+      accept: "Yes, they've left",
+      is_destructive: true,
+    ) {
+      await Server.people.set_has_left(person.id, true)
     }
-  </li>
+  }
+
+  <Menu class="ghost icon" aria-label="Manage {person.email}">
+    view label() { <Icon name={icons.ellipsis}/> }
+    for role in Role.all.filter(it => is_admin and it != person.role) key role {
+      <MenuItem on.click={Server.people.set_role(person.id, role)}>"Make {role.name}"</MenuItem>
+    }
+    if person.has_left {
+      <MenuItem on.click={Server.people.set_has_left(person.id, false)}>"Mark as back"</MenuItem>
+    } else if person.is_invited {
+      <MenuItem on.click={Server.people.withdraw(person.id)}>"Withdraw the invitation"</MenuItem>
+    } else {
+      <MenuItem on.click={mark_as_left()}>"Mark as having left"</MenuItem>
+    }
+  </Menu>
 }

@@ -24,7 +24,7 @@ fn Listing.new(service: Service) -> Listing {
 
 view ServicesScreen() at "/" in Shell {
   live overview = await Server.team.overview()
-  live is_manager = await Server.account.is_staff()
+  live is_manager = await Server.account.is_manager()
   live columns = [
     data_table.column("name", "Service", cell_class: "wrap", also_shows: ["summary"]),
     data_table.column("importance", "Importance", sortable: false, filter: true),
