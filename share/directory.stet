@@ -24,7 +24,31 @@ pub data ServiceDetails {
   runbook: WebLink? = none,
 }
 
-pub data Service { key id: Text, details: ServiceDetails }
+pub type Evidence = Text where it.char_count() <= 300, "Keep this to 300 characters."
 
-// The most important services come first, and then they go by name.
-pub data Directory { services: List<Service> }
+// Only a confirmed claim counts toward coverage.
+pub type Stage = confirmed | waiting | learning
+
+pub type ClaimAction = confirm | unconfirm | send_back | withdraw
+
+// The page passes this back to act on a claim, and is refused if the claim has changed since.
+pub data ClaimVersion { service_id: Text, person_id: Text, revision: Text }
+
+// `since` is when it reached its stage, and `allowed` is what the viewer may do to it.
+pub data Claim {
+  person_id: Text,
+  name: Text,
+  evidence: Text,
+  stage: Stage,
+  since: Moment,
+  confirmed_by: Text?,
+  version: ClaimVersion,
+  allowed: List<ClaimAction>,
+}
+
+pub data Service { key id: Text, details: ServiceDetails, claims: List<Claim> }
+
+pub data Member { key id: Text, name: Text }
+
+// People who have left aren't in it. Members go by name, and services by importance and then name.
+pub data Directory { my_id: Text, members: List<Member>, services: List<Service> }

@@ -1,11 +1,68 @@
 // Who may do what. Queries and mutations ask these functions, and don't test the user themselves.
 import calls
 import server/backend { User }
+import ../share/directory { ClaimAction }
 import ./roles { Role }
+import ./state { Claim, Stage, State }
 
 pub fn is_manager(user: User) -> Bool { user.role >= Role.manager.rank() }
 
 // `deed` ends the sentence "Only a manager can …".
 pub fn check_manager(user: User, deed: Str) {
   if not is_manager(user) { fail calls.forbidden("Only a manager can {deed}.") }
+}
+
+// Returns why `user` may not do `action` to this claim, or none if they may. The overview asks this
+// too, so the page offers only what the server would allow.
+pub fn claim_refusal(user: User, owner_id: Str, saved: Claim, action: ClaimAction) -> Str? {
+  // Any colleague may confirm a claim that's waiting, and its owner never may.
+  claim if action is :confirm {
+    (result is none) == (owner_id != user.id and saved.stage is :waiting)
+  }
+
+  standing: Standing = if owner_id == user.id {
+    :owner
+  } else if is_manager(user) {
+    :manager
+  } else if saved.confirmer() == user.id {
+    :confirmer
+  } else {
+    :colleague
+  }
+
+  claim_rules(action, standing, saved.stage)
+}
+
+type Standing = owner | manager | confirmer | colleague
+
+// The first row that matches wins.
+table claim_rules(action: ClaimAction, standing: Standing, stage: Stage) -> Str? {
+  :confirm   | :owner                 | _             => "You can't confirm your own claim. Ask a colleague."
+  :confirm   | _                      | :waiting      => none
+  :confirm   | _                      | :confirmed(_) => "That claim has already been confirmed."
+  :confirm   | _                      | :learning     => "They're still learning that service."
+  :unconfirm | :manager or :confirmer | :confirmed(_) => none
+  :unconfirm | _                      | :confirmed(_) => "That isn't your confirmation to take back."
+  :unconfirm | _                      | _             => "That claim isn't confirmed."
+  :send_back | :manager               | :waiting      => none
+  :send_back | :manager               | _             => "That claim is no longer waiting."
+  :send_back | :owner                 | _             => "That's your own claim, so withdraw it instead."
+  :send_back | _                      | _             => "Only a manager can send a claim back."
+  :withdraw  | :owner                 | _             => none
+  :withdraw  | _                      | _             => "That isn't your claim."
+}
+
+// Returns the claim if `user` may do `action` to it. Otherwise the page shows why they may not.
+pub fn claim_for(
+  db: State,
+  user: User,
+  service_id: Str,
+  owner_id: Str,
+  action: ClaimAction,
+) -> Claim {
+  saved = db.claims.get((service_id, owner_id))
+    else fail calls.not_found("That claim has been withdrawn, or its service removed.")
+  if not db.is_on_team(owner_id) { fail calls.not_found("They've left the team.") }
+  if claim_refusal(user, owner_id, saved, action) is some(reason) { fail calls.forbidden(reason) }
+  saved
 }

@@ -1,9 +1,11 @@
 import server/access_test { Customer }
-import server/scenarios { anonymous }
+import server/scenarios { TestClient, anonymous }
 import server/two_worlds
 import ./account { joined, signed_in }
+import ./claims { make_expert, own_claim }
 import ./main { play }
 import ./people { invited }
+import ./services { add_service }
 
 // This finds each export by itself, and fails if a user can see or change what's another's, or use
 // what's only for managers. What the team is meant to share is listed here.
@@ -13,6 +15,8 @@ test "each route keeps users apart" with scenarios {
     :shared("/_calls/account/join"),
     :shared("/_calls/reset/*"),
     :shared("/_calls/team/overview"),
+    :shared("/_calls/claims/confirm"),
+    :shared_input("POST /_calls/claims/make /_calls/claims/start_learning", "service_id"),
   ])
 }
 
@@ -42,13 +46,25 @@ const only_for_admins = """
 fn set_up_users(name: Str) -> Customer {
   (user, signed_out, admin) = (joined(name), joined("old-{name}"), signed_in("admin"))
   expect signed_out.post("/_calls/sign_out", "").status() == 204
-  ((clerk, _), (leaver, leaver_id)) =
-    (invited("clerk-{name}", :manager), invited("left-{name}", :manager))
+  ((manager, _), (leaver, leaver_id)) =
+    (invited("manager-{name}", :manager), invited("left-{name}", :manager))
+  make_claims(name, user, admin)
   Customer {
     people: [user],
-    staff: [copy admin, copy clerk],  // They may see every user's data.
-    staff_only: ["/_calls/people/*", "/_calls/services/*"],
-    refused: [(signed_out, "/_calls/account/my_name"), (clerk, only_for_admins)],
+    staff: [copy admin, copy manager],  // They may see every user's data.
+    staff_only: ["/_calls/people/*", "/_calls/services/*", "/_calls/claims/send_back"],
+    refused: [(signed_out, "/_calls/account/my_name"), (manager, only_for_admins)],
     leavers: [(leaver, admin.new_call(Server.people.set_has_left(leaver_id, true)))],
   }
+}
+
+// The test can't make up these calls, so it copies them.
+fn make_claims(name: Str, user: TestClient, admin: TestClient) {
+  wiki = add_service(admin, "The wiki of {name}")
+  make_expert(admin, wiki, user)
+  user.send(Server.claims.unconfirm(own_claim(admin, wiki)))
+  user.send(Server.claims.start_learning(wiki))
+  user.send(Server.claims.withdraw(own_claim(user, wiki)))
+  user.send(Server.claims.make(wiki, ""))
+  admin.send(Server.claims.send_back(own_claim(user, wiki)))
 }

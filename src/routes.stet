@@ -5,6 +5,7 @@ import ./account
 import ./account_mail
 import ./services
 import ./team
+import ./claims
 import ./people
 import ./reset
 import ./state { database }
@@ -19,6 +20,7 @@ pub fn config() -> http.Config {
 // A file's add_routes serves its queries and mutations.
 pub fn add(edit router: backend.Router) {
   account.add_routes(edit router)
+  claims.add_routes(edit router)
   people.add_routes(edit router)
   reset.add_routes(edit router)
   services.add_routes(edit router)

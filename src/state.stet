@@ -4,7 +4,7 @@ import unicode
 import server/members
 import server/saved_state
 import server/store
-import ../share/directory { ServiceDetails }
+import ../share/directory { Evidence, ServiceDetails }
 import ./roles { Role }
 
 // A form shows the message that follows each `where`.
@@ -24,14 +24,30 @@ pub ServiceIndexes is store.Indexes<Text, Service> {
   }
 }
 
+pub type Stage = learning | waiting | confirmed(colleague_id: Text)
+
+// `since` is when it reached its stage. Each change gives it a new `revision`, so a confirmation
+// that arrives late can't undo a newer decision.
+pub data Claim { evidence: Evidence, stage: Stage, since: Moment, revision: Text }
+
+pub fn Claim.confirmer(self) -> Text? {
+  if @stage is :confirmed(colleague_id) { colleague_id } else { none }
+}
+
 pub type State {
   // By user id. Show these to others, and not email addresses.
   pub people: store.Table<Text, Person> = store.Table(),
   // by id
+  // By the ids of the service and of the person who says that they can repair it.
+  pub claims: store.Table<(Text, Text), Claim> = store.Table(),
   pub services: store.Table<Text, Service, store.InMemory, ServiceIndexes> = store.Table(),
 }
 
 pub State is store.Tables
+
+pub fn State.is_on_team(self, person_id: Str) -> Bool {
+  @people.get(person_id) is some(person) and not person.has_left
+}
 
 pub const database = saved_state.Database<State>.new()
 
@@ -54,7 +70,7 @@ pub State is saved_state.Stored {
   // nothing is saved. state.tests breaks each one on purpose.
   fn rules(before: State, after: State, edit tx: saved_state.Tx) {
     // A new table won't compile until it's listed here. Give it a rule, or write `name: _`.
-    State { people, services } = after
+    State { people, services, claims } = after
     is_manager = tx.role >= Role.manager.rank()
 
     only_own_name = people.all_changes(before.people, (id, old_person, new_person) => {
@@ -68,5 +84,67 @@ pub State is saved_state.Stored {
       is_manager or services.all_changes(before.services, (_, _, _) => false),
     )
     proved require kept_services
+
+    only_own_claims = claims.all_changes(before.claims, (key, old_claim, new_claim) => {
+      (service_id, owner_id) = key
+      owner_id == tx.user_id
+        or old_claim?.evidence == new_claim?.evidence
+        or (new_claim is none and not services.has(service_id))
+    })
+
+    kept_own_claims =
+      tx.keeps_rule("nobody can make, reword or withdraw someone else's claim", only_own_claims)
+    proved require kept_own_claims
+
+    confirmed_in_person = claims.all_changes(before.claims, (_, old_claim, new_claim) => {
+      some(:confirmed(colleague_id)) = new_claim?.stage else return true
+      colleague_id == tx.user_id
+        and old_claim?.stage is some(:waiting)
+        and old_claim?.evidence == new_claim?.evidence
+    })
+
+    kept_confirmations = tx.keeps_rule(
+      "people confirm in their own name, and only what was claimed",
+      confirmed_in_person,
+    )
+    proved require kept_confirmations
+
+    demoted_fairly = claims.all_changes(before.claims, (key, old_claim, new_claim) => {
+      key.1 == tx.user_id or match (old_claim?.stage, new_claim?.stage) {
+        (some(:confirmed(colleague_id)), some(:waiting)) => is_manager or colleague_id == tx.user_id
+        (some(:waiting), some(:learning)) => is_manager
+        (_, some(:waiting | :learning)) => false
+        else => true
+      }
+    })
+
+    kept_demotions = tx.keeps_rule(
+      "only its confirmer or a manager can set someone else's claim back",
+      demoted_fairly,
+    )
+    proved require kept_demotions
+  }
+
+  // These are true of all the rows, so a release also tests them on those that it starts with.
+  fn invariants(before: State, after: State, edit checks: saved_state.Checks) {
+    State { services, claims, .. } = after
+
+    confirmed_by_others = claims.all_changes(before.claims, (key, _, new_claim) => {
+      some(:confirmed(colleague_id)) = new_claim?.stage else return true
+      colleague_id != key.1
+    })
+
+    kept_by_others = checks.keeps_rule("nobody can confirm their own claim", confirmed_by_others)
+    proved require kept_by_others
+
+    have_services = claims.all_changes(
+      before.claims,
+      (key, _, new_claim) => new_claim is none or services.has(key.0),
+    )
+      and services.all_changes(
+        before.services,
+        (id, _, service) => service is not none or claims.count_under(id) == 0,
+      )
+    checks.guard_rule("every claim is for a service that's listed", have_services)
   }
 }

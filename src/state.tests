@@ -1,15 +1,24 @@
 // These tests break each rule on purpose. The mutations never do, so nothing else would notice if a
 // rule were weakened or removed.
 
+// On the wiki, Bo has confirmed Ann, Cy is waiting and Di is learning.
 fn sample_state() -> State {
   var sample = State {}
   sample.people.insert("ann", Person { name: "Ann" })
   sample.services.insert("wiki", service_named("Wiki"))
+  sample.services.insert("chat", service_named("Chat"))
+  set_claim(edit sample, "ann", :confirmed("bo"))
+  set_claim(edit sample, "cy", :waiting)
+  set_claim(edit sample, "di", :learning)
   sample
 }
 
 fn service_named(name: directory.ServiceName) -> Service {
   Service { details: ServiceDetails { name } }
+}
+
+fn set_claim(edit db: State, owner_id: Str, stage: Stage, evidence: Evidence = "") {
+  db.claims.put(("wiki", owner_id), Claim { evidence, stage, since: Moment.epoch(), revision: "1" })
 }
 
 // Returns whether the rules let `user_id` make this edit. Maya is the only manager.
@@ -35,5 +44,38 @@ test "only a manager can add, change or remove a service" {
   (user_id, id) = (each("maya", "bo"), each("wiki", "new"))
   expect is_allowed(user_id, db => db.services.put(id, service_named("Docs")))
     == (user_id == "maya")
-  expect is_allowed(user_id, db => db.services.remove("wiki")) == (user_id == "maya")
+  expect is_allowed(user_id, db => db.services.remove("chat")) == (user_id == "maya")
+}
+
+test "nobody can confirm their own claim" {
+  expect is_allowed("bo", db => set_claim(edit db, "cy", :confirmed("bo")))
+  expect not is_allowed("cy", db => set_claim(edit db, "cy", :confirmed("cy")))
+}
+
+test "people confirm in their own name, and only what was claimed" {
+  expect not is_allowed(each("cy", "maya"), db => set_claim(edit db, "cy", :confirmed("bo")))
+  expect not is_allowed("bo", db => set_claim(edit db, "di", :confirmed("bo")))
+  expect not is_allowed("ann", db => set_claim(edit db, "ann", :confirmed("bo"), "I wrote it"))
+}
+
+test "nobody can make, reword or withdraw someone else's claim" {
+  user_id = each("cy", "ed", "maya")
+  expect is_allowed(user_id, db => set_claim(edit db, "ed", :waiting)) == (user_id == "ed")
+  expect is_allowed(user_id, db => set_claim(edit db, "cy", :learning, "Reworded"))
+    == (user_id == "cy")
+  expect is_allowed(user_id, db => db.claims.remove(("wiki", "cy"))) == (user_id == "cy")
+}
+
+test "only its confirmer or a manager can set someone else's claim back" {
+  expect is_allowed(each("bo", "maya"), db => set_claim(edit db, "ann", :waiting))
+  expect not is_allowed("cy", db => set_claim(edit db, "ann", each(Stage.waiting, Stage.learning)))
+  expect is_allowed("maya", db => set_claim(edit db, "cy", :learning))
+  expect not is_allowed("bo", db => set_claim(edit db, "cy", :learning))
+  expect not is_allowed("maya", db => set_claim(edit db, "di", :waiting))
+}
+
+test "every claim is for a service that's listed" {
+  expect not is_allowed("maya", db => db.services.remove("wiki"))
+  stray = Claim { evidence: "", stage: :waiting, since: Moment.epoch(), revision: "1" }
+  expect not is_allowed("ann", db => db.claims.put(("missing", "ann"), stray))
 }

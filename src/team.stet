@@ -1,12 +1,57 @@
 // The one query that most screens draw from.
 import unicode
 import server/backend { User }
-import ../share/directory { Directory, Service }
+import ../share/directory { Claim, ClaimAction, ClaimVersion, Directory, Member, Service }
+import ./access
+import ./account
 import ./state { State }
 
-export query overview(_: User, db: State) -> Directory {
-  var services =
-    db.services.all().map(row => Service { id: row.key(), details: row.value().details })
-  services.sort_by(it => (Int(it.details.importance), unicode.name_key(it.details.name)))
-  Directory { services }
+export query overview(user: User, db: State) -> Directory {
+  Directory { my_id: user.id, members: members(db), services: services(db, user) }
+}
+
+fn members(db: State) -> List<Member> {
+  ids = db.people.all().keys().filter(id => db.is_on_team(id))
+  ids
+    .map(id => Member { id, name: account.name_of(db, id) })
+    .sorted_by(member => unicode.name_key(member.name))
+}
+
+fn services(db: State, user: User) -> List<Service> {
+  listed = db.services.all().map(row => Service {
+    id: row.key(),
+    details: row.value().details,
+    claims: claims_on(db, user, row.key()),
+  })
+
+  listed.sorted_by(it => (Int(it.details.importance), unicode.name_key(it.details.name)))
+}
+
+fn claims_on(db: State, user: User, service_id: Str) -> List<Claim> {
+  all_claims = db.claims.all()
+    .under(service_id)
+    .map(row => shown(db, user, service_id, row.key().1, row.value()))
+  all_claims.filter(it => db.is_on_team(it.person_id))
+}
+
+fn shown(db: State, user: User, service_id: Str, person_id: Str, saved: state.Claim) -> Claim {
+  claim result.person_id == person_id
+    and (result.stage is :confirmed) == (saved.stage is :confirmed(_))
+
+  Claim {
+    person_id,
+    name: account.name_of(db, person_id),
+    evidence: saved.evidence,
+    stage: match saved.stage {
+      :learning => :learning
+      :waiting => :waiting
+      :confirmed(_) => :confirmed
+    },
+    since: saved.since,
+    confirmed_by: saved.confirmer().map(id => account.name_of(db, id)),
+    version: ClaimVersion { service_id, person_id, revision: saved.revision },
+    allowed: ClaimAction.all.filter(
+      action => access.claim_refusal(user, person_id, saved, action) is none
+    ),
+  }
 }
