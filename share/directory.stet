@@ -48,6 +48,13 @@ pub data Claim {
 
 pub data Service { key id: Text, details: ServiceDetails, claims: List<Claim> }
 
+// What a manager saw of a service when they chose to remove it.
+pub data ServiceVersion { id: Text, details: ServiceDetails, claims: List<ClaimVersion> }
+
+pub fn Service.version(self) -> ServiceVersion {
+  ServiceVersion { id: @id, details: @details, claims: @claims.map(it => it.version) }
+}
+
 pub data Member { key id: Text, name: Text }
 
 // People who have left aren't in it. Members go by name, and services by importance and then name.

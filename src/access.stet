@@ -3,13 +3,18 @@ import calls
 import server/backend { User }
 import ../share/directory { ClaimAction }
 import ./roles { Role }
-import ./state { Claim, Stage, State }
+import ./state { Claim, Service, Stage, State }
 
 pub fn is_manager(user: User) -> Bool { user.role >= Role.manager.rank() }
 
 // `deed` ends the sentence "Only a manager can …".
 pub fn check_manager(user: User, deed: Str) {
   if not is_manager(user) { fail calls.forbidden("Only a manager can {deed}.") }
+}
+
+pub fn service_to_change(db: State, user: User, id: Str) -> Service {
+  check_manager(user, "change a service")
+  db.services.get(id) else fail calls.not_found("That service has been removed.")
 }
 
 // Returns why `user` may not do `action` to this claim, or none if they may. The overview asks this

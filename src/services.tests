@@ -2,8 +2,8 @@ import test_tabs { css }
 import server/scenarios { TestClient, anonymous, kill, start }
 import ../share/directory { Importance, ServiceName }
 import ./account { joined, signed_in }
+import ./claims { make_expert }
 import ./main { play }
-import ./team
 
 with scenarios
 
@@ -28,7 +28,7 @@ test "a manager lists services, which show by importance and then by name" with 
       tab.click("Add")
     }
 
-    expect tab.texts(css(".titled b")) == ["Payments", "api", "Wiki"]
+    expect tab.texts(css(".row-link")) == ["Payments", "api", "Wiki"]
   })
 }
 
@@ -65,5 +65,42 @@ test "a service is added once, even if it's sent again after the server is kille
     start([])
     expect add_service(same_call, "Wiki") == id
     expect admin.send(Server.team.overview()).services.size == 1
+  })
+}
+
+test "a manager edits a service, and then removes it with its claims" with test_tabs {
+  play(() => {
+    admin = signed_in("admin")
+    make_expert(joined("ann"), add_service(admin, "Wiki"), admin)
+    tab = admin.open_tab("/")
+    tab.click("Wiki")
+    tab.click("Edit")
+    tab.type("What it does", "Holds the handbook")
+    tab.type("Runbook link", "https://docs.example/wiki")
+    tab.click("Save")
+    expect tab.is_visible("Holds the handbook")
+    expect tab.attribute("Runbook", "href") == "https://docs.example/wiki"
+
+    tab.click("Remove")
+    expect tab.has_text(css("dialog"), "It has 1 claim,")
+    tab.click("Remove it")
+    expect tab.is_visible("No services yet. A manager lists them here.")
+  })
+}
+
+test "a service isn't changed by an engineer, or from a screen that's out of date" {
+  play(() => {
+    (admin, ann) = (signed_in("admin"), joined("ann"))
+    wiki = add_service(admin, "Wiki")
+    seen = admin.send(Server.team.overview()).services[0].version()
+    renaming = Server.services.update(wiki, Edit.of(seen.details, ServiceDetails { name: "Docs" }))
+    removing = Server.services.remove(Seen.of(seen))
+    expect ann.send(renaming) fails e and e.kind is :forbidden
+    expect ann.send(removing) fails e and e.kind is :forbidden
+
+    make_expert(ann, wiki, admin)
+    expect admin.send(removing) fails e and e.code == "changed_elsewhere"
+    _ = admin.send(renaming)
+    expect admin.send(renaming) fails e and e.code == "changed_elsewhere"
   })
 }

@@ -18,23 +18,28 @@ fn members(db: State) -> List<Member> {
 }
 
 fn services(db: State, user: User) -> List<Service> {
-  listed = db.services.all().map(row => Service {
-    id: row.key(),
-    details: row.value().details,
-    claims: claims_on(db, user, row.key()),
-  })
-
+  listed = db.services.all().map(row => shown_service(db, user, row.key(), row.value()))
   listed.sorted_by(it => (Int(it.details.importance), unicode.name_key(it.details.name)))
+}
+
+pub fn shown_service(db: State, user: User, id: Str, saved: state.Service) -> Service {
+  Service { id, details: saved.details, claims: claims_on(db, user, id) }
 }
 
 fn claims_on(db: State, user: User, service_id: Str) -> List<Claim> {
   all_claims = db.claims.all()
     .under(service_id)
-    .map(row => shown(db, user, service_id, row.key().1, row.value()))
+    .map(row => shown_claim(db, user, service_id, row.key().1, row.value()))
   all_claims.filter(it => db.is_on_team(it.person_id))
 }
 
-fn shown(db: State, user: User, service_id: Str, person_id: Str, saved: state.Claim) -> Claim {
+fn shown_claim(
+  db: State,
+  user: User,
+  service_id: Str,
+  person_id: Str,
+  saved: state.Claim,
+) -> Claim {
   claim result.person_id == person_id
     and (result.stage is :confirmed) == (saved.stage is :confirmed(_))
 

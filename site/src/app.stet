@@ -4,9 +4,10 @@ import calls { CallError }
 import site
 import ./layout { Layout }
 import ./account_screen
-import ./services_screen
 import ./people_screen
 import ./reset_screens
+import ./service_screen
+import ./services_screen
 import ./sign_in { SignInForm }
 
 // The page's settings, which an ordinary app leaves as they are.

@@ -2,7 +2,7 @@
 import editing { Draft }
 import widgets/dialog
 import widgets/toasts
-import ../../share/directory { Importance, ServiceDetails }
+import ../../share/directory { Importance, Service, ServiceDetails }
 import ../../src/services
 import ./layout { Field }
 
@@ -25,6 +25,28 @@ pub view NewServiceDialog(on.close) {
       <footer>
         <button type="button" on.click={on.close()}>"Cancel"</button>
         <button class="primary">"Add"</button>
+      </footer>
+    </form>
+  </dialog.Dialog>
+}
+
+pub view EditServiceDialog(service: Service, on.close) {
+  var draft = Draft.of(service.details)
+
+  <dialog.Dialog aria-label="Edit the service" on.close={on.close()}>
+    <form
+      edits={edit @draft}
+      key={service.id}
+      on.submit={
+        await Server.services.update(service.id, form)
+        on.close()
+      }
+    >
+      <h2>"Edit the service"</h2>
+      <ServiceFields details={edit @draft}/>
+      <footer>
+        <button type="button" on.click={on.close()}>"Cancel"</button>
+        <button class="primary">"Save"</button>
       </footer>
     </form>
   </dialog.Dialog>

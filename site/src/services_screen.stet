@@ -50,7 +50,7 @@ view ServicesScreen() at "/" in Shell {
     view cell(listing, field) {
       match field {
         "name" => <div class="titled">
-          <b>{listing.name}</b>
+          <a class="row-link" href="/services/{listing.id}">{listing.name}</a>
           <small>{listing.summary}</small>
         </div>
         else => "{@table.cell_text(listing, field)}"
