@@ -48,6 +48,10 @@ pub data Claim {
 
 pub data Service { key id: Text, details: ServiceDetails, claims: List<Claim> }
 
+pub fn Service.claim_by(self, person_id: Str) -> Claim? {
+  @claims.first_where(it => it.person_id == person_id)
+}
+
 // What a manager saw of a service when they chose to remove it.
 pub data ServiceVersion { id: Text, details: ServiceDetails, claims: List<ClaimVersion> }
 
@@ -59,3 +63,7 @@ pub data Member { key id: Text, name: Text }
 
 // People who have left aren't in it. Members go by name, and services by importance and then name.
 pub data Directory { my_id: Text, members: List<Member>, services: List<Service> }
+
+pub fn Directory.count_to_confirm(self) -> Int {
+  @services.flat_map(service => service.claims).count(it => it.allowed.has(:confirm))
+}

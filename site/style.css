@@ -24,3 +24,23 @@ fieldset[name=code] { display: contents }
   gap: 1rem;
   align-items: start;
 }
+
+.halves {
+  display: grid;
+  grid-template-columns: repeat(auto-fit, minmax(min(100%, 24rem), 1fr));
+  gap: 2rem 3rem;
+  align-items: start;
+}
+.halves > section { display: grid; gap: 0.5rem }
+
+nav .count {
+  min-width: 1.15rem;
+  padding-inline: 0.3rem;
+  border-radius: 1rem;
+  background: var(--primary);
+  color: var(--primary-foreground);
+  font-size: 0.7rem;
+  font-weight: 600;
+  line-height: 1.15rem;
+  text-align: center;
+}

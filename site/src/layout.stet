@@ -5,6 +5,7 @@ import router
 import widgets/dialog
 import widgets/toasts
 import ../../src/account
+import ../../src/team
 import ./sign_in { SignInAgain }
 
 // Goes around every screen.
@@ -25,6 +26,8 @@ pub view Lobby(children: view()) in Layout { <main class="flow narrow">children(
 // Goes around the screens that need an account.
 pub view Shell(children: view()) in Layout {
   live name = await Server.account.my_name()
+  live overview = await Server.team.overview()
+  live to_confirm = @overview.count_to_confirm()
 
   task live { await Server.follow_changes() }
 
@@ -32,9 +35,12 @@ pub view Shell(children: view()) in Layout {
     <header>
       <a class="brand" href="/"><Icon name={icons.life_buoy}/>"Who Else Knows This"</a>
       <nav>
-        <a href="/" aria-current={if is_in("") { "page" }}>
-          <Icon name={icons.server}/>"Services"
-        </a>
+        <NavLink section=""><Icon name={icons.server}/>"Services"</NavLink>
+        <NavLink section="claims">
+          <Icon name={icons.badge_check}/>
+          "Claims"
+          if @to_confirm > 0 { <span class="count">{@to_confirm}</span> }
+        </NavLink>
       </nav>
       <div class="row">
         <a class="account" href="/account" aria-label="Your account"><Avatar name={@name}/></a>
@@ -49,7 +55,13 @@ pub view Shell(children: view()) in Layout {
   <toasts.ToastList/>
 }
 
-fn is_in(section: Str) -> Bool { (router.segments().first() else "") == section }
+view NavLink(section: Str, children: view()) {
+  live is_current = (router.segments().first() else "") == section
+
+  <a href="/{section}" aria-current={if @is_current { "page" }}>
+    children()
+  </a>
+}
 
 // An input and its label. If what's typed is refused, Stet puts the reason after the label, inside
 // the div.

@@ -7,7 +7,8 @@ import ../../share/directory { Service }
 import ../../src/account
 import ../../src/services
 import ../../src/team
-import ./badges { ImportanceBadge }
+import ./badges { ImportanceBadge, StageBadge }
+import ./claim_views { ClaimRow, VolunteerButtons }
 import ./layout { Shell }
 import ./service_forms { EditServiceDialog }
 
@@ -18,6 +19,7 @@ view ServiceScreen(id: Text) at "/services/{id}" in Shell {
   if @overview.services.first_where(it => it.id == id) is some(service) {
     <title>{service.details.name}</title>
     <ServiceHeader service={service} is_manager={@is_manager}/>
+    <WhoKnowsIt service={service} my_id={@overview.my_id}/>
   } else {
     <h1>"That service isn't listed"</h1>
     <p>"It may have been removed. " <a href="/">"See all services"</a></p>
@@ -62,4 +64,20 @@ view ServiceHeader(service: Service, is_manager: Bool) {
   if @is_editing {
     <EditServiceDialog key={service.id} service={service} on.close={@is_editing = false}/>
   }
+}
+
+view WhoKnowsIt(service: Service, my_id: Str) {
+  <section id="claims">
+    <header><h2>"Who knows it"</h2><VolunteerButtons service={service} my_id={my_id}/></header>
+    if service.claims.is_empty() {
+      <p class="empty">"Nobody has said that they could repair this."</p>
+    }
+    <ul class="list" tabindex="-1">
+      for shown in service.claims.sorted_by(it => Int(it.stage)) key shown.person_id {
+        <ClaimRow service={service} shown={shown} title="{shown.name} ">
+          <StageBadge stage={shown.stage}/>
+        </ClaimRow>
+      }
+    </ul>
+  </section>
 }
