@@ -1,4 +1,6 @@
 // What everyone on the team may know. The server sends it, and the page works out the rest.
+import time { Date }
+import ./days { Span }
 
 // The cases go from most to least important, which is how they sort.
 pub table Importance | label: Str {
@@ -59,10 +61,11 @@ pub fn Service.version(self) -> ServiceVersion {
   ServiceVersion { id: @id, details: @details, claims: @claims.map(it => it.version) }
 }
 
-pub data Member { key id: Text, name: Text }
+pub data Member { key id: Text, name: Text, time_off: List<Span> }
 
 // People who have left aren't in it. Members go by name, and services by importance and then name.
-pub data Directory { my_id: Text, members: List<Member>, services: List<Service> }
+// Time off that ended before `known_from` is left out.
+pub data Directory { my_id: Text, known_from: Date, members: List<Member>, services: List<Service> }
 
 pub fn Directory.count_to_confirm(self) -> Int {
   @services.flat_map(service => service.claims).count(it => it.allowed.has(:confirm))

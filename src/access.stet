@@ -1,9 +1,11 @@
 // Who may do what. Queries and mutations ask these functions, and don't test the user themselves.
 import calls
 import server/backend { User }
+import server/private_rows
+import ../share/days { Span }
 import ../share/directory { ClaimAction }
 import ./roles { Role }
-import ./state { Claim, Service, Stage, State }
+import ./state { Claim, NoteText, Service, Stage, State }
 
 pub fn is_manager(user: User) -> Bool { user.role >= Role.manager.rank() }
 
@@ -70,4 +72,22 @@ pub fn claim_for(
   if not db.is_on_team(owner_id) { fail calls.not_found("They've left the team.") }
   if claim_refusal(user, owner_id, saved, action) is some(reason) { fail calls.forbidden(reason) }
   saved
+}
+
+pub fn own_time_off(db: State, user: User, id: Str) -> Span {
+  db.time_off.get((user.id, id))?.span
+    else fail calls.not_found("That time off has been removed, or isn't yours.")
+}
+
+pub fn own_note(db: State, user: User, id: Str) -> NoteText {
+  claim before private_rows.read_as(owner) { owner == user.id }
+
+  stored = db.notes.get((user.id, id)) else return ""
+  stored.read(private_rows.read_as(user.id))?.text else ""
+}
+
+// The team has to know when someone will be away, but not how much they've been away in the past.
+pub fn shared_time_off(db: State, person_id: Str, now: Moment) -> List<Span> {
+  spans = db.time_off.all().under(person_id).values().map(entry => entry.span)
+  spans.filter(span => span.last >= days.earliest_today(now))
 }

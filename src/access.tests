@@ -6,6 +6,7 @@ import ./claims { make_expert, own_claim }
 import ./main { play }
 import ./people { invited }
 import ./services { add_service }
+import ./time_off { Plan, book, march }
 
 // This finds each export by itself, and fails if a user can see or change what's another's, or use
 // what's only for managers. What the team is meant to share is listed here.
@@ -35,6 +36,19 @@ test "only managers can tell what someone's email address is" with scenarios {
   })
 }
 
+test "not even an admin can tell what the note on someone's time off says" with scenarios {
+  set_time_limit(5m)
+  two_worlds.run(play, worlds => {
+    ann = joined("ann")
+    _ = worlds.secretly_either(
+      owner: ann,
+      outsiders: [signed_in("admin"), joined("bo"), anonymous()],
+      () => ann.post_call(Server.time_off.add(Plan { span: march(8, 12), note: "Surgery" })),
+      () => ann.post_call(Server.time_off.add(Plan { span: march(8, 12), note: "Surfing" })),
+    )
+  })
+}
+
 // List what a lower role may use after `except`, so that a route that's added later is refused too.
 const only_for_admins = """
   /_calls/people/* except /_calls/people/list /_calls/people/invite /_calls/people/withdraw
@@ -49,6 +63,7 @@ fn set_up_users(name: Str) -> Customer {
   ((manager, _), (leaver, leaver_id)) =
     (invited("manager-{name}", :manager), invited("left-{name}", :manager))
   make_claims(name, user, admin)
+  book(user, march(8, 12), "A trip for {name}")
   Customer {
     people: [user],
     staff: [copy admin, copy manager],  // They may see every user's data.

@@ -5,6 +5,7 @@ import ./account
 import ./account_mail
 import ./services
 import ./team
+import ./time_off
 import ./claims
 import ./people
 import ./reset
@@ -25,6 +26,7 @@ pub fn add(edit router: backend.Router) {
   reset.add_routes(edit router)
   services.add_routes(edit router)
   team.add_routes(edit router)
+  time_off.add_routes(edit router)
   backend.add_sign_out(edit router, database)
   router.background(() => account_mail.send_codes(database))
   router.background(() => account_mail.send_links(database))

@@ -2,14 +2,18 @@
 // synced to a log on disk before the reply is sent.
 import unicode
 import server/members
+import server/private_rows { Private }
 import server/saved_state
 import server/store
+import ../share/days { Span }
 import ../share/directory { Evidence, ServiceDetails }
 import ./roles { Role }
 
 // A form shows the message that follows each `where`.
 pub type UserName = Text
   where not it.is_blank() and it.char_count() <= 100, "Enter a name of up to 100 characters."
+
+pub type NoteText = Text where it.char_count() <= 100, "Keep the note to 100 characters."
 
 // Someone who has left keeps their rows, so that they count again if they come back.
 pub data Person { name: UserName, has_left: Bool = false }
@@ -34,12 +38,19 @@ pub fn Claim.confirmer(self) -> Text? {
   if @stage is :confirmed(colleague_id) { colleague_id } else { none }
 }
 
+pub data TimeOff { span: Span }
+pub data Note { text: NoteText }
+
 pub type State {
   // By user id. Show these to others, and not email addresses.
   pub people: store.Table<Text, Person> = store.Table(),
   // by id
   // By the ids of the service and of the person who says that they can repair it.
   pub claims: store.Table<(Text, Text), Claim> = store.Table(),
+
+  // Both are by the ids of the person and of the entry.
+  pub time_off: store.Table<(Text, Text), TimeOff> = store.Table(),
+  pub notes: store.Table<(Text, Text), Private<Note>> = store.Table(),
   pub services: store.Table<Text, Service, store.InMemory, ServiceIndexes> = store.Table(),
 }
 
@@ -70,7 +81,7 @@ pub State is saved_state.Stored {
   // nothing is saved. state.tests breaks each one on purpose.
   fn rules(before: State, after: State, edit tx: saved_state.Tx) {
     // A new table won't compile until it's listed here. Give it a rule, or write `name: _`.
-    State { people, services, claims } = after
+    State { people, services, claims, time_off, notes } = after
     is_manager = tx.role >= Role.manager.rank()
 
     only_own_name = people.all_changes(before.people, (id, old_person, new_person) => {
@@ -123,11 +134,17 @@ pub State is saved_state.Stored {
       demoted_fairly,
     )
     proved require kept_demotions
+
+    only_own_time_off = time_off.all_changes(before.time_off, (key, _, _) => key.0 == tx.user_id)
+      and notes.all_changes(before.notes, (key, _, _) => key.0 == tx.user_id)
+    kept_time_off =
+      tx.keeps_rule("nobody can enter, change or remove someone else's time off", only_own_time_off)
+    proved require kept_time_off
   }
 
   // These are true of all the rows, so a release also tests them on those that it starts with.
   fn invariants(before: State, after: State, edit checks: saved_state.Checks) {
-    State { services, claims, .. } = after
+    State { services, claims, time_off, .. } = after
 
     confirmed_by_others = claims.all_changes(before.claims, (key, _, new_claim) => {
       some(:confirmed(colleague_id)) = new_claim?.stage else return true
@@ -146,5 +163,12 @@ pub State is saved_state.Stored {
         (id, _, service) => service is not none or claims.count_under(id) == 0,
       )
     checks.guard_rule("every claim is for a service that's listed", have_services)
+
+    are_apart = time_off.all_changes(before.time_off, (key, _, entry) => {
+      span = entry?.span else return true
+      time_off.all().under(key.0).values().count(other => other.span.overlaps(span)) == 1
+    })
+
+    checks.guard_rule("one person's time off never overlaps", are_apart)
   }
 }

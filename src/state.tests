@@ -1,5 +1,6 @@
 // These tests break each rule on purpose. The mutations never do, so nothing else would notice if a
 // rule were weakened or removed.
+import ./time_off { march }
 
 // On the wiki, Bo has confirmed Ann, Cy is waiting and Di is learning.
 fn sample_state() -> State {
@@ -10,6 +11,7 @@ fn sample_state() -> State {
   set_claim(edit sample, "ann", :confirmed("bo"))
   set_claim(edit sample, "cy", :waiting)
   set_claim(edit sample, "di", :learning)
+  sample.time_off.insert(("ann", "trip"), TimeOff { span: march(8, 12) })
   sample
 }
 
@@ -78,4 +80,22 @@ test "every claim is for a service that's listed" {
   expect not is_allowed("maya", db => db.services.remove("wiki"))
   stray = Claim { evidence: "", stage: :waiting, since: Moment.epoch(), revision: "1" }
   expect not is_allowed("ann", db => db.claims.put(("missing", "ann"), stray))
+}
+
+test "nobody can enter, change or remove someone else's time off" {
+  user_id = each("ann", "bo", "maya")
+  key: (Text, Text) = ("ann", each("trip", "new"))
+  (is_owner, note) = (user_id == "ann", Private("ann", Note { text: "Lisbon" }))
+  expect is_allowed(user_id, db => db.time_off.put(key, TimeOff { span: march(15, 16) }))
+    == is_owner
+  expect is_allowed(user_id, db => db.notes.put(key, note)) == is_owner
+  expect is_allowed(user_id, db => db.time_off.remove(("ann", "trip"))) == is_owner
+}
+
+test "one person's time off never overlaps" {
+  expect not is_allowed("ann", db => db.time_off.put(("ann", "new"), TimeOff {
+    span: march(12, 13),
+  }))
+
+  expect is_allowed("bo", db => db.time_off.put(("bo", "new"), TimeOff { span: march(12, 13) }))
 }

@@ -1,20 +1,30 @@
 // The one query that most screens draw from.
 import unicode
-import server/backend { User }
+import server/backend { Now, User }
+import ../share/days
 import ../share/directory { Claim, ClaimAction, ClaimVersion, Directory, Member, Service }
 import ./access
 import ./account
 import ./state { State }
 
-export query overview(user: User, db: State) -> Directory {
-  Directory { my_id: user.id, members: members(db), services: services(db, user) }
+export query overview(user: User, db: State, now: Now) -> Directory {
+  Directory {
+    my_id: user.id,
+    known_from: days.earliest_today(now),
+    members: members(db, now),
+    services: services(db, user),
+  }
 }
 
-fn members(db: State) -> List<Member> {
+fn members(db: State, now: Moment) -> List<Member> {
   ids = db.people.all().keys().filter(id => db.is_on_team(id))
-  ids
-    .map(id => Member { id, name: account.name_of(db, id) })
-    .sorted_by(member => unicode.name_key(member.name))
+  listed = ids.map(id => Member {
+    id,
+    name: account.name_of(db, id),
+    time_off: access.shared_time_off(db, id, now).sorted_by(span => span.first),
+  })
+
+  listed.sorted_by(member => unicode.name_key(member.name))
 }
 
 fn services(db: State, user: User) -> List<Service> {

@@ -1,0 +1,75 @@
+// A person's own time off. Colleagues get its dates from team.stet, and never its note.
+import calls { Edit, Seen }
+import time
+import server/backend { Tx, User }
+import server/private_rows { Private }
+import ../share/days { Span }
+import ./access
+import ./state { Note, State, TimeOff }
+
+pub type NoteText = state.NoteText
+
+pub data Plan { span: Span, note: NoteText = "" }
+pub data Entry { key id: Text, plan: Plan }
+
+// A date that's further off than this is taken for a mistyped year.
+const two_years = 24h * 731
+
+export query mine(user: User, db: State) -> List<Entry> {
+  ids = db.time_off.all().under(user.id).map(row => row.key().1)
+  ids.map(id => own_entry(db, user, id)).sorted_by(entry => entry.plan.span.first)
+}
+
+export mutation add(user: User, edit db: State, edit tx: Tx, plan: Plan) {
+  check_not_over(plan.span, tx.now)
+  save(edit db, user, tx.new_id(), plan, tx.now)
+}
+
+export mutation update(
+  user: User,
+  edit db: State,
+  edit tx: Tx,
+  id: Text,
+  change: Edit<Plan>,
+) -> Plan {
+  saved = own_entry(db, user, id).plan
+  plan = change.over(saved)
+
+  // Someone who has come back early may move just their last day into the past.
+  if plan.span.first != saved.span.first { check_not_over(plan.span, tx.now) }
+  save(edit db, user, id, plan, tx.now)
+  plan
+}
+
+export mutation remove(user: User, edit db: State, seen: Seen<Entry>) {
+  id = seen.value.id
+  seen.check_unchanged(own_entry(db, user, id))
+  db.time_off.remove((user.id, id))
+  db.notes.remove((user.id, id))
+}
+
+fn own_entry(db: State, user: User, id: Str) -> Entry {
+  Entry {
+    id,
+    plan: Plan { span: access.own_time_off(db, user, id), note: access.own_note(db, user, id) },
+  }
+}
+
+fn check_not_over(span: Span, now: Moment) {
+  if span.last < days.earliest_today(now) { fail calls.invalid("Those days have already passed.") }
+}
+
+fn save(edit db: State, user: User, id: Str, plan: Plan, now: Moment) {
+  if plan.span.first < time.date(now - two_years) or plan.span.last > time.date(now + two_years) {
+    fail calls.invalid("Choose days within two years of today.")
+  }
+
+  for row in db.time_off.all().under(user.id) {
+    if row.key().1 != id and row.value().span.overlaps(plan.span) {
+      fail calls.invalid("You're already away on some of those days. Change that entry instead.")
+    }
+  }
+
+  db.time_off.put((user.id, id), TimeOff { span: plan.span })
+  db.notes.put((user.id, id), Private(user.id, Note { text: plan.note }))
+}
