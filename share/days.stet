@@ -13,3 +13,25 @@ pub fn Span.length(self) -> Int { Int(@last.day_number()) - Int(@first.day_numbe
 
 // Returns the date in the world's last time zone. Any day before it is over for everyone.
 pub fn earliest_today(now: Moment) -> Date { time.date(now - 12h) }
+
+pub fn later(day: Date, count: Int) -> Date {
+  day.plus_days(count) else panic("the calendar ends in the year 9999")
+}
+
+pub fn weeks_from(first: Date, weeks: Int) -> List<Date> {
+  first.through(later(first, weeks * 7 - 1))
+}
+
+// Joins days that follow one another. They have to be in order.
+pub fn runs(dates: [Date]) -> List<Span> {
+  var spans = List<Span>()
+  for day in dates {
+    if spans.last() is some(run) and run.last.plus_days(1) == day {
+      spans[spans.size - 1] = Span { first: run.first, last: day }
+    } else {
+      spans.push(Span { first: day, last: day })
+    }
+  }
+
+  spans
+}

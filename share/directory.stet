@@ -54,6 +54,10 @@ pub fn Service.claim_by(self, person_id: Str) -> Claim? {
   @claims.first_where(it => it.person_id == person_id)
 }
 
+pub fn Service.has_expert(self, person_id: Str) -> Bool {
+  @claims.any(it => it.person_id == person_id and it.stage is :confirmed)
+}
+
 // What a manager saw of a service when they chose to remove it.
 pub data ServiceVersion { id: Text, details: ServiceDetails, claims: List<ClaimVersion> }
 
@@ -62,6 +66,8 @@ pub fn Service.version(self) -> ServiceVersion {
 }
 
 pub data Member { key id: Text, name: Text, time_off: List<Span> }
+
+pub fn Member.is_away(self, day: Date) -> Bool { @time_off.any(span => span.has(day)) }
 
 // People who have left aren't in it. Members go by name, and services by importance and then name.
 // Time off that ended before `known_from` is left out.

@@ -1,12 +1,13 @@
 import server/access_test { Customer }
 import server/scenarios { TestClient, anonymous }
 import server/two_worlds
+import ../share/days { march }
 import ./account { joined, signed_in }
 import ./claims { make_expert, own_claim }
 import ./main { play }
 import ./people { invited }
 import ./services { add_service }
-import ./time_off { Plan, book, march }
+import ./time_off { Plan, book }
 
 // This finds each export by itself, and fails if a user can see or change what's another's, or use
 // what's only for managers. What the team is meant to share is listed here.

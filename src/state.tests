@@ -1,6 +1,6 @@
 // These tests break each rule on purpose. The mutations never do, so nothing else would notice if a
 // rule were weakened or removed.
-import ./time_off { march }
+import ../share/days { march }
 
 // On the wiki, Bo has confirmed Ann, Cy is waiting and Di is learning.
 fn sample_state() -> State {

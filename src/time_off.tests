@@ -1,17 +1,11 @@
 import tasks
 import server/scenarios { TestClient, wait }
+import ../share/days { march }
 import ./account { joined, signed_in }
 import ./main { play }
 import ./team
 
 with scenarios
-
-// A scene starts on Monday, March 1, 2027. The days count from there, so 0 is February 28.
-pub fn march(first: Int, last: Int) -> Span {
-  Span { first: day_of_march(first), last: day_of_march(last) }
-}
-
-fn day_of_march(day: Int) -> time.Date { time.Date.of(2027, 3, 1)?.plus_days(day - 1) else never }
 
 pub fn book(person: TestClient, span: Span, note: NoteText = "") {
   person.send(Server.time_off.add(Plan { span, note }))

@@ -1,0 +1,58 @@
+// Who could repair each service on each day. Every figure that the page shows starts here.
+import time { Date }
+import ./days { Span }
+import ./directory { Directory, Member, Service }
+
+pub type Level = nobody | one | several
+
+// `count` is how many people could repair a service on that day.
+pub data Cover { key day: Date, count: Size }
+
+pub fn Cover.level(self) -> Level {
+  match @count {
+    0 => :nobody
+    1 => :one
+    else => :several
+  }
+}
+
+// One row of the grid. `experts` are the people on the team whose claims are confirmed.
+pub data Outlook { service: Service, experts: List<Member>, covers: List<Cover> }
+
+// This is the brief's rule, written without the code's helpers so that it can't share their
+// mistakes.
+spec fn could_repair(member: Member, service: Service, day: Date) -> Bool {
+  (any made in service.claims { made.person_id == member.id and made.stage == :confirmed })
+    and (every span in member.time_off { day < span.first or span.last < day })
+}
+
+pub fn outlook(team: Directory, service: Service, dates: [Date]) -> Outlook {
+  claim result.covers.size == dates.size
+  claim every i in 0..dates.size {
+    result.covers[i].day == dates[i]
+      and result.covers[i].count
+        == team.members.count(member => could_repair(member, service, dates[i]))
+  }
+
+  // Nobody is told that a service is safe when all who know it are away, or none is confirmed.
+  claim every cover in result.covers {
+    if cover.level() is not :nobody {
+      any member in team.members { could_repair(member, service, cover.day) }
+    }
+  }
+
+  experts = team.members.filter(member => service.has_expert(member.id))
+  covers = dates.map(day => Cover { day, count: experts.count(expert => not expert.is_away(day)) })
+  Outlook { service, experts, covers }
+}
+
+pub fn outlooks(team: Directory, dates: [Date]) -> List<Outlook> {
+  team.services.map(service => outlook(team, service, dates))
+}
+
+pub fn Outlook.days_with(self, level: Level) -> List<Date> {
+  @covers.filter(cover => cover.level() == level).map(cover => cover.day)
+}
+
+// Returns the runs of days on which nobody could repair it.
+pub fn Outlook.gaps(self) -> List<Span> { days.runs(@days_with(:nobody)) }
