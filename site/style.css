@@ -44,3 +44,11 @@ nav .count {
   line-height: 1.15rem;
   text-align: center;
 }
+
+main > hgroup { margin-block-end: 1rem }
+.list > li { align-items: center }
+.titled a { color: inherit; text-decoration-color: var(--border) }
+.titled .badge { margin-inline-start: 0.2rem }
+
+.period { gap: 0.75rem 1.5rem }
+.period > :first-child { margin-inline-end: auto }

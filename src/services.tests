@@ -17,7 +17,7 @@ pub fn add_service(
 
 test "a manager lists services, which show by importance and then by name" with test_tabs {
   play(() => {
-    tab = signed_in("admin").open_tab("/")
+    tab = signed_in("admin").open_tab("/services")
     expect tab.is_visible("No services yet. A manager lists them here.")
     for (name, importance) in [
       ("Wiki", "standard"), ("api", "standard"), ("Payments", "critical"),
@@ -36,7 +36,7 @@ test "a name that's taken, or a link that isn't one, is explained" with test_tab
   play(() => {
     admin = signed_in("admin")
     _ = add_service(admin, "Payments")
-    tab = admin.open_tab("/")
+    tab = admin.open_tab("/services")
     tab.click("Add a service")
     tab.type("Name", " PAYMENTS ")
     tab.click("Add")
@@ -50,7 +50,7 @@ test "a name that's taken, or a link that isn't one, is explained" with test_tab
 test "an engineer can't add a service, and a visitor can't see any" with test_tabs {
   play(() => {
     ann = joined("ann")
-    expect not ann.open_tab("/").is_visible("Add a service")
+    expect not ann.open_tab("/services").is_visible("Add a service")
     expect add_service(ann, "Wiki") fails e and e.message == "Only a manager can add a service."
     expect anonymous().send(Server.team.overview()) fails e and e.kind is :signed_out
   })
@@ -72,7 +72,7 @@ test "a manager edits a service, and then removes it with its claims" with test_
   play(() => {
     admin = signed_in("admin")
     make_expert(joined("ann"), add_service(admin, "Wiki"), admin)
-    tab = admin.open_tab("/")
+    tab = admin.open_tab("/services")
     tab.click("Wiki")
     tab.click("Edit")
     tab.type("What it does", "Holds the handbook")

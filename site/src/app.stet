@@ -5,6 +5,7 @@ import site
 import ./layout { Layout }
 import ./account_screen
 import ./claims_screen
+import ./coverage_screen
 import ./people_screen
 import ./reset_screens
 import ./service_screen

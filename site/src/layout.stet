@@ -4,6 +4,7 @@ import icons { Icon }
 import router
 import widgets/dialog
 import widgets/toasts
+import widgets/tooltips
 import ../../src/account
 import ../../src/team
 import ./sign_in { SignInAgain }
@@ -35,7 +36,8 @@ pub view Shell(children: view()) in Layout {
     <header>
       <a class="brand" href="/"><Icon name={icons.life_buoy}/>"Who Else Knows This"</a>
       <nav>
-        <NavLink section=""><Icon name={icons.server}/>"Services"</NavLink>
+        <NavLink section=""><Icon name={icons.grid_3x3}/>"Coverage"</NavLink>
+        <NavLink section="services"><Icon name={icons.server}/>"Services"</NavLink>
         <NavLink section="claims">
           <Icon name={icons.badge_check}/>
           "Claims"
@@ -53,6 +55,7 @@ pub view Shell(children: view()) in Layout {
   </div>
   <dialog.ConfirmDialog/>
   <toasts.ToastList/>
+  <tooltips.Tooltips/>
 }
 
 view NavLink(section: Str, children: view()) {

@@ -3,14 +3,18 @@ import calls
 import icons { Icon }
 import router
 import widgets/dialog
-import ../../share/directory { Service }
+import ../../share/coverage
+import ../../share/days
+import ../../share/directory { Directory, Service }
 import ../../src/account
 import ../../src/services
 import ../../src/team
 import ./badges { ImportanceBadge, StageBadge }
 import ./claim_views { ClaimRow, VolunteerButtons }
+import ./grid { Grid, Legend }
 import ./layout { Shell }
 import ./service_forms { EditServiceDialog }
+import ./today
 
 view ServiceScreen(id: Text) at "/services/{id}" in Shell {
   live overview = await Server.team.overview()
@@ -19,10 +23,11 @@ view ServiceScreen(id: Text) at "/services/{id}" in Shell {
   if @overview.services.first_where(it => it.id == id) is some(service) {
     <title>{service.details.name}</title>
     <ServiceHeader service={service} is_manager={@is_manager}/>
+    <ComingWeeks overview={@overview} service={service}/>
     <WhoKnowsIt service={service} my_id={@overview.my_id}/>
   } else {
     <h1>"That service isn't listed"</h1>
-    <p>"It may have been removed. " <a href="/">"See all services"</a></p>
+    <p>"It may have been removed. " <a href="/services">"See all services"</a></p>
   }
 }
 
@@ -42,7 +47,7 @@ view ServiceHeader(service: Service, is_manager: Bool) {
       is_destructive: true,
     ) {
       await Server.services.remove(@decision.seen)
-      router.push("/")
+      router.push("/services")
     }
   }
 
@@ -64,6 +69,17 @@ view ServiceHeader(service: Service, is_manager: Bool) {
   if @is_editing {
     <EditServiceDialog key={service.id} service={service} on.close={@is_editing = false}/>
   }
+}
+
+view ComingWeeks(overview: Directory, service: Service) {
+  live date = today.date(overview)
+  live dates = days.weeks_from(@date, 4)
+  live row = coverage.outlook(overview, service, @dates)
+
+  <section>
+    <header><h2>"The next four weeks"</h2><Legend/></header>
+    <Grid rows={[@row]} dates={@dates} people={@row.experts} today={@date}/>
+  </section>
 }
 
 view WhoKnowsIt(service: Service, my_id: Str) {

@@ -22,7 +22,7 @@ fn Listing.new(service: Service) -> Listing {
   }
 }
 
-view ServicesScreen() at "/" in Shell {
+view ServicesScreen() at "/services" in Shell {
   live overview = await Server.team.overview()
   live is_manager = await Server.account.is_manager()
   live columns = [

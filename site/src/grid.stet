@@ -1,0 +1,141 @@
+// The grid of services and days, with a bar under it for each person who is away.
+import locale
+import time { Date }
+import unicode
+import extra/data_table/cells { Cell }
+import ../../share/coverage { Cover, Outlook }
+import ../../share/directory { Member }
+import ./badges { ImportanceBadge }
+import ./day_dialog { DayDialog }
+import ./words
+
+pub view Grid(rows: List<Outlook>, dates: List<Date>, people: List<Member>, today: Date) {
+  var opened: (Text, Date)? = none  // a service's id, and a day
+  var focused = Cell { line: 0, column: 0 }
+  live last = Cell { line: max(rows.size, 1) - 1, column: max(dates.size, 1) - 1 }
+
+  // Tab stops at just this cell, and the arrow keys reach the rest.
+  live cursor = Cell {
+    line: min(@focused.line, @last.line),
+    column: min(@focused.column, @last.column),
+  }
+
+  fn move_cursor(key: KeyEvent) {
+    move = cells.move_for(key.key, false, false) else return
+    key.prevent_default()
+    target = @cursor.after(move, @last, 10)
+    Window.focus("cell-{target.line}-{target.column}")
+  }
+
+  <div class="grid-scroller">
+    <table class="cover-grid" aria-label="People who could repair each service, by day">
+      <DayHeadings dates={dates} today={today}/>
+      <tbody>
+        for line, row in rows key row.service.id {
+          <tr>
+            <th scope="row">
+              <a href="/services/{row.service.id}">{row.service.details.name}</a>
+              <ImportanceBadge importance={row.service.details.importance}/>
+            </th>
+            for column, cover in row.covers {
+              <td class.monday={cover.day.weekday() == 1}>
+                <CoverButton
+                  row={row}
+                  cover={cover}
+                  id="cell-{line}-{column}"
+                  tabindex={if @cursor == (Cell { line, column }) { 0 } else { -1 }}
+                  on.focus={@focused = Cell { line, column }}
+                  on.keydown={move_cursor(event)}
+                  on.click={@opened = (row.service.id, cover.day)}
+                />
+              </td>
+            }
+          </tr>
+        }
+      </tbody>
+      <AwayRows dates={dates} people={people}/>
+    </table>
+  </div>
+  if @opened is some((id, day)) and rows.first_where(it => it.service.id == id) is some(row) {
+    <DayDialog row={row} day={day} on.close={@opened = none}/>
+  }
+}
+
+view DayHeadings(dates: List<Date>, today: Date) {
+  <thead>
+    <tr>
+      <td></td>
+      for i, day in dates key day {
+        <th
+          scope="col"
+          aria-label={locale.date(day, :full)}
+          aria-current={if day == today { "date" }}
+          class.monday={day.weekday() == 1}
+          class.weekend={day.weekday() >= 6}
+        >
+          if i == 0 or day.day == 1 {
+            <span class="month">{locale.date(day, :short_month)}</span>
+          }
+          <small>{initials(locale.date(day, :weekday))}</small>
+          <b>"{day.day}"</b>
+        </th>
+      }
+    </tr>
+  </thead>
+}
+
+view CoverButton(row: Outlook, cover: Cover, ...button) {
+  live present = row.experts.filter(expert => not expert.is_away(cover.day))
+  live who = match cover.level() {
+    :nobody => "nobody"
+    :one => "only {words.names(@present)}"
+    :several => words.names(@present)
+  }
+  live label = "{row.service.details.name} on {words.day(cover.day)}: {@who}"
+
+  <button class="plain cover {cover.level().name}" aria-label={@label} data-tip={@label} ...>
+    if @present is [only] { "{initials(only.name)}" } else { "{cover.count}" }
+  </button>
+}
+
+fn initials(name: Str) -> Text {
+  var letters = ""
+  for word in name.words() {
+    for letter in word.chars {
+      if letters.char_count() < 2 { letters.push_char(letter) }
+      break
+    }
+  }
+
+  unicode.upper(letters)
+}
+
+view AwayRows(dates: List<Date>, people: List<Member>) {
+  live absent = people.filter(person => dates.any(day => person.is_away(day)))
+
+  if not @absent.is_empty() {
+    <tbody class="absences">
+      <tr><th scope="rowgroup">"Who's away"</th></tr>
+      for person in @absent {
+        <tr>
+          <th scope="row">{person.name}</th>
+          for day in dates key day {
+            <td class.monday={day.weekday() == 1} class.away={person.is_away(day)}>
+              if person.is_away(day) {
+                <span role="img" aria-label="{person.name} is away on {words.day(day)}"></span>
+              }
+            </td>
+          }
+        </tr>
+      }
+    </tbody>
+  }
+}
+
+pub view Legend() {
+  <ul class="legend">
+    <li><span class="swatch nobody"></span>"Nobody"</li>
+    <li><span class="swatch one"></span>"One person"</li>
+    <li><span class="swatch several"></span>"Two or more"</li>
+  </ul>
+}

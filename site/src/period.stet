@@ -1,0 +1,51 @@
+// Which weeks a grid shows, and the buttons that choose them.
+import icons { Icon }
+import locale
+import time { Date }
+import ../../share/days
+import ./grid { Legend }
+import ./words
+
+// Both come from the address, which anyone can type. Time off is at most two years ahead.
+const max_weeks_ahead = 104
+pub type Weeks = Int where 1 <= it <= 12
+pub type WeeksAhead = Int where 0 <= it <= max_weeks_ahead
+
+pub fn dates(today: Date, weeks: Weeks, ahead: WeeksAhead) -> List<Date> {
+  days.weeks_from(days.later(today, Int(ahead) * 7), weeks)
+}
+
+pub view PeriodBar(edit weeks: Weeks, edit ahead: WeeksAhead, shown: List<Date>) {
+  <div class="row period">
+    <div class="row">
+      <button
+        class="icon small"
+        aria-label="Earlier weeks"
+        disabled={@ahead == 0}
+        on.click={@ahead = max(0, @ahead - @weeks)}
+      >
+        <Icon name={icons.chevron_left}/>
+      </button>
+      <button
+        class="icon small"
+        aria-label="Later weeks"
+        disabled={@ahead == max_weeks_ahead}
+        on.click={@ahead = min(max_weeks_ahead, @ahead + @weeks)}
+      >
+        <Icon name={icons.chevron_right}/>
+      </button>
+      if shown.first() is some(first) and shown.last() is some(last) {
+        <h2>"{words.day(first)} – {locale.date(last)}"</h2>
+      }
+      if @ahead > 0 {
+        <button class="ghost small" on.click={@ahead = 0}>"Today"</button>
+      }
+    </div>
+    <Legend/>
+    <div class="segmented" role="group" aria-label="Weeks to show">
+      for choice in [2, 4, 6] {
+        <button aria-pressed={@weeks == choice} on.click={@weeks = choice}>"{choice} weeks"</button>
+      }
+    </div>
+  </div>
+}
