@@ -54,5 +54,15 @@ pub fn Outlook.days_with(self, level: Level) -> List<Date> {
   @covers.filter(cover => cover.level() == level).map(cover => cover.day)
 }
 
+pub fn Outlook.has_gap(self) -> Bool { @covers.any(cover => cover.level() is :nobody) }
+
 // Returns the runs of days on which nobody could repair it.
 pub fn Outlook.gaps(self) -> List<Span> { days.runs(@days_with(:nobody)) }
+
+// Returns the person's own services that would have a gap if they were away on these days.
+pub fn left_uncovered(team: Directory, person_id: Str, dates: [Date]) -> List<Outlook> {
+  others = team.members.filter(member => member.id != person_id)
+  theirs = team.services.filter(service => service.has_expert(person_id))
+  rows = outlooks(Directory { ..team, members: others, services: theirs }, dates)
+  rows.filter(row => row.has_gap())
+}

@@ -1,6 +1,9 @@
 // Runs of whole days.
 import time { Date }
 
+// Time off that's over two years away is taken for a mistyped year.
+pub const max_days_ahead = 731
+
 // It includes both of its ends.
 pub data Span { first: Date, last: Date }
   where first <= last, "The last day can't be before the first."
@@ -10,6 +13,11 @@ pub fn Span.has(self, day: Date) -> Bool { @first <= day <= @last }
 pub fn Span.overlaps(self, other: Span) -> Bool { @first <= other.last and other.first <= @last }
 
 pub fn Span.length(self) -> Int { Int(@last.day_number()) - Int(@first.day_number()) + 1 }
+
+// Returns its days from `today` on, as far ahead as time off can go.
+pub fn Span.days_from(self, today: Date) -> List<Date> {
+  max(@first, today).through(min(@last, later(today, max_days_ahead)))
+}
 
 // Returns the date in the world's last time zone. Any day before it is over for everyone.
 pub fn earliest_today(now: Moment) -> Date { time.date(now - 12h) }

@@ -69,6 +69,10 @@ pub data Member { key id: Text, name: Text, time_off: List<Span> }
 
 pub fn Member.is_away(self, day: Date) -> Bool { @time_off.any(span => span.has(day)) }
 
+pub fn Member.time_off_from(self, day: Date) -> List<Span> {
+  @time_off.filter(span => span.last >= day)
+}
+
 // People who have left aren't in it. Members go by name, and services by importance and then name.
 // Time off that ended before `known_from` is left out.
 pub data Directory { my_id: Text, known_from: Date, members: List<Member>, services: List<Service> }

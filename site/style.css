@@ -17,6 +17,7 @@ fieldset[name=code] { display: contents }
 .titled { display: grid; min-width: 0; overflow-wrap: anywhere }
 .titled > :first-child { font-weight: 600 }
 .titled small { color: var(--muted-foreground); font-weight: 400 }
+.titled small.danger { color: var(--destructive) }
 
 .side-by-side {
   display: grid;
@@ -52,3 +53,5 @@ main > hgroup { margin-block-end: 1rem }
 
 .period { gap: 0.75rem 1.5rem }
 .period > :first-child { margin-inline-end: auto }
+
+.consequences { margin: 0.25rem 0 0; padding-inline-start: 1.1rem }

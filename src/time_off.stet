@@ -12,8 +12,7 @@ pub type NoteText = state.NoteText
 pub data Plan { span: Span, note: NoteText = "" }
 pub data Entry { key id: Text, plan: Plan }
 
-// A date that's further off than this is taken for a mistyped year.
-const two_years = 24h * 731
+const two_years = 24h * days.max_days_ahead
 
 export query mine(user: User, db: State) -> List<Entry> {
   ids = db.time_off.all().under(user.id).map(row => row.key().1)

@@ -11,6 +11,7 @@ import ./reset_screens
 import ./service_screen
 import ./services_screen
 import ./sign_in { SignInForm }
+import ./time_off_screen
 
 // The page's settings, which an ordinary app leaves as they are.
 const config = site.Config {}

@@ -43,6 +43,7 @@ pub view Shell(children: view()) in Layout {
           "Claims"
           if @to_confirm > 0 { <span class="count">{@to_confirm}</span> }
         </NavLink>
+        <NavLink section="time-off"><Icon name={icons.tree_palm}/>"Time off"</NavLink>
       </nav>
       <div class="row">
         <a class="account" href="/account" aria-label="Your account"><Avatar name={@name}/></a>

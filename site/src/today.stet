@@ -19,6 +19,4 @@ fn read_clock() -> Date {
 
 // A device whose clock is behind would show days whose time off wasn't sent, as if they were
 // covered.
-pub fn date(team: Directory) -> Date {
-  if @device_date < team.known_from { team.known_from } else { @device_date }
-}
+pub fn date(team: Directory) -> Date { max(@device_date, team.known_from) }

@@ -10,4 +10,12 @@ pub fn span(run: Span) -> Text {
   if run.first == run.last { day(run.first) } else { "{day(run.first)} – {day(run.last)}" }
 }
 
+pub fn spans(runs: [Span]) -> Text { locale.list(runs.map(run => span(run))) }
+
+// Adds its length, and its year if that isn't this one.
+pub fn span_in_full(run: Span, today: Date) -> Text {
+  year = if run.last.year == today.year { "" } else { ", {run.last.year}" }
+  "{span(run)}{year} · {run.length().with_noun("day", "days")}"
+}
+
 pub fn names(people: [Member]) -> Text { locale.list(people.map(person => person.name)) }

@@ -1,0 +1,79 @@
+// The expected figures are worked out by hand, from the table in sample_team.tests.
+import test_tabs { BrowserTab, css }
+import server/scenarios { wait }
+import ./account { joined }
+import ./main { play }
+import ./sample_team { sample_team }
+
+with scenarios, test_tabs
+
+fn type_days(tab: BrowserTab, first: Str, last: Str) {
+  tab.type("First day away", first)
+  tab.type("Last day away", last)
+}
+
+test "someone is told what their time off would leave uncovered, and can still take it" {
+  play(() => {
+    tab = sample_team().cy.open_tab("/time-off")
+    type_days(tab, "2027-03-04", "2027-03-06")
+    expect tab.texts(css(".consequences li")) == ["Search on Mar 5", "Wiki on Mar 4 – Mar 6"]
+    tab.click("Add time off")
+    expect tab.texts(css("#mine .titled > *")) == [
+      "Feb 27 – Mar 2 · 4 days",
+      "Leaves a gap in Wiki",
+      "Mar 4 – Mar 6 · 3 days",
+      "Leaves a gap in Search and Wiki",
+    ]
+  })
+}
+
+test "someone shortens their time off to close a gap, and then removes it" {
+  play(() => {
+    tab = sample_team().ann.open_tab("/time-off")
+    expect tab.texts(css("#mine li small")) == ["Lisbon", "Leaves a gap in Payments"]
+    tab.click("Change Mar 3 – Mar 5")
+    tab.type("Last day away", "2027-03-04")
+    expect tab.is_visible("No service depends on you alone on those days.")
+    tab.click("Save")
+    expect tab.texts(css("#mine li small")) == ["Lisbon"]
+    tab.click("Remove Mar 3 – Mar 4")
+    tab.click("Remove it")
+    expect tab.texts(css("#mine .titled > *")) == ["Mar 30 – Apr 2 · 4 days"]
+  })
+}
+
+test "colleagues' time off is listed by date, without their notes" {
+  play(() => {
+    tab = sample_team().bo.open_tab("/time-off")
+    expect tab.texts(css("#colleagues .titled > *")) == [
+      "Cy Away now", "Feb 27 – Mar 2 · 4 days", "Leaves a gap in Wiki",
+      "Ann", "Mar 3 – Mar 5 · 3 days", "Leaves a gap in Payments",
+      "Ann", "Mar 30 – Apr 2 · 4 days",
+    ]
+  })
+}
+
+test "days that are backward or past are explained, and what was typed stays" {
+  play(() => {
+    tab = joined("Ann").open_tab("/time-off")
+    type_days(tab, "2027-03-09", "2027-03-08")
+    tab.click("Add time off")
+    expect tab.has_text(css("form"), "The last day can't be before the first.")
+    type_days(tab, "2027-02-08", "2027-02-09")
+    tab.click("Add time off")
+    expect tab.is_visible("Those days have already passed.")
+    expect tab.value("First day away") == "2027-02-08"
+  })
+}
+
+test "time off is added once, even if the reply is lost" {
+  play(() => {
+    tab = joined("Ann").open_tab("/time-off")
+    type_days(tab, "2028-01-03", "2028-01-03")
+    tab.set_network(:lost_reply(1))
+    tab.click("Add time off")
+    wait(45s)
+    expect tab.texts(css("#mine .titled > *")) == ["Jan 3, 2028 · 1 day"]
+    expect tab.value("First day away") == ""
+  })
+}
