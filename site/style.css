@@ -55,3 +55,14 @@ main > hgroup { margin-block-end: 1rem }
 .period > :first-child { margin-inline-end: auto }
 
 .consequences { margin: 0.25rem 0 0; padding-inline-start: 1.1rem }
+
+.weeks { margin-block: 1rem }
+
+.ranking { counter-reset: rank }
+.ranking > li::before {
+  counter-increment: rank;
+  content: counter(rank);
+  width: 1.25rem;
+  color: var(--muted-foreground);
+  font-weight: 600;
+}

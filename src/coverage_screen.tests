@@ -5,7 +5,7 @@ import ./account { sign_in_by_form, signed_in }
 import ./claims { own_claim }
 import ./main { play }
 import ./people
-import ./sample_team { grid_of, sample_team }
+import ./sample_team { grid_of, ranking_of, sample_team }
 
 with scenarios, test_tabs
 
@@ -18,6 +18,35 @@ test "the grid marks each day that has one capable person or none" {
     expect tab.texts(css(".cover.one")).join("") == "BBAAAA{"C".repeat(13)}"
     expect tab.texts(css(".absences th[scope=row]")) == ["Ann", "Bo", "Cy"]
     expect tab.count(css(".away")) == 3 + 5 + 2
+  })
+}
+
+test "the figures, the gaps and the ranking sum up the grid" {
+  play(() => {
+    tab = sample_team().bo.open_tab("/?weeks=2")
+    expect tab.texts(css(".stats dt, .stats dd")) == [
+      "Services with a gap",
+      "3",
+      "Uncovered service-days",
+      "17",
+      "Known by one person",
+      "1",
+      "Known by nobody",
+      "1",
+    ]
+    expect tab.texts(css("#gaps a, #gaps small, #gaps .danger"))
+        .chunks(3)
+        .map(row => row.join(" | "))
+      == [
+        "Wiki | Cy will be away | Mar 1 – Mar 2",
+        "Fax | Nobody has a confirmed claim | Mar 1 – Mar 14",
+        "Payments | Ann and Bo will be away | Mar 5",
+      ]
+    expect ranking_of(tab) == [
+      "Fax | Nobody is learning it yet | No expert",
+      "Wiki | Learning it: Bo | Only Cy",
+      "Payments | Waiting to be confirmed: Cy | 2 experts, away together",
+    ]
   })
 }
 

@@ -6,6 +6,7 @@ import ../../src/team
 import ./grid { Grid }
 import ./layout { Shell }
 import ./period { PeriodBar, Weeks, WeeksAhead }
+import ./summaries { Figures, Gaps, Needs }
 import ./today
 
 view CoverageScreen(edit weeks: Weeks = 4, edit ahead: WeeksAhead = 0) at "/" in Shell {
@@ -20,10 +21,12 @@ view CoverageScreen(edit weeks: Weeks = 4, edit ahead: WeeksAhead = 0) at "/" in
   if @rows.is_empty() {
     <GettingStarted is_manager={@is_manager}/>
   } else {
-    <div class="stack">
+    <Figures rows={@rows}/>
+    <div class="stack weeks">
       <PeriodBar weeks={edit @weeks} ahead={edit @ahead} shown={@dates}/>
       <Grid rows={@rows} dates={@dates} people={@overview.members} today={@date}/>
     </div>
+    <div class="halves"><Gaps rows={@rows}/><Needs rows={@rows}/></div>
   }
 }
 

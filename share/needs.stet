@@ -1,0 +1,36 @@
+// Sums up a grid, and says which services most need another expert.
+import ./coverage { Outlook }
+
+// Those with the fewest experts come first, then the most important, then the longest uncovered.
+pub fn ranked(rows: [Outlook]) -> List<Outlook> {
+  claim is_permutation(
+    result,
+    rows.filter(row => row.experts.size < 2 or row.covers.any(cover => cover.count == 0)),
+  )
+  claim every i in 1..result.size { result[i - 1].experts.size <= result[i].experts.size }
+
+  needy = rows.filter(row => row.experts.size <= 1 or row.has_gap())
+  needy.sorted_by(
+    row => (
+      row.experts.size,
+      Int(row.service.details.importance),
+      -Int(row.days_with(:nobody).size),
+    )
+  )
+}
+
+pub table Figure  | label: Str {
+  with_gap        | "Services with a gap"
+  uncovered_days  | "Uncovered service-days"
+  known_by_one    | "Known by one person"
+  known_by_nobody | "Known by nobody"
+}
+
+pub fn Figure.in_grid(self, rows: [Outlook]) -> Int {
+  match self {
+    :with_gap => rows.count(row => row.has_gap())
+    :uncovered_days => rows.flat_map(row => row.days_with(:nobody)).size
+    :known_by_one => rows.count(row => row.experts.size == 1)
+    :known_by_nobody => rows.count(row => row.experts.is_empty())
+  }
+}

@@ -1,0 +1,87 @@
+// What a grid comes to, in figures and in words.
+import locale
+import ../../share/coverage { Outlook }
+import ../../share/directory { Service, Stage }
+import ../../share/needs { Figure }
+import ./badges { ImportanceBadge }
+import ./words
+
+pub view Figures(rows: List<Outlook>) {
+  <dl class="stats">
+    for figure in Figure.all {
+      <div><dt>{figure.label}</dt><dd>"{figure.in_grid(rows)}"</dd></div>
+    }
+  </dl>
+}
+
+pub view Gaps(rows: List<Outlook>) {
+  live gaps = rows.flat_map(row => row.gaps().map(span => (span, copy row)))
+
+  <section id="gaps">
+    <h2>"Gaps in these weeks"</h2>
+    if @gaps.is_empty() {
+      <p class="empty">"Every service has someone on every day."</p>
+    }
+    <ul class="list">
+      for (span, row) in @gaps.sorted_by(gap => gap.0.first) key (row.service.id, span.first) {
+        <li>
+          <div class="titled">
+            <ServiceLink service={row.service}/>
+            <small>
+              if row.experts.is_empty() {
+                "Nobody has a confirmed claim"
+              } else {
+                "{words.names(row.experts)} will be away"
+              }
+            </small>
+          </div>
+          <span class="badge danger">{words.span(span)}</span>
+        </li>
+      }
+    </ul>
+  </section>
+}
+
+pub view Needs(rows: List<Outlook>) {
+  live ranked = needs.ranked(rows)
+
+  <section id="needs">
+    <h2>"Most in need of another expert"</h2>
+    if @ranked.is_empty() {
+      <p class="empty">"Every service has at least two experts, and no gaps."</p>
+    }
+    <ol class="list ranking">
+      for row in @ranked key row.service.id {
+        <li>
+          <div class="titled">
+            <ServiceLink service={row.service}/><small>{next_step(row.service)}</small>
+          </div>
+          match row.experts {
+            [] => <span class="badge danger">"No expert"</span>
+            [only] => <span class="badge warning">"Only {only.name}"</span>
+            else => <span class="badge">"{row.experts.size} experts, away together"</span>
+          }
+        </li>
+      }
+    </ol>
+  </section>
+}
+
+// Names whoever is closest to becoming its next expert.
+fn next_step(service: Service) -> Text {
+  if names_at(service, :waiting) is some(names) { return "Waiting to be confirmed: {names}" }
+  if names_at(service, :learning) is some(names) { return "Learning it: {names}" }
+  "Nobody is learning it yet"
+}
+
+fn names_at(service: Service, stage: Stage) -> Text? {
+  names = service.claims.filter(it => it.stage == stage).map(it => it.name)
+  if names.is_empty() { none } else { locale.list(names) }
+}
+
+view ServiceLink(service: Service) {
+  <span>
+    <a href="/services/{service.id}">{service.details.name}</a> " "
+    <ImportanceBadge importance={service.details.importance}/>
+  </span>
+}
