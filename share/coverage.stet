@@ -46,6 +46,18 @@ pub fn outlook(team: Directory, service: Service, dates: [Date]) -> Outlook {
   Outlook { service, experts, covers }
 }
 
+// A preview counts exactly the people who stay, so a departure never makes a day look safer.
+pub proof fn preview_counts_those_who_stay(team: Directory, leaving: [Text], i: Size, day: Date) {
+  require i < team.services.size
+
+  spec imagined = team.without(leaving)
+  spec count = outlook(imagined, imagined.services[i], [day]).covers[0].count
+  claim count == team.members.count(
+    member => not leaving.has(member.id) and could_repair(member, team.services[i], day)
+  )
+  claim count <= outlook(team, team.services[i], [day]).covers[0].count
+}
+
 pub fn outlooks(team: Directory, dates: [Date]) -> List<Outlook> {
   team.services.map(service => outlook(team, service, dates))
 }

@@ -80,3 +80,14 @@ pub data Directory { my_id: Text, known_from: Date, members: List<Member>, servi
 pub fn Directory.count_to_confirm(self) -> Int {
   @services.flat_map(service => service.claims).count(it => it.allowed.has(:confirm))
 }
+
+// Returns the team as it would be if these people had left.
+pub fn Directory.without(self, leaving: [Text]) -> Directory {
+  members = @members.filter(member => not leaving.has(member.id))
+  services = @services.map(service => Service {
+    ..service,
+    claims: service.claims.filter(it => not leaving.has(it.person_id)),
+  })
+
+  Directory { ..self, members, services }
+}

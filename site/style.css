@@ -66,3 +66,20 @@ main > hgroup { margin-block-end: 1rem }
   color: var(--muted-foreground);
   font-weight: 600;
 }
+
+/* The dashed edge says that none of this is real. */
+.preview { padding: 1rem; border: 1.5px dashed var(--ring); border-radius: 0.75rem; background: var(--selected) }
+.preview p { font-size: 0.875rem }
+.preview p svg { display: inline; vertical-align: -0.2em }
+.name-chip {
+  display: flex;
+  align-items: center;
+  gap: 0.5rem;
+  padding: 0.35rem 0.8rem 0.35rem 0.65rem;
+  border: 1px solid var(--border);
+  border-radius: 2rem;
+  background: var(--background);
+  cursor: pointer;
+}
+.name-chip input { margin: 0 }
+.name-chip:has(:checked) { border-color: var(--ring); color: var(--primary-text) }

@@ -68,7 +68,10 @@ fn set_up_users(name: Str) -> Customer {
   Customer {
     people: [user],
     staff: [copy admin, copy manager],  // They may see every user's data.
-    staff_only: ["/_calls/people/*", "/_calls/services/*", "/_calls/claims/send_back"],
+    staff_only: [
+      "/_calls/people/*", "/_calls/services/*", "/_calls/claims/send_back",
+      "/_calls/team/for_preview",
+    ],
     refused: [(signed_out, "/_calls/account/my_name"), (manager, only_for_admins)],
     leavers: [(leaver, admin.new_call(Server.people.set_has_left(leaver_id, true)))],
   }

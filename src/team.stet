@@ -1,4 +1,4 @@
-// The one query that most screens draw from.
+// The directory that most screens draw from.
 import unicode
 import server/backend { Now, User }
 import ../share/days
@@ -14,6 +14,12 @@ export query overview(user: User, db: State, now: Now) -> Directory {
     members: members(db, now),
     services: services(db, user),
   }
+}
+
+// The page works a preview out from this, so the server never learns whose departure it's about.
+export query for_preview(user: User, db: State, now: Now) -> Directory {
+  access.check_manager(user, "preview a departure")
+  overview(user, db, now)
 }
 
 fn members(db: State, now: Moment) -> List<Member> {

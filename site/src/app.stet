@@ -7,6 +7,7 @@ import ./account_screen
 import ./claims_screen
 import ./coverage_screen
 import ./people_screen
+import ./preview_screen
 import ./reset_screens
 import ./service_screen
 import ./services_screen

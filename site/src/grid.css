@@ -45,6 +45,7 @@ thead th[aria-current] b { background: var(--primary); color: var(--primary-fore
   print-color-adjust: exact;
 }
 .cover:hover { filter: brightness(0.93) }
+.worse { box-shadow: inset 0 0 0 2px var(--foreground) }
 .nobody { background: var(--destructive-fill); color: var(--destructive-foreground) }
 .one { background: rgb(250 190 40 / 45%); color: var(--foreground) }
 .several { background: var(--success-soft); color: var(--success) }

@@ -9,7 +9,15 @@ import ./badges { ImportanceBadge }
 import ./day_dialog { DayDialog }
 import ./words
 
-pub view Grid(rows: List<Outlook>, dates: List<Date>, people: List<Member>, today: Date) {
+// In a preview, `actual` is the real grid, and the days that are marked worse than there are
+// outlined.
+pub view Grid(
+  rows: List<Outlook>,
+  dates: List<Date>,
+  people: List<Member>,
+  today: Date,
+  actual: List<Outlook> = [],
+) {
   var opened: (Text, Date)? = none  // a service's id, and a day
   var focused = Cell { line: 0, column: 0 }
   live last = Cell { line: max(rows.size, 1) - 1, column: max(dates.size, 1) - 1 }
@@ -42,6 +50,10 @@ pub view Grid(rows: List<Outlook>, dates: List<Date>, people: List<Member>, toda
                 <CoverButton
                   row={row}
                   cover={cover}
+                  class.worse={
+                    actual.get(line)?.covers.get(column) is some(real)
+                      and real.level() != cover.level()
+                  }
                   id="cell-{line}-{column}"
                   tabindex={if @cursor == (Cell { line, column }) { 0 } else { -1 }}
                   on.focus={@focused = Cell { line, column }}

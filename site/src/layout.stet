@@ -27,6 +27,7 @@ pub view Lobby(children: view()) in Layout { <main class="flow narrow">children(
 // Goes around the screens that need an account.
 pub view Shell(children: view()) in Layout {
   live name = await Server.account.my_name()
+  live is_manager = await Server.account.is_manager()
   live overview = await Server.team.overview()
   live to_confirm = @overview.count_to_confirm()
 
@@ -44,6 +45,9 @@ pub view Shell(children: view()) in Layout {
           if @to_confirm > 0 { <span class="count">{@to_confirm}</span> }
         </NavLink>
         <NavLink section="time-off"><Icon name={icons.tree_palm}/>"Time off"</NavLink>
+        if @is_manager {
+          <NavLink section="what-if"><Icon name={icons.door_open}/>"What if"</NavLink>
+        }
       </nav>
       <div class="row">
         <a class="account" href="/account" aria-label="Your account"><Avatar name={@name}/></a>

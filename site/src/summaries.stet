@@ -6,10 +6,21 @@ import ../../share/needs { Figure }
 import ./badges { ImportanceBadge }
 import ./words
 
-pub view Figures(rows: List<Outlook>) {
+// In a preview, `actual` is the real grid to compare with.
+pub view Figures(rows: List<Outlook>, actual: List<Outlook>? = none) {
   <dl class="stats">
     for figure in Figure.all {
-      <div><dt>{figure.label}</dt><dd>"{figure.in_grid(rows)}"</dd></div>
+      amount = figure.in_grid(rows)
+      <div>
+        <dt>{figure.label}</dt>
+        <dd>"{amount}"</dd>
+        match actual.map(real_rows => figure.in_grid(real_rows)) {
+          some(real) if amount > real => <dd class="danger">"Up from {real}"</dd>
+          some(real) if amount < real => <dd>"Down from {real}"</dd>
+          some(_) => <dd>"No change"</dd>
+          none => {}
+        }
+      </div>
     }
   </dl>
 }
