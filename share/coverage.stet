@@ -41,7 +41,7 @@ pub fn outlook(team: Directory, service: Service, dates: [Date]) -> Outlook {
     }
   }
 
-  experts = team.members.filter(member => service.has_expert(member.id))
+  experts = team.experts_in(service)
   covers = dates.map(day => Cover { day, count: experts.count(expert => not expert.is_away(day)) })
   Outlook { service, experts, covers }
 }

@@ -12,6 +12,7 @@ import ./reset_screens
 import ./service_screen
 import ./services_screen
 import ./sign_in { SignInForm }
+import ./team_screen
 import ./time_off_screen
 
 // The page's settings, which an ordinary app leaves as they are.

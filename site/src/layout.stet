@@ -45,6 +45,7 @@ pub view Shell(children: view()) in Layout {
           if @to_confirm > 0 { <span class="count">{@to_confirm}</span> }
         </NavLink>
         <NavLink section="time-off"><Icon name={icons.tree_palm}/>"Time off"</NavLink>
+        <NavLink section="team"><Icon name={icons.users}/>"Team"</NavLink>
         if @is_manager {
           <NavLink section="what-if"><Icon name={icons.door_open}/>"What if"</NavLink>
         }

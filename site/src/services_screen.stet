@@ -1,24 +1,42 @@
 // The directory of services.
 import fields
 import icons { Icon }
-import extra/data_table { DataTable }
-import ../../share/directory { Service }
+import time { Date }
+import extra/data_table { DataTable, FilterOption }
+import ../../share/coverage { Outlook }
+import ../../share/days
+import ../../share/directory { Importance }
 import ../../src/account
 import ../../src/team
 import ./layout { Shell }
 import ./service_forms { NewServiceDialog }
+import ./today
+import ./words
 
-data Listing { id: Text, name: Text, summary: Text, importance: Text }
+const weeks_searched = 12
+
+data Listing {
+  id: Text,
+  name: Text,
+  summary: Text,
+  importance: Importance,
+  expert_count: Int,
+  experts: Text,
+  next_gap: Date?,
+}
 
 Listing is fields.Fields
 
-fn Listing.new(service: Service) -> Listing {
-  details = service.details
+fn Listing.new(row: Outlook) -> Listing {
+  details = row.service.details
   Listing {
-    id: service.id,
+    id: row.service.id,
     name: details.name,
     summary: details.summary,
-    importance: details.importance.label,
+    importance: details.importance,
+    expert_count: row.experts.size,
+    experts: words.names(row.experts),
+    next_gap: row.gaps().first()?.first,
   }
 }
 
@@ -27,9 +45,16 @@ view ServicesScreen() at "/services" in Shell {
   live is_manager = await Server.account.is_manager()
   live columns = [
     data_table.column("name", "Service", cell_class: "wrap", also_shows: ["summary"]),
-    data_table.column("importance", "Importance", sortable: false, filter: true),
+    data_table.column("importance", "Importance", options: Importance.all.map(it => FilterOption {
+      value: it.name,
+      label: it.label,
+    })),
+    data_table.column("experts", "Who can repair it", sortable: false, cell_class: "wrap"),
+    data_table.column("next_gap", "Next gap"),
   ]
-  live listings = @overview.services.map(service => Listing(service))
+  live date = today.date(@overview)
+  live rows = coverage.outlooks(@overview, days.weeks_from(@date, weeks_searched))
+  live listings = @rows.map(row => Listing(row))
   live table = data_table.table(@listings, listing => listing.id, @columns)
   var is_adding = false
 
@@ -48,14 +73,28 @@ view ServicesScreen() at "/services" in Shell {
     empty="No services yet. A manager lists them here."
   >
     view cell(listing, field) {
-      match field {
-        "name" => <div class="titled">
-          <a class="row-link" href="/services/{listing.id}">{listing.name}</a>
-          <small>{listing.summary}</small>
-        </div>
-        else => "{@table.cell_text(listing, field)}"
-      }
+      <ServiceCell listing={listing} field={field} date={@date}/>
     }
   </DataTable>
   if @is_adding { <NewServiceDialog on.close={@is_adding = false}/> }
+}
+
+view ServiceCell(listing: Listing, field: Str, date: Date) {
+  match field {
+    "name" => <div class="titled">
+      <a class="row-link" href="/services/{listing.id}">{listing.name}</a>
+      <small>{listing.summary}</small>
+    </div>
+    "importance" => "{listing.importance.label}"
+    "experts" => match listing.expert_count {
+      0 => <span class="badge danger">"Nobody"</span>
+      1 => <span class="badge warning">"Only {listing.experts}"</span>
+      else => "{listing.experts}"
+    }
+    else => match listing.next_gap {
+      some(day) if day == date => <span class="badge danger">"Now"</span>
+      some(day) => <span class="danger">{words.day(day)}</span>
+      none => <span class="muted">"None in {weeks_searched} weeks"</span>
+    }
+  }
 }

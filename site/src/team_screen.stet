@@ -1,0 +1,62 @@
+// The directory of people, with what rests on each of them.
+import avatar { Avatar }
+import fields
+import icons { Icon }
+import extra/data_table { DataTable }
+import ../../share/directory { Directory, Member }
+import ../../src/account
+import ../../src/team
+import ./layout { Shell }
+import ./today
+import ./words
+
+data Listing { id: Text, name: Text, knows: Text, knows_alone: Text, next_away: Text }
+
+Listing is fields.Fields
+
+fn listing_for(member: Member, overview: Directory) -> Listing {
+  known = overview.services.filter(service => service.has_expert(member.id))
+  known_alone = known.filter(service => overview.experts_in(service).size == 1)
+  Listing {
+    id: member.id,
+    name: member.name,
+    knows: known.map(service => service.details.name).join(", "),
+    knows_alone: known_alone.map(service => service.details.name).join(", "),
+    next_away: member.time_off_from(today.date(overview))
+        .first()
+        .map(span => words.span_in_full(span, today.date(overview)))
+      else "",
+  }
+}
+
+view TeamScreen() at "/team" in Shell {
+  live overview = await Server.team.overview()
+  live is_manager = await Server.account.is_manager()
+  live columns = [
+    data_table.column("name", "Name"),
+    data_table.column("knows", "Can repair", sortable: false, cell_class: "wrap"),
+    data_table.column("knows_alone", "Nobody else knows", cell_class: "wrap"),
+    data_table.column("next_away", "Next away", sortable: false),
+  ]
+  live listings = @overview.members.map(member => listing_for(member, @overview))
+  live table = data_table.table(@listings, listing => listing.id, @columns)
+
+  <title>"Team"</title>
+  <header>
+    <hgroup>
+      <h1>"Team"</h1><p>"What each person could repair, and what rests on them alone."</p>
+    </hgroup>
+    if @is_manager {
+      <a class="button" href="/team/accounts"><Icon name={icons.user_plus}/>"Invite and manage"</a>
+    }
+  </header>
+  <DataTable table={@table} label="Everyone on the team">
+    view cell(listing, field) {
+      match field {
+        "name" => <span class="person"><Avatar name={listing.name}/><b>{listing.name}</b></span>
+        "knows_alone" => <span class="warning">{listing.knows_alone}</span>
+        else => "{@table.cell_text(listing, field)}"
+      }
+    }
+  </DataTable>
+}

@@ -1,0 +1,40 @@
+// The expected figures are worked out by hand, from the table in sample_team.tests.
+import test_tabs { BrowserTab, css }
+import server/scenarios { wait }
+import ./main { play }
+import ./sample_team { grid_of, sample_team }
+
+with scenarios, test_tabs
+
+fn rows_of(tab: BrowserTab, columns: Int) -> List<Text> {
+  cells = tab.texts(css("tbody .row-link, tbody b, tbody tr > :not(:first-child)"))
+  cells.chunks(columns).map(row => row.join("|"))
+}
+
+test "each service is listed with its experts and its next gap" {
+  play(() => {
+    tab = sample_team().bo.open_tab("/services")
+    expect rows_of(tab, 4) == [
+      "Payments|Critical|Ann and Bo|Mar 5",
+      "Search|Standard|Ann, Bo, and Cy|None in 12 weeks",
+      "Wiki|Standard|Only Cy|Now",
+      "Fax|Minor|Nobody|Now",
+    ]
+    tab.click("Payments")
+    expect grid_of(tab) == ["22BB0AAAA{"2".repeat(19)}"]
+    expect tab.texts(css(".absences th[scope=row]")) == ["Ann", "Bo"]
+  })
+}
+
+test "each person is listed with what they know, and with time off that isn't over" {
+  play(() => {
+    bo = sample_team().bo
+    wait(48h)
+    expect rows_of(bo.open_tab("/team"), 4) == [
+      "Admin|||",
+      "Ann|Payments, Search||Mar 3 – Mar 5 · 3 days",
+      "Bo|Payments, Search||Mar 5 – Mar 9 · 5 days",
+      "Cy|Search, Wiki|Wiki|",
+    ]
+  })
+}
