@@ -3,6 +3,12 @@
 /* The build works out the page's colors from this one. `stet doc PAGE-PARTS.look` has the other settings, and the classes. */
 @palette { color: #3d4fc4 }
 
+:root {
+  --cover-nobody: var(--destructive-fill);
+  --cover-one: rgb(250 190 40 / 45%);
+  --cover-several: var(--success-soft);
+}
+
 .sign-in { width: 100%; max-width: 24rem; margin-inline: auto }
 .signed-out { visibility: hidden }
 .sign-in-again { width: 26rem; border: 0; background: none; box-shadow: none }
@@ -11,6 +17,7 @@
 .sign-in-again::backdrop { background: var(--background) }
 fieldset[name=code] { display: contents }
 
+.person { display: flex; align-items: center; gap: 0.6rem }
 .account { text-decoration: none }
 
 /* A name with a quieter line under it. */

@@ -46,9 +46,9 @@ thead th[aria-current] b { background: var(--primary); color: var(--primary-fore
 }
 .cover:hover { filter: brightness(0.93) }
 .worse { box-shadow: inset 0 0 0 2px var(--foreground) }
-.nobody { background: var(--destructive-fill); color: var(--destructive-foreground) }
-.one { background: rgb(250 190 40 / 45%); color: var(--foreground) }
-.several { background: var(--success-soft); color: var(--success) }
+.nobody { background: var(--cover-nobody); color: var(--destructive-foreground) }
+.one { background: var(--cover-one); color: var(--foreground) }
+.several { background: var(--cover-several); color: var(--success) }
 
 .cover-grid .absences th[scope=rowgroup] { padding-block: 1.1rem 0.2rem; font-weight: 600 }
 .cover-grid .absences th[scope=row] { color: var(--muted-foreground); font-weight: 400 }
