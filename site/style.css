@@ -23,7 +23,9 @@ fieldset[name=code] { display: contents }
 /* A name with a quieter line under it. */
 .titled { display: grid; min-width: 0; overflow-wrap: anywhere }
 .titled > :first-child { font-weight: 600 }
-.titled small { color: var(--muted-foreground); font-weight: 400 }
+.titled a { color: inherit; text-decoration-color: var(--border) }
+.titled .badge { margin-inline-start: 0.2rem }
+.titled small { color: var(--muted-foreground); font-weight: 400; white-space: normal }
 .titled small.danger { color: var(--destructive) }
 
 .side-by-side {
@@ -39,7 +41,7 @@ fieldset[name=code] { display: contents }
   gap: 2rem 3rem;
   align-items: start;
 }
-.halves > section { display: grid; gap: 0.5rem }
+.halves .empty { padding-block: 1.5rem }
 
 nav .count {
   min-width: 1.15rem;
@@ -53,17 +55,16 @@ nav .count {
   text-align: center;
 }
 
-main > hgroup { margin-block-end: 1rem }
+main > hgroup { padding-block-end: 0.75rem }
+form.card { max-width: none }
 .list > li { align-items: center }
-.titled a { color: inherit; text-decoration-color: var(--border) }
-.titled .badge { margin-inline-start: 0.2rem }
 
 .period { gap: 0.75rem 1.5rem }
 .period > :first-child { margin-inline-end: auto }
 
 .consequences { margin: 0.25rem 0 0; padding-inline-start: 1.1rem }
 
-.weeks { margin-block: 1rem }
+.weeks { padding-block: 0.75rem 1.5rem }
 
 .ranking { counter-reset: rank }
 .ranking > li::before {
@@ -90,3 +91,17 @@ main > hgroup { margin-block-end: 1rem }
 }
 .name-chip input { margin: 0 }
 .name-chip:has(:checked) { border-color: var(--ring); color: var(--primary-text) }
+
+/* On a tablet, the bar has room for the links but not for the app's name. */
+@media (min-width: 48rem) and (max-width: 62rem) {
+  .brand span { display: none }
+}
+
+@media (max-width: 47.99rem) {
+  nav a { position: relative }
+  nav .count { position: absolute; inset-block-start: 0.15rem; inset-inline-start: calc(50% + 0.3rem) }
+
+  /* A claim's words need the row's whole width, so its buttons go underneath. */
+  .list > li:has(q) { flex-wrap: wrap; justify-content: end }
+  .list > li:has(q) > .titled { flex-basis: 80% }
+}

@@ -14,6 +14,7 @@ view ClaimsScreen() at "/claims" in Shell {
     <p>"Say what you could repair alone, and vouch for colleagues whose work you know."</p>
   </hgroup>
   <div class="halves">
+    <ToConfirm overview={@overview}/>
     <section id="mine">
       <h2>"What could you repair?"</h2>
       if @overview.services.is_empty() { <p class="empty">"No services have been listed yet."</p> }
@@ -21,7 +22,6 @@ view ClaimsScreen() at "/claims" in Shell {
         for service in @overview.services { <OwnRow service={service} my_id={@overview.my_id}/> }
       </ul>
     </section>
-    <ToConfirm overview={@overview}/>
   </div>
 }
 

@@ -45,7 +45,7 @@ thead th[aria-current] b { background: var(--primary); color: var(--primary-fore
   print-color-adjust: exact;
 }
 .cover:hover { filter: brightness(0.93) }
-.worse { box-shadow: inset 0 0 0 2px var(--foreground) }
+.worse { box-shadow: inset 0 0 0 1.5px var(--foreground) }
 .nobody { background: var(--cover-nobody); color: var(--destructive-foreground) }
 .one { background: var(--cover-one); color: var(--foreground) }
 .several { background: var(--cover-several); color: var(--success) }
@@ -68,9 +68,20 @@ thead th[aria-current] b { background: var(--primary); color: var(--primary-fore
 .legend li { display: flex; align-items: center; gap: 0.4rem; margin: 0; color: var(--muted-foreground) }
 .swatch { width: 0.9rem; height: 0.9rem; border-radius: 4px; print-color-adjust: exact }
 
+.scroll-hint { display: block; text-align: end }
+
+/* Where every day fits, nothing scrolls sideways, and so the dates can stay in view instead. */
+@media (min-width: 75rem) {
+  .scroll-hint { display: none }
+  .grid-scroller { overflow: visible }
+  .cover-grid thead { position: sticky; inset-block-start: var(--look-bars); z-index: 2; background: var(--background) }
+  .dense :is(thead b, .month) { width: 1.1rem; font-size: 0.65rem; line-height: 1.1rem }
+  .dense .cover { font-size: 0.58rem; letter-spacing: -0.04em }
+}
+
 @media (max-width: 40rem) {
   .grid-scroller { scroll-padding-inline-start: 7rem }
   .cover-grid tr > :first-child { min-width: 7rem; font-size: 0.8rem }
   .cover-grid :global(.badge) { display: none }
-  .cover { min-width: 1.9rem; height: 2.2rem }
+  .cover { min-width: 1.75rem; height: 2.2rem }
 }

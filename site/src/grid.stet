@@ -35,7 +35,8 @@ pub view Grid(
     Window.focus("cell-{target.line}-{target.column}")
   }
 
-  <div class="grid-scroller">
+  <small class="scroll-hint muted">"Scroll sideways for later days →"</small>
+  <div class="grid-scroller" class.dense={dates.size > 28}>
     <table class="cover-grid" aria-label="People who could repair each service, by day">
       <DayHeadings dates={dates} today={today}/>
       <tbody>

@@ -35,19 +35,21 @@ pub view Shell(children: view()) in Layout {
 
   <div class="shell">
     <header>
-      <a class="brand" href="/"><Icon name={icons.life_buoy}/>"Who Else Knows This"</a>
+      <a class="brand" href="/" aria-label="Who Else Knows This">
+        <Icon name={icons.life_buoy}/><span>"Who Else Knows This"</span>
+      </a>
       <nav>
-        <NavLink section=""><Icon name={icons.grid_3x3}/>"Coverage"</NavLink>
-        <NavLink section="services"><Icon name={icons.server}/>"Services"</NavLink>
-        <NavLink section="claims">
+        <NavLink to="/"><Icon name={icons.grid_3x3}/>"Coverage"</NavLink>
+        <NavLink to="/services"><Icon name={icons.server}/>"Services"</NavLink>
+        <NavLink to="/claims">
           <Icon name={icons.badge_check}/>
           "Claims"
           if @to_confirm > 0 { <span class="count">{@to_confirm}</span> }
         </NavLink>
-        <NavLink section="time-off"><Icon name={icons.tree_palm}/>"Time off"</NavLink>
-        <NavLink section="team"><Icon name={icons.users}/>"Team"</NavLink>
+        <NavLink to="/time-off"><Icon name={icons.tree_palm}/>"Time off"</NavLink>
+        <NavLink to="/team"><Icon name={icons.users}/>"Team"</NavLink>
         if @is_manager {
-          <NavLink section="what-if"><Icon name={icons.door_open}/>"What if"</NavLink>
+          <NavLink to="/what-if"><Icon name={icons.door_open}/>"What if"</NavLink>
         }
       </nav>
       <div class="row">
@@ -64,10 +66,11 @@ pub view Shell(children: view()) in Layout {
   <tooltips.Tooltips/>
 }
 
-view NavLink(section: Str, children: view()) {
-  live is_current = (router.segments().first() else "") == section
+view NavLink(to: Href, children: view()) {
+  live section = router.segments().first() else ""
+  live is_current = to.text() == "/{@section}"
 
-  <a href="/{section}" aria-current={if @is_current { "page" }}>
+  <a href={to} aria-current={if @is_current { "page" }}>
     children()
   </a>
 }

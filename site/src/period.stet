@@ -8,7 +8,7 @@ import ./words
 
 // Both come from the address, which anyone can type. Time off is at most two years ahead.
 const max_weeks_ahead = 104
-pub type Weeks = Int where 1 <= it <= 12
+pub type Weeks = Int where 1 <= it <= 6
 pub type WeeksAhead = Int where 0 <= it <= max_weeks_ahead
 
 pub fn dates(today: Date, weeks: Weeks, ahead: WeeksAhead) -> List<Date> {

@@ -1,0 +1,72 @@
+// What has to be true of every screen.
+import test_tabs { css, open_tab }
+import server/scenarios
+import ./account { signed_in }
+import ./main { play }
+import ./sample_team { sample_team }
+
+with scenarios, test_tabs
+
+const addresses: [Str] = [
+  "/", "/services", "/claims", "/time-off", "/team", "/team/accounts", "/what-if", "/account",
+]
+
+test "a visitor is only asked to sign in" {
+  play(() => {
+    for address in addresses { expect open_tab(address).texts(css("h1")) == ["Welcome"] }
+  })
+}
+
+test "each screen opens for a team that has no data" {
+  play(() => {
+    admin = signed_in("admin")
+    expect addresses.flat_map(address => admin.open_tab(address).texts(css("h1"))) == [
+      "Coverage",
+      "Services",
+      "Claims",
+      "Time off",
+      "Team",
+      "Accounts",
+      "What if someone left?",
+      "Your account",
+    ]
+    expect admin.open_tab("/services/gone").is_visible("That service isn't listed")
+  })
+}
+
+test "each link in the bar opens its screen, and is then marked" {
+  play(() => {
+    tab = signed_in("admin").open_tab("/account")
+    links = [
+      ("Coverage", "/"), ("Services", "/services"), ("Claims", "/claims"),
+      ("Time off", "/time-off"), ("Team", "/team"), ("What if", "/what-if"),
+    ]
+    for (label, address) in links {
+      tab.click(label)
+      expect tab.address() == address and tab.texts(css("header [aria-current]")) == [label]
+    }
+  })
+}
+
+test "each screen fits a phone, and six weeks fit a laptop" {
+  set_time_limit(3m)
+  play(() => {
+    tab = sample_team().admin.open_tab("/?weeks=6")
+    tab.resize(1200, 800)
+    expect not tab.overflows_horizontally(css("html"))
+    tab.resize(390, 800)
+    for address in addresses {
+      tab.visit(address)
+      expect not tab.overflows_horizontally(css("html"))
+    }
+  })
+}
+
+test "clicking and typing at random breaks nothing" {
+  set_time_limit(3m)
+  play(
+    () => sample_team().admin
+      .open_tab(each("/services", "/claims", "/time-off", "/what-if"))
+      .run_random_steps(40)
+  )
+}
