@@ -69,6 +69,7 @@ test "the arrow keys reach a cell, which says who is away and who doesn't count"
     tab.press_in("Search on Mar 2: Ann and Bo", "right")
     tab.press("up")
     expect tab.is_focused(role(:button, "Payments on Mar 3: only Bo"))
+    expect tab.texts(css(`.cover[tabindex="0"]`)) == ["B"]
     tab.press("enter")
     expect tab.texts(css("dialog .badge")) == ["Away Mar 3 – Mar 5", "Here", "Unconfirmed"]
     tab.click("About this service")

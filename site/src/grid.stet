@@ -29,6 +29,7 @@ pub view Grid(
   }
 
   fn move_cursor(key: KeyEvent) {
+    if key.alt or key.meta { return }  // With an arrow, those are the browser's Back and Forward.
     move = cells.move_for(key.key, false, false) else return
     key.prevent_default()
     target = @cursor.after(move, @last, 10)
@@ -41,29 +42,15 @@ pub view Grid(
       <DayHeadings dates={dates} today={today}/>
       <tbody>
         for line, row in rows key row.service.id {
-          <tr>
-            <th scope="row">
-              <a href="/services/{row.service.id}">{row.service.details.name}</a>
-              <ImportanceBadge importance={row.service.details.importance}/>
-            </th>
-            for column, cover in row.covers {
-              <td class.monday={cover.day.weekday() == 1}>
-                <CoverButton
-                  row={row}
-                  cover={cover}
-                  class.worse={
-                    actual.get(line)?.covers.get(column) is some(real)
-                      and real.level() != cover.level()
-                  }
-                  id="cell-{line}-{column}"
-                  tabindex={if @cursor == (Cell { line, column }) { 0 } else { -1 }}
-                  on.focus={@focused = Cell { line, column }}
-                  on.keydown={move_cursor(event)}
-                  on.click={@opened = (row.service.id, cover.day)}
-                />
-              </td>
-            }
-          </tr>
+          <ServiceRow
+            row={row}
+            actual={actual.get(line)?.covers else []}
+            line={line}
+            tab_stop={if line == @cursor.line { @cursor.column } else { none }}
+            on.reach={@focused = value}
+            on.press={move_cursor(value)}
+            on.open={@opened = (row.service.id, value)}
+          />
         }
       </tbody>
       <AwayRows dates={dates} people={people}/>
@@ -95,6 +82,37 @@ view DayHeadings(dates: List<Date>, today: Date) {
       }
     </tr>
   </thead>
+}
+
+view ServiceRow(
+  row: Outlook,
+  actual: List<Cover>,
+  line: Size,
+  tab_stop: Size?,
+  on.reach: Cell,
+  on.press: KeyEvent,
+  on.open: Date,
+) {
+  <tr>
+    <th scope="row">
+      <a href="/services/{row.service.id}">{row.service.details.name}</a>
+      <ImportanceBadge importance={row.service.details.importance}/>
+    </th>
+    for column, cover in row.covers {
+      <td class.monday={cover.day.weekday() == 1}>
+        <CoverButton
+          row={row}
+          cover={cover}
+          class.worse={actual.get(column) is some(real) and real.level() != cover.level()}
+          id="cell-{line}-{column}"
+          tabindex={if tab_stop == column { 0 } else { -1 }}
+          on.focus={on.reach(Cell { line, column })}
+          on.keydown={on.press(event)}
+          on.click={on.open(cover.day)}
+        />
+      </td>
+    }
+  </tr>
 }
 
 view CoverButton(row: Outlook, cover: Cover, ...button) {
