@@ -72,6 +72,10 @@ test "the arrow keys reach a cell, which says who is away and who doesn't count"
     expect tab.texts(css(`.cover[tabindex="0"]`)) == ["B"]
     tab.press("enter")
     expect tab.texts(css("dialog .badge")) == ["Away Mar 3 – Mar 5", "Here", "Unconfirmed"]
+    expect not tab.is_visible("Everyone who could repair it is away.")
+    tab.click("Close")
+    tab.click("Payments on Mar 5: nobody")
+    expect tab.is_visible("Everyone who could repair it is away.")
     tab.click("About this service")
     expect tab.texts(css("h1")) == ["Payments Critical"]
   })

@@ -53,6 +53,18 @@ test "colleagues' time off is listed by date, without their notes" {
   })
 }
 
+test "time off is listed through its last day, and is then past" {
+  play(() => {
+    sample = sample_team()
+    is_over = each(false, true)
+    wait(if is_over { 48h } else { 24h })
+    (own, colleague) = (sample.cy.open_tab("/time-off"), sample.bo.open_tab("/time-off"))
+    expect own.is_visible("Past time off") == is_over
+    expect own.is_visible("You have no time off planned.") == is_over
+    expect colleague.is_visible("Feb 27 – Mar 2 · 4 days") != is_over
+  })
+}
+
 test "days that are backward or past are explained, and what was typed stays" {
   play(() => {
     tab = joined("Ann").open_tab("/time-off")
