@@ -45,3 +45,15 @@ The brief is silent on these. Each has the answer that the app gives today.
 - Only a manager can say that someone has left or is back.
 
 ## Other rules that a user would notice
+
+- Today is the date on the reader's device. Time off is in whole days, and includes its first and last.
+- Time off is never refused for leaving a gap. The person is shown the gap, and decides.
+- New time off is refused if it's over in every time zone, or reaches more than two years from today. Someone who is back early can move an entry's last day into the past.
+- Colleagues stop seeing time off once it's over. Its owner still can, and can remove it.
+- Saying that you'll learn a service is shown to the team, and counts for nothing in the grid.
+- To reword a claim, withdraw it and make it again. It then needs a new confirmation.
+- A service needs another expert if it has under two, or has a gap in the weeks that are shown. Those with the fewest experts rank first, then the most important, then those with the most uncovered days.
+- The totals and the gaps cover only the weeks that are shown, so a gap may go on past its listed end.
+- A preview's ticks are forgotten at a reload, or on leaving that screen.
+- Someone who is marked as back gets their claims and time off back too.
+- Service names that differ only in case or in spaces at their ends count as the same.
