@@ -22,11 +22,16 @@ pub data Outlook { service: Service, experts: List<Member>, covers: List<Cover> 
 // This is the brief's rule, written without the code's helpers so that it can't share their
 // mistakes.
 spec fn could_repair(member: Member, service: Service, day: Date) -> Bool {
-  (any made in service.claims { made.person_id == member.id and made.stage == :confirmed })
+  is_confirmed(member, service)
     and (every span in member.time_off { day < span.first or span.last < day })
 }
 
+spec fn is_confirmed(member: Member, service: Service) -> Bool {
+  any made in service.claims { made.person_id == member.id and made.stage == :confirmed }
+}
+
 pub fn outlook(team: Directory, service: Service, dates: [Date]) -> Outlook {
+  claim result.experts.size == team.members.count(member => is_confirmed(member, service))
   claim result.covers.size == dates.size
   claim every i in 0..dates.size {
     result.covers[i].day == dates[i]
