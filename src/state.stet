@@ -96,44 +96,23 @@ pub State is saved_state.Stored {
     )
     proved require kept_services
 
-    only_own_claims = claims.all_changes(before.claims, (key, old_claim, new_claim) => {
-      (service_id, owner_id) = key
-      owner_id == tx.user_id
-        or old_claim?.evidence == new_claim?.evidence
-        or (new_claim is none and not services.has(service_id))
-    })
-
-    kept_own_claims =
-      tx.keeps_rule("nobody can make, reword or withdraw someone else's claim", only_own_claims)
+    kept_own_claims = tx.keeps_rule(
+      "nobody can make, reword or withdraw someone else's claim",
+      words_are_own(before, after, tx.user_id),
+    )
     proved require kept_own_claims
-
-    confirmed_in_person = claims.all_changes(before.claims, (_, old_claim, new_claim) => {
-      some(:confirmed(colleague_id)) = new_claim?.stage else return true
-      colleague_id == tx.user_id
-        and old_claim?.stage is some(:waiting)
-        and old_claim?.evidence == new_claim?.evidence
-    })
 
     kept_confirmations = tx.keeps_rule(
       "people confirm in their own name, and only what was claimed",
-      confirmed_in_person,
+      confirms_in_person(before, after, tx.user_id),
     )
     proved require kept_confirmations
 
-    demoted_fairly = claims.all_changes(before.claims, (key, old_claim, new_claim) => {
-      key.1 == tx.user_id or match (old_claim?.stage, new_claim?.stage) {
-        (some(:confirmed(colleague_id)), some(:waiting)) => is_manager or colleague_id == tx.user_id
-        (some(:waiting), some(:learning)) => is_manager
-        (_, some(:waiting | :learning)) => false
-        else => true
-      }
-    })
-
-    kept_demotions = tx.keeps_rule(
+    kept_setbacks = tx.keeps_rule(
       "only its confirmer or a manager can set someone else's claim back",
-      demoted_fairly,
+      may_set_back(before, after, tx.user_id, is_manager),
     )
-    proved require kept_demotions
+    proved require kept_setbacks
 
     only_own_time_off = time_off.all_changes(before.time_off, (key, _, _) => key.0 == tx.user_id)
       and notes.all_changes(before.notes, (key, _, _) => key.0 == tx.user_id)
@@ -171,4 +150,34 @@ pub State is saved_state.Stored {
 
     checks.guard_rule("one person's time off never overlaps", are_apart)
   }
+}
+
+fn words_are_own(before: State, after: State, user_id: Str) -> Bool {
+  after.claims.all_changes(before.claims, (key, old_claim, new_claim) => {
+    (service_id, owner_id) = key
+    owner_id == user_id
+      or old_claim?.evidence == new_claim?.evidence
+      or (new_claim is none and not after.services.has(service_id))
+  })
+}
+
+fn confirms_in_person(before: State, after: State, user_id: Str) -> Bool {
+  after.claims.all_changes(before.claims, (_, old_claim, new_claim) => {
+    some(:confirmed(colleague_id)) = new_claim?.stage else return true
+    colleague_id == user_id
+      and old_claim?.stage is some(:waiting)
+      and old_claim?.evidence == new_claim?.evidence
+  })
+}
+
+fn may_set_back(before: State, after: State, user_id: Str, is_manager: Bool) -> Bool {
+  after.claims.all_changes(before.claims, (key, old_claim, new_claim) => {
+    (_, owner_id) = key
+    owner_id == user_id or match (old_claim?.stage, new_claim?.stage) {
+      (some(:confirmed(colleague_id)), some(:waiting)) => is_manager or colleague_id == user_id
+      (some(:waiting), some(:learning)) => is_manager
+      (_, some(:waiting | :learning)) => false
+      else => true
+    }
+  })
 }
