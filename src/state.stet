@@ -81,7 +81,7 @@ pub State is saved_state.Stored {
   // nothing is saved. state.tests breaks each one on purpose.
   fn rules(before: State, after: State, edit tx: saved_state.Tx) {
     // A new table won't compile until it's listed here. Give it a rule, or write `name: _`.
-    State { people, services, claims, time_off, notes } = after
+    State { people, services, claims: _, time_off, notes } = after
     is_manager = tx.role >= Role.manager.rank()
 
     only_own_name = people.all_changes(before.people, (id, old_person, new_person) => {
