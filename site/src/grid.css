@@ -76,6 +76,7 @@ thead th[aria-current] b { background: var(--primary); color: var(--primary-fore
   .grid-scroller { overflow: visible }
   .cover-grid thead { position: sticky; inset-block-start: var(--look-bars); z-index: 2; background: var(--background) }
   .dense :is(thead b, .month) { width: 1.1rem; font-size: 0.65rem; line-height: 1.1rem }
+  .cover { scroll-margin-block-start: 7rem }
   .dense .cover { font-size: 0.58rem; letter-spacing: -0.04em }
 }
 
