@@ -9,6 +9,8 @@ pub type Level = nobody | one | several
 pub data Cover { key day: Date, count: Size }
 
 pub fn Cover.level(self) -> Level {
+  claim (result is :nobody) == (@count == 0) and (result is :one) == (@count == 1)
+
   match @count {
     0 => :nobody
     1 => :one
@@ -30,14 +32,19 @@ spec fn is_confirmed(member: Member, service: Service) -> Bool {
   any made in service.claims { made.person_id == member.id and made.stage == :confirmed }
 }
 
+// The row names this service and just its experts, and has the right count for each of the dates.
+spec fn is_row_for(row: Outlook, team: Directory, service: Service, dates: [Date]) -> Bool {
+  row.service == service
+    and row.experts == team.members.filter(member => is_confirmed(member, service))
+    and row.covers.size == dates.size
+    and (every i, cover in row.covers {
+      cover.day == dates[i]
+        and cover.count == team.members.count(member => could_repair(member, service, dates[i]))
+    })
+}
+
 pub fn outlook(team: Directory, service: Service, dates: [Date]) -> Outlook {
-  claim result.experts.size == team.members.count(member => is_confirmed(member, service))
-  claim result.covers.size == dates.size
-  claim every i in 0..dates.size {
-    result.covers[i].day == dates[i]
-      and result.covers[i].count
-        == team.members.count(member => could_repair(member, service, dates[i]))
-  }
+  claim is_row_for(result, team, service, dates)
 
   // Nobody is told that a service is safe when all who know it are away, or none is confirmed.
   claim every cover in result.covers {
@@ -51,20 +58,48 @@ pub fn outlook(team: Directory, service: Service, dates: [Date]) -> Outlook {
   Outlook { service, experts, covers }
 }
 
-// A preview counts exactly the people who stay, so a departure never makes a day look safer.
-pub proof fn preview_counts_those_who_stay(team: Directory, leaving: [Text], i: Size, day: Date) {
-  require i < team.services.size
+pub fn outlooks(team: Directory, dates: [Date]) -> List<Outlook> {
+  claim result.size == team.services.size
+  claim every i, row in result { is_row_for(row, team, team.services[i], dates) }
 
-  spec imagined = team.without(leaving)
-  spec count = outlook(imagined, imagined.services[i], [day]).covers[0].count
-  claim count == team.members.count(
-    member => not leaving.has(member.id) and could_repair(member, team.services[i], day)
-  )
-  claim count <= outlook(team, team.services[i], [day]).covers[0].count
+  // A day that rests on one person is never marked as having several.
+  claim every row in result {
+    every cover in row.covers {
+      if cover.level() is :several {
+        team.members.count(member => could_repair(member, row.service, cover.day)) >= 2
+      }
+    }
+  }
+
+  team.services.map(service => outlook(team, service, dates))
 }
 
-pub fn outlooks(team: Directory, dates: [Date]) -> List<Outlook> {
-  team.services.map(service => outlook(team, service, dates))
+// A preview counts exactly the people who stay, so a departure never makes a day look safer.
+pub proof fn preview_counts_those_who_stay(
+  team: Directory,
+  leaving: [Text],
+  dates: [Date],
+  line: Size,
+  column: Size,
+) {
+  require line < team.services.size, column < dates.size
+
+  spec imagined = team.without(leaving)
+  spec service = team.services[line]
+  spec day = dates[column]
+  spec count = outlooks(imagined, dates)[line].covers[column].count
+  claim count == team.members.count(
+    member => not leaving.has(member.id) and could_repair(member, service, day)
+  )
+  claim count <= outlooks(team, dates)[line].covers[column].count
+
+  prove every member in imagined.members {
+    is_confirmed(member, imagined.services[line]) == is_confirmed(member, service)
+  }
+
+  prove count
+    == imagined.members.count(member => could_repair(member, imagined.services[line], day))
+  prove count == imagined.members.count(member => could_repair(member, service, day))
 }
 
 pub fn Outlook.days_with(self, level: Level) -> List<Date> {

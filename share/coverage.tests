@@ -43,6 +43,8 @@ test "time off includes both its ends, and only confirmed claims of people on th
   ]
   week = outlook(team_of(members, [wiki]), wiki, first_week())
   expect week.covers.map(cover => cover.count) == [2, 1, 0, 0, 1, 1, 0]
+  expect week.covers.map(cover => cover.level())
+    == [:several, :one, :nobody, :nobody, :one, :one, :nobody]
   expect week.gaps() == [march(3, 4), march(7, 7)]
 }
 

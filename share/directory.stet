@@ -87,6 +87,12 @@ pub fn Directory.count_to_confirm(self) -> Int {
 
 // Returns the team as it would be if these people had left.
 pub fn Directory.without(self, leaving: [Text]) -> Directory {
+  // The preview's rows line up with the real grid's, which they're compared with.
+  claim result.services.size == @services.size
+  claim every i, service in result.services {
+    service.id == @services[i].id and service.details == @services[i].details
+  }
+
   members = @members.filter(member => not leaving.has(member.id))
   services = @services.map(service => Service {
     ..service,
