@@ -109,7 +109,17 @@ pub fn Outlook.days_with(self, level: Level) -> List<Date> {
 pub fn Outlook.has_gap(self) -> Bool { @covers.any(cover => cover.level() is :nobody) }
 
 // Returns the runs of days on which nobody could repair it.
-pub fn Outlook.gaps(self) -> List<Span> { days.runs(@days_with(:nobody)) }
+pub fn Outlook.gaps(self) -> List<Span> {
+  claim every day: Date {
+    (any gap in result { gap.first <= day <= gap.last })
+      == (any cover in @covers { cover.day == day and cover.count == 0 })
+  }
+
+  // So the first is the earliest, and no gap is listed in pieces.
+  claim if days.are_in_order(@covers.map(cover => cover.day)) { days.are_apart(result) }
+
+  days.runs(@days_with(:nobody))
+}
 
 // Returns the person's own services that would have a gap if they were away on these days.
 pub fn left_uncovered(team: Directory, person_id: Str, dates: [Date]) -> List<Outlook> {

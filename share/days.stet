@@ -1,5 +1,5 @@
 // Runs of whole days.
-import time { Date }
+import time { Date, epoch_day }
 
 // Time off that's over two years away is taken for a mistyped year.
 pub const max_days_ahead = 731
@@ -27,19 +27,76 @@ pub fn later(day: Date, count: Int) -> Date {
 }
 
 pub fn weeks_from(first: Date, weeks: Int) -> List<Date> {
+  // No day is skipped, so no gap can hide between two columns.
+  claim result.size == max(0, weeks * 7)
+  claim every i, day in result { epoch_day(day) == epoch_day(first) + i }
+  claim are_in_order(result)
+
+  proof dates_go_by_number()
   first.through(later(first, weeks * 7 - 1))
 }
 
-// Joins days that follow one another. They have to be in order.
+// Whether the spans have all of these dates, and no other day.
+spec fn have_just(spans: [Span], dates: [Date]) -> Bool {
+  every day: Date {
+    (any span in spans { span.first <= day <= span.last }) == dates.has(day)
+  }
+}
+
+// Whether the spans are in order, with at least a day between each and the next.
+pub spec fn are_apart(spans: [Span]) -> Bool {
+  every i in 1..spans.size { epoch_day(spans[i - 1].last) + 1 < epoch_day(spans[i].first) }
+}
+
+pub spec fn are_in_order(dates: [Date]) -> Bool {
+  every i in 0..dates.size {
+    every j in 0..i { dates[j] < dates[i] }
+  }
+}
+
+// Joins days that follow one another.
 pub fn runs(dates: [Date]) -> List<Span> {
+  claim have_just(result, dates)
+  claim if are_in_order(dates) { are_apart(result) }
+
+  proof dates_go_by_number()
   var spans = List<Span>()
-  for day in dates {
+  for at, day in dates {
+    invariant have_just(spans, dates[..at])
+    invariant spans.last()?.last == dates[..at].last()
+    invariant if are_in_order(dates) { are_apart(spans) }
+
+    spec before = spans
     if spans.last() is some(run) and run.last.plus_days(1) == day {
       spans[spans.size - 1] = Span { first: run.first, last: day }
     } else {
       spans.push(Span { first: day, last: day })
     }
+
+    prove every span in before {
+      any wider in spans { wider.first == span.first and span.last <= wider.last }
+    }
+
+    prove every other: Date {
+      (any span in spans { span.first <= other <= span.last })
+        == (other == day or (any span in before { span.first <= other <= span.last }))
+    }
   }
 
   spans
+}
+
+// Dates compare by year, month and day, while std's claims count them from 1970.
+pub proof fn dates_go_by_number() {
+  claim every a: Date {
+    every b: Date {
+      (a < b) == (epoch_day(a) < epoch_day(b)) and (a == b) == (epoch_day(a) == epoch_day(b))
+    }
+  }
+
+  prove every a: Date {
+    every b: Date { (a < b) == (epoch_day(a) < epoch_day(b)) }
+  } by {
+    time.epoch_day_is_monotonic(a, b)
+  }
 }
