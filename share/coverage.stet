@@ -121,8 +121,10 @@ pub fn Outlook.gaps(self) -> List<Span> {
   days.runs(@days_with(:nobody))
 }
 
-// Returns the person's own services that would have a gap if they were away on these days.
-pub fn left_uncovered(team: Directory, person_id: Str, dates: [Date]) -> List<Outlook> {
+// Returns the person's own services that would have a gap if they were away for what's left of this
+// span. It's none if the span is over, or too far off to be booked.
+pub fn left_uncovered(team: Directory, person_id: Str, span: Span, today: Date) -> List<Outlook>? {
+  dates = try span.days_from(today)
   others = team.members.filter(member => member.id != person_id)
   theirs = team.services.filter(service => service.has_expert(person_id))
   rows = outlooks(Directory { ..team, members: others, services: theirs }, dates)

@@ -14,9 +14,11 @@ pub fn Span.overlaps(self, other: Span) -> Bool { @first <= other.last and other
 
 pub fn Span.length(self) -> Int { Int(@last.day_number()) - Int(@first.day_number()) + 1 }
 
-// Returns its days from `today` on, as far ahead as time off can go.
-pub fn Span.days_from(self, today: Date) -> List<Date> {
-  max(@first, today).through(min(@last, later(today, max_days_ahead)))
+// Returns its days from `today` on, or none if it's over or goes further than time off can. The
+// server measures that from the date in UTC, which may be a day ahead of the reader's.
+pub fn Span.days_from(self, today: Date) -> List<Date>? {
+  if @last < today or @last > later(today, max_days_ahead + 1) { return none }
+  max(@first, today).through(@last)
 }
 
 // Returns the date in the world's last time zone. Any day before it is over for everyone.

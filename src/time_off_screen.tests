@@ -1,7 +1,7 @@
 // The expected figures are worked out by hand, from the table in sample_team.tests.
-import test_tabs { BrowserTab, css }
+import test_tabs { BrowserTab, css, open_blank_tab }
 import server/scenarios { wait }
-import ./account { joined }
+import ./account { joined, sign_in_by_form }
 import ./main { play }
 import ./sample_team { sample_team }
 
@@ -24,6 +24,33 @@ test "someone is told what their time off would leave uncovered, and can still t
       "Mar 4 – Mar 6 · 3 days",
       "Leaves a gap in Search and Wiki",
     ]
+  })
+}
+
+test "the furthest day that can be booked gets its warning, even where it's still yesterday" {
+  play(() => {
+    _ = sample_team()
+    tab = open_blank_tab()
+    tab.set_time_zone("Pacific/Honolulu")
+    tab.visit("/time-off")
+    sign_in_by_form(tab, "cy", "a-password")
+    type_days(tab, "2029-03-01", "2029-03-01")
+    expect tab.texts(css("form .success, .consequences li")) == ["Wiki on Mar 1"]
+    tab.click("Add time off")
+    expect tab.texts(css("#mine .titled > *"))[2..]
+      == ["Mar 1, 2029 · 1 day", "Leaves a gap in Wiki"]
+
+    type_days(tab, "2029-03-02", "2029-03-02")
+    tab.click("Add time off")
+    expect tab.is_visible("Choose days within two years of today.")
+  })
+}
+
+test "nobody is reassured about days that are too far off to have been looked at" {
+  play(() => {
+    tab = sample_team().cy.open_tab("/time-off")
+    type_days(tab, "2030-01-07", each("2030-01-11", "9999-12-31"))
+    expect tab.texts(css("form .alert")).is_empty()
   })
 }
 

@@ -54,23 +54,23 @@ view PlanFields(edit plan: Draft<Plan>, overview: Directory) {
     <Field label="Last day away" type="date" value={edit @plan.span.last} required/>
   </div>
   <Field label="A note that only you can see" value={edit @plan.note} autocomplete="off"/>
-  if @plan.span.value() is some(span) and span.last >= today.date(overview) {
+  if @plan.span.value() is some(span) {
     <Consequences span={span} overview={overview}/>
   }
 }
 
 view Consequences(span: Span, overview: Directory) {
-  live exposed =
-    coverage.left_uncovered(overview, overview.my_id, span.days_from(today.date(overview)))
+  live uncovered = coverage.left_uncovered(overview, overview.my_id, span, today.date(overview))
 
-  if @exposed.is_empty() {
+  exposed = @uncovered else return
+  if exposed.is_empty() {
     <p class="alert success" role="status">"No service depends on you alone on those days."</p>
   } else {
     <div class="alert warning" role="status">
       <div>
         "You can still go, but nobody would be here to repair:"
         <ul class="consequences">
-          for row in @exposed key row.service.id {
+          for row in exposed key row.service.id {
             <li><b>{row.service.details.name}</b> " on {words.spans(row.gaps())}"</li>
           }
         </ul>

@@ -108,7 +108,7 @@ view Colleagues(overview: Directory) {
 }
 
 view GapWarning(person_id: Str, span: Span, overview: Directory) {
-  live exposed = coverage.left_uncovered(overview, person_id, span.days_from(today.date(overview)))
+  live exposed = coverage.left_uncovered(overview, person_id, span, today.date(overview)) else []
 
   if not @exposed.is_empty() {
     <small class="danger">
