@@ -108,11 +108,14 @@ pub fn Outlook.days_with(self, level: Level) -> List<Date> {
 
 pub fn Outlook.has_gap(self) -> Bool { @covers.any(cover => cover.level() is :nobody) }
 
+spec fn Outlook.is_uncovered(self, day: Date) -> Bool {
+  any cover in @covers { cover.day == day and cover.count == 0 }
+}
+
 // Returns the runs of days on which nobody could repair it.
 pub fn Outlook.gaps(self) -> List<Span> {
   claim every day: Date {
-    (any gap in result { gap.first <= day <= gap.last })
-      == (any cover in @covers { cover.day == day and cover.count == 0 })
+    (any gap in result { gap.first <= day <= gap.last }) == @is_uncovered(day)
   }
 
   // So the first is the earliest, and no gap is listed in pieces.
@@ -121,12 +124,73 @@ pub fn Outlook.gaps(self) -> List<Span> {
   days.runs(@days_with(:nobody))
 }
 
+// The person has a confirmed claim to the service, and no colleague could repair it on that day.
+spec fn rests_on(team: Directory, person_id: Str, service: Service, day: Date) -> Bool {
+  (any made in service.claims { made.person_id == person_id and made.stage == :confirmed })
+    and (every member in team.members {
+      member.id == person_id or not could_repair(member, service, day)
+    })
+}
+
+spec fn is_to_come(day: Date, span: Span, today: Date) -> Bool {
+  today <= day and span.first <= day <= span.last
+}
+
 // Returns the person's own services that would have a gap if they were away for what's left of this
 // span. It's none if the span is over, or too far off to be booked.
 pub fn left_uncovered(team: Directory, person_id: Str, span: Span, today: Date) -> List<Outlook>? {
+  claim (result is none) == (span.days_from(today) is none)
+
+  // Nobody is told that they can be spared, if a service would rest on them on one of those days.
+  claim if result is some(warnings) {
+    every service in team.services {
+      every day: Date {
+        if is_to_come(day, span, today) and rests_on(team, person_id, service, day) {
+          any row in warnings { row.service == service }
+        }
+      }
+    }
+  }
+
+  // There are no false alarms, and each warning has just the days on which it rests on them.
+  claim if result is some(warnings) {
+    every row in warnings {
+      team.services.has(row.service)
+        and (any cover in row.covers { cover.count == 0 })
+        and (every day: Date {
+          row.is_uncovered(day)
+            == (is_to_come(day, span, today) and rests_on(team, person_id, row.service, day))
+        })
+    }
+  }
+
   dates = try span.days_from(today)
   others = team.members.filter(member => member.id != person_id)
   theirs = team.services.filter(service => service.has_expert(person_id))
-  rows = outlooks(Directory { ..team, members: others, services: theirs }, dates)
+  rest = Directory { ..team, members: others, services: theirs }
+  rows = outlooks(rest, dates)
+  prove every i, service in rest.services { rows[i].service == service }
+  prove every row in rows {
+    rest.services.has(row.service) and is_row_for(row, rest, row.service, dates)
+  }
+
+  prove every row in rows {
+    every day: Date {
+      row.is_uncovered(day) == (dates.has(day) and rests_on(team, person_id, row.service, day))
+    }
+  } by {
+    uncovered_means_nobody(row, rest, dates, day)
+  }
+
   rows.filter(row => row.has_gap())
+}
+
+proof fn uncovered_means_nobody(row: Outlook, team: Directory, dates: [Date], day: Date) {
+  require is_row_for(row, team, row.service, dates)
+
+  claim row.is_uncovered(day)
+    == (dates.has(day)
+      and (every member in team.members { not could_repair(member, row.service, day) }))
+
+  if dates.find(day) is some(i) { prove row.covers[i].day == day }
 }

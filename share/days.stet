@@ -17,6 +17,13 @@ pub fn Span.length(self) -> Int { Int(@last.day_number()) - Int(@first.day_numbe
 // Returns its days from `today` on, or none if it's over or goes further than time off can. The
 // server measures that from the date in UTC, which may be a day ahead of the reader's.
 pub fn Span.days_from(self, today: Date) -> List<Date>? {
+  claim (result is not none) == (0 <= epoch_day(@last) - epoch_day(today) <= max_days_ahead + 1)
+  claim if result is some(dates) {
+    are_in_order(dates)
+      and (every day: Date { dates.has(day) == (today <= day and @first <= day <= @last) })
+  }
+
+  proof dates_go_by_number()
   if @last < today or @last > later(today, max_days_ahead + 1) { return none }
   max(@first, today).through(@last)
 }
