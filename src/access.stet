@@ -6,6 +6,7 @@ import ../share/days { Span }
 import ../share/directory { ClaimAction }
 import ./roles { Role }
 import ./state { Claim, NoteText, Service, Stage, State }
+import ./team_spec
 
 pub fn is_manager(user: User) -> Bool { user.role >= Role.manager.rank() }
 
@@ -88,6 +89,20 @@ pub fn own_note(db: State, user: User, id: Str) -> NoteText {
 
 // The team has to know when someone will be away, but not how much they've been away in the past.
 pub fn shared_time_off(db: State, person_id: Str, now: Moment) -> List<Span> {
-  spans = db.time_off.all().under(person_id).values().map(entry => entry.span)
+  claim team_spec.is_the_time_off(result, db, person_id, days.earliest_today(now))
+
+  rows = db.time_off.all().under(person_id).to_list()
+  prove every (key, saved) in rows {
+    key.0 == person_id and db.time_off.row((person_id, key.1)) == saved
+  }
+
+  prove every id: Text {
+    if db.time_off.row((person_id, id)) is not none {
+      any (key, _) in rows { key.1 == id }
+    }
+  }
+
+  spans = rows.map(((_, entry)) => entry.span)
+  prove every i, row in rows { spans[i] == row.1.span }
   spans.filter(span => span.last >= days.earliest_today(now))
 }

@@ -63,6 +63,7 @@ view Consequences(span: Span, overview: Directory) {
   live uncovered = coverage.left_uncovered(overview, overview.my_id, span, today.date(overview))
 
   exposed = @uncovered else return
+
   if exposed.is_empty() {
     <p class="alert success" role="status">"No service depends on you alone on those days."</p>
   } else {

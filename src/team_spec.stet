@@ -1,0 +1,64 @@
+// What it means for a directory to be true to the saved rows. These read each row by its key, and
+// call none of the code that gathers it, so that they can't share its mistakes.
+import time { Date }
+import ../share/days { Span }
+import ../share/directory { Claim, Directory, Member, Service }
+import ./state { State }
+
+pub spec fn is_true_to(team: Directory, db: State) -> Bool {
+  are_the_members(team.members, db, team.known_from) and are_the_services(team.services, db)
+}
+
+spec fn is_here(db: State, person_id: Str) -> Bool {
+  db.people.row(person_id) is some(person) and not person.has_left
+}
+
+spec fn ids_here(db: State) -> [Text] {
+  db.people.entries().filter(((_, person)) => not person.has_left).map(((id, _)) => id)
+}
+
+// Everyone who hasn't left is listed once, with their time off, and nobody else is.
+pub spec fn are_the_members(members: [Member], db: State, known_from: Date) -> Bool {
+  is_permutation(members.map(member => member.id), ids_here(db))
+    and (every member in members { is_the_time_off(member.time_off, db, member.id, known_from) })
+}
+
+// It has all of this person's time off that isn't over by `known_from`, and nothing else.
+pub spec fn is_the_time_off(spans: [Span], db: State, person_id: Str, known_from: Date) -> Bool {
+  every span: Span {
+    spans.has(span)
+      == (span.last >= known_from
+        and (any id: Text { db.time_off.row((person_id, id))?.span == span }))
+  }
+}
+
+// Every service is listed once, with its own details and claims.
+pub spec fn are_the_services(services: [Service], db: State) -> Bool {
+  is_permutation(services.map(service => service.id), db.services.entries().map(entry => entry.0))
+    and (every service in services {
+      db.services.row(service.id)?.details == service.details
+        and are_the_claims(service.claims, db, service.id)
+    })
+}
+
+// It has the claims to this service by people who haven't left, and no others.
+pub spec fn are_the_claims(claims: [Claim], db: State, service_id: Str) -> Bool {
+  (every shown in claims {
+    is_here(db, shown.person_id)
+      and db.claims.row((service_id, shown.person_id)) is some(saved)
+      and shows(shown, saved)
+  })
+    and (every person_id: Text {
+      if is_here(db, person_id) and db.claims.row((service_id, person_id)) is not none {
+        any shown in claims { shown.person_id == person_id }
+      }
+    })
+}
+
+// A colleague confirms by `revision`, so it has to go with the words that they read.
+pub spec fn shows(shown: Claim, saved: state.Claim) -> Bool {
+  (shown.stage is :confirmed) == (saved.stage is :confirmed(_))
+    and (shown.stage is :waiting) == (saved.stage is :waiting)
+    and shown.evidence == saved.evidence
+    and shown.version.revision == saved.revision
+}
