@@ -23,7 +23,7 @@ pub data Outlook { service: Service, experts: List<Member>, covers: List<Cover> 
 
 // This is the brief's rule, written without the code's helpers so that it can't share their
 // mistakes.
-spec fn could_repair(member: Member, service: Service, day: Date) -> Bool {
+pub spec fn could_repair(member: Member, service: Service, day: Date) -> Bool {
   is_confirmed(member, service)
     and (every span in member.time_off { day < span.first or span.last < day })
 }
@@ -108,7 +108,7 @@ pub fn Outlook.days_with(self, level: Level) -> List<Date> {
 
 pub fn Outlook.has_gap(self) -> Bool { @covers.any(cover => cover.level() is :nobody) }
 
-spec fn Outlook.is_uncovered(self, day: Date) -> Bool {
+pub spec fn Outlook.is_uncovered(self, day: Date) -> Bool {
   any cover in @covers { cover.day == day and cover.count == 0 }
 }
 
@@ -125,7 +125,7 @@ pub fn Outlook.gaps(self) -> List<Span> {
 }
 
 // The person has a confirmed claim to the service, and no colleague could repair it on that day.
-spec fn rests_on(team: Directory, person_id: Str, service: Service, day: Date) -> Bool {
+pub spec fn rests_on(team: Directory, person_id: Str, service: Service, day: Date) -> Bool {
   (any made in service.claims { made.person_id == person_id and made.stage == :confirmed })
     and (every member in team.members {
       member.id == person_id or not could_repair(member, service, day)

@@ -9,11 +9,11 @@ pub spec fn is_true_to(team: Directory, db: State) -> Bool {
   are_the_members(team.members, db, team.known_from) and are_the_services(team.services, db)
 }
 
-spec fn is_here(db: State, person_id: Str) -> Bool {
+pub spec fn is_here(db: State, person_id: Str) -> Bool {
   db.people.row(person_id) is some(person) and not person.has_left
 }
 
-spec fn ids_here(db: State) -> [Text] {
+pub spec fn ids_here(db: State) -> [Text] {
   db.people.entries().filter(((_, person)) => not person.has_left).map(((id, _)) => id)
 }
 

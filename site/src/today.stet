@@ -19,4 +19,8 @@ fn read_clock() -> Date {
 
 // A device whose clock is behind would show days whose time off wasn't sent, as if they were
 // covered.
-pub fn date(team: Directory) -> Date { max(@device_date, team.known_from) }
+pub fn date(team: Directory) -> Date {
+  claim result >= team.known_from
+
+  max(@device_date, team.known_from)
+}

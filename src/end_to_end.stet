@@ -1,0 +1,87 @@
+// Joins the server's claims to the page's, so that the brief's rule is proved of the saved rows.
+// Both queries in team.stet claim the `is_true_to` that these require. Nothing calls this code.
+import time { Date }
+import ../share/coverage
+import ../share/days { Span }
+import ../share/directory { Directory, Member, Service }
+import ./state { State }
+import ./team_spec { is_here, is_true_to }
+
+spec fn is_expert(db: State, person_id: Str, service_id: Str) -> Bool {
+  is_here(db, person_id) and db.claims.row((service_id, person_id))?.stage is some(:confirmed(_))
+}
+
+spec fn is_away(db: State, person_id: Str, day: Date) -> Bool {
+  any id: Text {
+    db.time_off.row((person_id, id)) is some(entry) and entry.span.first <= day <= entry.span.last
+  }
+}
+
+spec fn covers(db: State, person_id: Str, service_id: Str, day: Date) -> Bool {
+  is_expert(db, person_id, service_id) and not is_away(db, person_id, day)
+}
+
+// Each cell counts exactly those who haven't left, have a confirmed claim and aren't away.
+pub proof fn grid_counts_the_saved_rows(
+  db: State,
+  team: Directory,
+  dates: [Date],
+  line: Size,
+  column: Size,
+) {
+  require is_true_to(team, db), line < team.services.size, column < dates.size
+  require dates[column] >= team.known_from  // The page's today.date sees to this.
+
+  spec service = team.services[line]
+  spec day = dates[column]
+  spec cover = coverage.outlooks(team, dates)[line].covers[column]
+  claim cover.count == db.people.entries().count(((id, _)) => covers(db, id, service.id, day))
+  claim (cover.level() is :nobody) == (every id: Text { not covers(db, id, service.id, day) })
+
+  prove every member in team.members {
+    coverage.could_repair(member, service, day) == covers(db, member.id, service.id, day)
+  } by { member_matches_rows(db, team.known_from, member, service, day) }
+  prove cover.count == team.members.count(member => coverage.could_repair(member, service, day))
+  prove cover.count == team.members.count(member => covers(db, member.id, service.id, day))
+  prove cover.count == team.members.map(member => member.id).count(id => covers(db, id, service.id, day))
+  proof permutation_filter(team.members.map(member => member.id), team_spec.ids_here(db), id => covers(db, id, service.id, day))
+  prove cover.count == team_spec.ids_here(db).count(id => covers(db, id, service.id, day))
+}
+
+// An expert who plans time off is warned of each service that no colleague covers on one of its days.
+pub proof fn warning_misses_no_saved_row(
+  db: State,
+  team: Directory,
+  person_id: Str,
+  span: Span,
+  today: Date,
+  service: Service,
+  day: Date,
+) {
+  require is_true_to(team, db), team.services.has(service)
+  require team.known_from <= today <= day, span.first <= day <= span.last
+  require is_expert(db, person_id, service.id)
+  require every id: Text { id == person_id or not covers(db, id, service.id, day) }
+
+  claim if coverage.left_uncovered(team, person_id, span, today) is some(warnings) {
+    any row in warnings { row.service == service and row.is_uncovered(day) }
+  }
+
+  prove team_spec.are_the_claims(service.claims, db, service.id)
+  prove every member in team.members {
+    coverage.could_repair(member, service, day) == covers(db, member.id, service.id, day)
+  } by { member_matches_rows(db, team.known_from, member, service, day) }
+  prove coverage.rests_on(team, person_id, service, day)
+}
+
+proof fn member_matches_rows(db: State, known_from: Date, member: Member, service: Service, day: Date) {
+  require day >= known_from, team_spec.is_the_time_off(member.time_off, db, member.id, known_from)
+  require team_spec.are_the_claims(service.claims, db, service.id)
+
+  claim coverage.could_repair(member, service, day) == covers(db, member.id, service.id, day)
+
+  prove every id: Text {
+    if db.time_off.row((member.id, id)) is some(entry) and entry.span.last >= day { member.time_off.has(entry.span) }
+  }
+  prove is_away(db, member.id, day) == (any span in member.time_off { span.first <= day <= span.last })
+}
