@@ -40,15 +40,24 @@ pub proof fn grid_counts_the_saved_rows(
 
   prove every member in team.members {
     coverage.could_repair(member, service, day) == covers(db, member.id, service.id, day)
-  } by { member_matches_rows(db, team.known_from, member, service, day) }
+  } by {
+    member_matches_rows(db, team.known_from, member, service, day)
+  }
+
   prove cover.count == team.members.count(member => coverage.could_repair(member, service, day))
   prove cover.count == team.members.count(member => covers(db, member.id, service.id, day))
-  prove cover.count == team.members.map(member => member.id).count(id => covers(db, id, service.id, day))
-  proof permutation_filter(team.members.map(member => member.id), team_spec.ids_here(db), id => covers(db, id, service.id, day))
+  prove cover.count
+    == team.members.map(member => member.id).count(id => covers(db, id, service.id, day))
+  proof permutation_filter(
+    team.members.map(member => member.id),
+    team_spec.ids_here(db),
+    id => covers(db, id, service.id, day),
+  )
   prove cover.count == team_spec.ids_here(db).count(id => covers(db, id, service.id, day))
 }
 
-// An expert who plans time off is warned of each service that no colleague covers on one of its days.
+// An expert who plans time off is warned of each service that no colleague covers on one of its
+// days.
 pub proof fn warning_misses_no_saved_row(
   db: State,
   team: Directory,
@@ -70,18 +79,31 @@ pub proof fn warning_misses_no_saved_row(
   prove team_spec.are_the_claims(service.claims, db, service.id)
   prove every member in team.members {
     coverage.could_repair(member, service, day) == covers(db, member.id, service.id, day)
-  } by { member_matches_rows(db, team.known_from, member, service, day) }
+  } by {
+    member_matches_rows(db, team.known_from, member, service, day)
+  }
+
   prove coverage.rests_on(team, person_id, service, day)
 }
 
-proof fn member_matches_rows(db: State, known_from: Date, member: Member, service: Service, day: Date) {
+proof fn member_matches_rows(
+  db: State,
+  known_from: Date,
+  member: Member,
+  service: Service,
+  day: Date,
+) {
   require day >= known_from, team_spec.is_the_time_off(member.time_off, db, member.id, known_from)
   require team_spec.are_the_claims(service.claims, db, service.id)
 
   claim coverage.could_repair(member, service, day) == covers(db, member.id, service.id, day)
 
   prove every id: Text {
-    if db.time_off.row((member.id, id)) is some(entry) and entry.span.last >= day { member.time_off.has(entry.span) }
+    if db.time_off.row((member.id, id)) is some(entry) and entry.span.last >= day {
+      member.time_off.has(entry.span)
+    }
   }
-  prove is_away(db, member.id, day) == (any span in member.time_off { span.first <= day <= span.last })
+
+  prove is_away(db, member.id, day)
+    == (any span in member.time_off { span.first <= day <= span.last })
 }
