@@ -11,9 +11,22 @@ import ./preview_screen
 import ./reset_screens
 import ./service_screen
 import ./services_screen
+import ./sign_in
 import ./team_screen
 import ./time_off_screen
 import ./welcome { Welcome }
+
+// A preview never changes anything that other people see. Only these views can ask the server to
+// save something, so never list the preview's screen, or a view that it draws.
+claim never uses Server.mutations except [
+  account_screen.AccountScreen, claims_screen.ClaimsScreen, people_screen.PeopleScreen,
+  reset_screens.ChoosePassword, reset_screens.ForgotPassword, service_screen.ServiceScreen,
+  services_screen.ServicesScreen, sign_in.SignInForm, time_off_screen.TimeOffScreen,
+]
+
+// Nor can a preview get round that by a request of its own, or by leaving its ticks on the device.
+claim never uses network except [Server]
+claim never uses Storage
 
 // The page's settings, which an ordinary app leaves as they are.
 const config = site.Config {}
