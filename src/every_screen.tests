@@ -7,7 +7,7 @@ import ./sample_team { sample_team }
 
 with scenarios, test_tabs
 
-const addresses: [Str] = [
+pub const addresses: [Str] = [
   "/", "/services", "/claims", "/time-off", "/team", "/team/accounts", "/what-if", "/account",
 ]
 

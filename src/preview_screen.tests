@@ -1,6 +1,7 @@
 // The expected figures are worked out by hand, from the table in sample_team.tests.
-import test_tabs { css }
-import server/scenarios { wait }
+import test_tabs { BrowserTab, TabStorageArea, css }
+import server/scenarios { StoredRow, TestClient, checkpoint, stored_rows, wait }
+import ./every_screen { addresses }
 import ./main { play }
 import ./people { invited }
 import ./sample_team { grid_of, ranking_of, sample_team }
@@ -51,6 +52,79 @@ test "a preview changes nothing that anyone else sees, and is gone after a reloa
 
     tab.reload()
     expect not tab.is_checked("Bo leaves") and tab.screen() == before[2]
+  })
+}
+
+// Uses each of the preview's controls, and ends with every name ticked.
+fn preview_everyone(tab: BrowserTab) {
+  names = tab.texts(css(".name-chip"))
+  for name in names {
+    for _ in 0..2 { tab.click("{name} leaves") }
+  }
+
+  for control in ["Bo leaves", "Later weeks", "2 weeks", "Earlier weeks", "Today", "Clear"] {
+    tab.click(control)
+  }
+
+  for name in names { tab.click("{name} leaves") }
+  tab.click("Search on Mar 1: nobody")
+  tab.click("Close")
+  expect tab.is_visible("Without Admin, Ann, Bo, Cy, and Maya.")
+}
+
+fn screens_of(person: TestClient, service_id: Str) -> List<Text> {
+  tab = person.open_tab("/services/{service_id}")
+  var screens: List<Text> = [tab.screen()]
+  for address in addresses {
+    tab.visit(address)
+    screens.push(tab.screen())
+  }
+
+  tab.close()
+  screens
+}
+
+test "each of a colleague's screens stays the same while everyone's departure is previewed" {
+  set_time_limit(3m)
+  play(() => {
+    (sample, (maya, _)) = (sample_team(), invited("Maya", :manager))
+    onlookers = [sample.bo, sample.admin]
+    before = onlookers.map(person => screens_of(person, sample.payments))
+    preview_everyone(maya.open_tab("/what-if"))
+    wait(2m)
+    expect onlookers.map(person => screens_of(person, sample.payments)) == before
+  })
+}
+
+// Leaves out the one table that any open screen changes, which has each session's last use.
+fn saved_rows() -> List<StoredRow> {
+  stored_rows().filter(row => row.table != "kit_member_sessions.by_key")
+}
+
+test "a preview sends nothing and saves nothing, and its ticks are gone on leaving the screen" {
+  set_time_limit(3m)
+  play(() => {
+    _ = sample_team()
+    maya = invited("Maya", :manager).0
+    wait(2m)  // so that the server has finished with the invitations' mail
+    (rows, since) = (saved_rows(), checkpoint())
+    tab = maya.open_tab("/what-if")
+
+    // Any request would get a reply. This wait ends before the live updates' next heartbeat.
+    replies = tab.received_text()
+    preview_everyone(tab)
+    wait(10s)
+    expect tab.received_text() == replies
+
+    wait(2m)
+    expect tab.address() == "/what-if?weeks=2"
+    tab.click("Team")
+    tab.back()
+    expect tab.is_visible("Bo leaves") and not tab.is_visible("Clear")
+    for area in TabStorageArea.all { expect tab.stored_keys(area).is_empty() }
+    tab.close()
+    wait(10s)
+    expect saved_rows() == rows and since.outgoing_calls("").is_empty()
   })
 }
 
