@@ -1,5 +1,5 @@
 import server/access_test { Customer }
-import server/scenarios { TestClient, anonymous }
+import server/scenarios { TestClient, anonymous, wait }
 import server/two_worlds
 import ../share/days { march }
 import ./account { joined, signed_in }
@@ -47,6 +47,20 @@ test "not even an admin can tell what the note on someone's time off says" with 
       () => ann.post_call(Server.time_off.add(Plan { span: march(8, 12), note: "Surgery" })),
       () => ann.post_call(Server.time_off.add(Plan { span: march(8, 12), note: "Surfing" })),
     )
+  })
+}
+
+test "not even an admin can tell when someone was away, once it's over" with scenarios {
+  set_time_limit(5m)
+  two_worlds.run(play, worlds => {
+    ann = joined("ann")
+    _ = worlds.secretly_either(
+      owner: ann,
+      outsiders: [signed_in("admin"), joined("bo"), anonymous()],
+      () => ann.post_call(Server.time_off.add(Plan { span: march(-9, 0) })),
+      () => ann.post_call(Server.time_off.add(Plan { span: march(-2, 0) })),
+    )
+    wait(4h)
   })
 }
 
