@@ -10,7 +10,13 @@ pub data Span { first: Date, last: Date }
 
 pub fn Span.has(self, day: Date) -> Bool { @first <= day <= @last }
 
-pub fn Span.overlaps(self, other: Span) -> Bool { @first <= other.last and other.first <= @last }
+pub fn Span.overlaps(self, other: Span) -> Bool {
+  claim result == (any day: Date { @has(day) and other.has(day) })
+
+  spec first = max(@first, other.first)
+  prove if @first <= other.last and other.first <= @last { @has(first) and other.has(first) }
+  @first <= other.last and other.first <= @last
+}
 
 pub fn Span.length(self) -> Int { Int(@last.day_number()) - Int(@first.day_number()) + 1 }
 

@@ -70,6 +70,7 @@ pub fn claim_for(
 ) -> Claim {
   saved = db.claims.get((service_id, owner_id))
     else fail calls.not_found("That claim has been withdrawn, or its service removed.")
+  if not db.services.has(service_id) { panic("a saved claim has no service") }
   if not db.is_on_team(owner_id) { fail calls.not_found("They've left the team.") }
   if claim_refusal(user, owner_id, saved, action) is some(reason) { fail calls.forbidden(reason) }
   saved

@@ -44,13 +44,14 @@ pub data Note { text: NoteText }
 pub type State {
   // By user id. Show these to others, and not email addresses.
   pub people: store.Table<Text, Person> = store.Table(),
-  // by id
   // By the ids of the service and of the person who says that they can repair it.
   pub claims: store.Table<(Text, Text), Claim> = store.Table(),
 
   // Both are by the ids of the person and of the entry.
   pub time_off: store.Table<(Text, Text), TimeOff> = store.Table(),
   pub notes: store.Table<(Text, Text), Private<Note>> = store.Table(),
+
+  // by id
   pub services: store.Table<Text, Service, store.InMemory, ServiceIndexes> = store.Table(),
 }
 
@@ -88,7 +89,9 @@ pub State is saved_state.Stored {
       id == tx.user_id and new_person?.has_left == (old_person?.has_left else false)
     })
 
-    tx.guard_rule("only a manager can say who is on the team", is_manager or only_own_name)
+    kept_team =
+      tx.keeps_rule("only a manager can say who is on the team", is_manager or only_own_name)
+    proved require kept_team
 
     kept_services = tx.keeps_rule(
       "only a manager can add, change or remove a service",
@@ -141,7 +144,8 @@ pub State is saved_state.Stored {
         before.services,
         (id, _, service) => service is not none or claims.count_under(id) == 0,
       )
-    checks.guard_rule("every claim is for a service that's listed", have_services)
+    kept_listed = checks.keeps_rule("every claim is for a service that's listed", have_services)
+    proved require kept_listed
 
     are_apart = time_off.all_changes(before.time_off, (key, _, entry) => {
       span = entry?.span else return true
