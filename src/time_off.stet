@@ -20,6 +20,10 @@ export query mine(user: User, db: State) -> List<Entry> {
 }
 
 export mutation add(user: User, edit db: State, edit tx: Tx, plan: Plan) {
+  claim if succeeds {
+    any id: Text { saves_just(old db, db, user.id, id, plan.span) }
+  }
+
   check_not_over(plan.span, tx.now)
   save(edit db, user, tx.new_id(), plan, tx.now)
 }
@@ -31,6 +35,8 @@ export mutation update(
   id: Text,
   change: Edit<Plan>,
 ) -> Plan {
+  claim if succeeds { saves_just(old db, db, user.id, id, result.span) }
+
   saved = own_entry(db, user, id).plan
   plan = change.over(saved)
 
@@ -59,11 +65,17 @@ fn check_not_over(span: Span, now: Moment) {
 }
 
 fn save(edit db: State, user: User, id: Str, plan: Plan, now: Moment) {
+  // It's never refused for leaving a gap.
+  claim succeeds
+    == (is_within_two_years(plan.span, now) and is_free(old db, user.id, id, plan.span))
+  claim if succeeds { saves_just(old db, db, user.id, id, plan.span) }
+
   if plan.span.first < time.date(now - two_years) or plan.span.last > time.date(now + two_years) {
     fail calls.invalid("Choose days within two years of today.")
   }
 
   for row in db.time_off.all().under(user.id) {
+    prove db.time_off.row((user.id, row.key().1)) == row.value()
     if row.key().1 != id and row.value().span.overlaps(plan.span) {
       fail calls.invalid("You're already away on some of those days. Change that entry instead.")
     }
@@ -71,4 +83,23 @@ fn save(edit db: State, user: User, id: Str, plan: Plan, now: Moment) {
 
   db.time_off.put((user.id, id), TimeOff { span: plan.span })
   db.notes.put((user.id, id), Private(user.id, Note { text: plan.note }))
+}
+
+spec fn is_within_two_years(span: Span, now: Moment) -> Bool {
+  time.date(now - 24h * 731) <= span.first and span.last <= time.date(now + 24h * 731)
+}
+
+// Whether the span is clear of this person's other entries.
+spec fn is_free(db: State, person_id: Str, id: Str, span: Span) -> Bool {
+  every other_id: Text {
+    if other_id != id and db.time_off.row((person_id, other_id)) is some(other) {
+      other.span.last < span.first or span.last < other.span.first
+    }
+  }
+}
+
+// Whether this entry now has these days, and all other time off is as it was.
+spec fn saves_just(before: State, after: State, person_id: Str, id: Str, span: Span) -> Bool {
+  after.time_off.row((person_id, id))?.span == span
+    and after.time_off.differs_only_at(before.time_off, (person_id, id))
 }
