@@ -4,6 +4,7 @@ import server/backend { Tx, User }
 import ../share/directory { ClaimAction, ClaimVersion, Evidence }
 import ./access
 import ./state { Claim, Stage, State }
+import ./team_spec
 
 export mutation make(
   user: User,
@@ -22,11 +23,24 @@ export mutation start_learning(user: User, edit db: State, edit tx: Tx, service_
 }
 
 export mutation confirm(user: User, edit db: State, edit tx: Tx, seen: Seen<ClaimVersion>) {
+  // Any colleague can confirm a waiting claim, but only in the version that they read.
+  claim succeeds
+    == (seen.value.person_id != user.id
+      and team_spec.is_here(old db, seen.value.person_id)
+      and (old db).claims.row(key_of(seen)) is some(made)
+      and made.stage is :waiting
+      and made.revision == seen.value.revision)
+  claim if succeeds {
+    db.claims.row(key_of(seen))?.stage == Stage.confirmed(user.id)
+  }
+
   saved = as_seen(db, user, seen, :confirm)
   db.claims.put(key_of(seen), new_version(edit tx, saved.evidence, :confirmed(user.id)))
 }
 
 export mutation unconfirm(user: User, edit db: State, edit tx: Tx, seen: Seen<ClaimVersion>) {
+  claim if succeeds { db.claims.row(key_of(seen))?.stage == Stage.waiting }
+
   saved = as_seen(db, user, seen, :unconfirm)
   db.claims.put(key_of(seen), new_version(edit tx, saved.evidence, :waiting))
 }
@@ -38,6 +52,8 @@ export mutation send_back(user: User, edit db: State, edit tx: Tx, seen: Seen<Cl
 }
 
 export mutation withdraw(user: User, edit db: State, seen: Seen<ClaimVersion>) {
+  claim if succeeds { db.claims.row(key_of(seen)) is none }
+
   _ = as_seen(db, user, seen, :withdraw)
   db.claims.remove(key_of(seen))
 }
