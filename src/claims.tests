@@ -137,3 +137,26 @@ test "of three colleagues who confirm at once, one is recorded and the others ar
     })
   })
 }
+
+test "if a claim is confirmed while it's withdrawn or its service removed, just one of those is done" {
+  play(() => {
+    (admin, (ann, _), (bo, _)) = (signed_in("admin"), invited("Ann"), invited("Bo"))
+    wiki = add_service(admin, "Wiki")
+    ann.send(Server.claims.make(wiki, ""))
+    (seen, service) =
+      (own_claim(ann, wiki), admin.send(Server.team.overview()).services[0].version())
+    rival = if each(true, false) {
+      ann.new_call(Server.claims.withdraw(seen))
+    } else {
+      admin.new_call(Server.services.remove(Seen.of(service)))
+    }
+
+    racing = [bo.new_call(Server.claims.confirm(seen)), rival]
+    simulate(only: [], () => {
+      are_done = tasks.map_index(2, i => racing[i].send().status() == 200)
+      expect are_done[0] != are_done[1]
+      stages = claims_seen_by(admin).map(it => it.stage)
+      expect if are_done[0] { stages == [:confirmed] } else { stages.is_empty() }
+    })
+  })
+}

@@ -83,7 +83,9 @@ export mutation set_role(staff: Staff, edit _db: State, edit tx: Tx, id: Text, r
 
 // Someone who has left is signed out, can't sign in, and covers nothing.
 export mutation set_has_left(staff: Staff, edit db: State, edit tx: Tx, id: Text, has_left: Bool) {
-  claim if succeeds and (old db).people.row(id) is not none { db.people.row(id)?.has_left == has_left }
+  claim if succeeds and (old db).people.row(id) is not none {
+    db.people.row(id)?.has_left == has_left
+  }
 
   if has_left {
     members.disable(edit tx, id, members.as_staff(staff), database)

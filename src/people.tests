@@ -5,6 +5,7 @@ import ./main { play }
 import ./people
 import ./reset
 import ./roles { Role }
+import ./team
 
 // Returns someone whom the admin has invited, and their account's id.
 pub fn invited(name: Str, role: Role = :engineer) -> (TestClient, Text) {
@@ -59,5 +60,16 @@ test "an admin can disable another, even the first, but not themselves" with sce
     ann.send(Server.people.set_has_left(id_of(ann, "admin"), true))
     expect first.send(Server.people.list()) fails e and e.kind is :signed_out
     expect ann.send(Server.people.set_has_left(ann_id, true)) fails e and e.kind is :forbidden
+  })
+}
+
+test "inviting someone again doesn't bring them back once they've left" with scenarios {
+  play(() => {
+    (admin, has_accepted) = (signed_in("admin"), each(true, false))
+    inviting = Server.people.invite("Ann", "ann@example.com", :engineer)
+    if has_accepted { _ = invited("Ann") } else { admin.send(inviting) }
+    admin.send(Server.people.set_has_left(id_of(admin, "Ann"), true))
+    expect admin.send(inviting) fails e and e.code == "taken"
+    expect admin.send(Server.team.overview()).members.map(it => it.name) == ["Admin"]
   })
 }
