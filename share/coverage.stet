@@ -103,6 +103,8 @@ pub proof fn preview_counts_those_who_stay(
 }
 
 pub fn Outlook.days_with(self, level: Level) -> List<Date> {
+  claim if level is :nobody { result.size == @covers.count(cover => cover.count == 0) }
+
   @covers.filter(cover => cover.level() == level).map(cover => cover.day)
 }
 

@@ -8,8 +8,15 @@ pub fn ranked(rows: [Outlook]) -> List<Outlook> {
     rows.filter(row => row.experts.size < 2 or row.covers.any(cover => cover.count == 0)),
   )
   claim every i in 1..result.size { result[i - 1].experts.size <= result[i].experts.size }
+  claim every i in 1..result.size {
+    if result[i - 1].experts.size == result[i].experts.size { wins_tie(result[i - 1], result[i]) }
+  }
 
   needy = rows.filter(row => row.experts.size <= 1 or row.has_gap())
+  prove every row in needy {
+    row.days_with(:nobody).size == row.covers.count(cover => cover.count == 0)
+  }
+
   needy.sorted_by(
     row => (
       row.experts.size,
@@ -17,6 +24,12 @@ pub fn ranked(rows: [Outlook]) -> List<Outlook> {
       -Int(row.days_with(:nobody).size),
     )
   )
+}
+
+spec fn wins_tie(above: Outlook, below: Outlook) -> Bool {
+  (upper, lower) = (above.service.details.importance, below.service.details.importance)
+  if upper != lower { return upper is :critical or lower is :minor }
+  above.covers.count(cover => cover.count == 0) >= below.covers.count(cover => cover.count == 0)
 }
 
 pub table Figure  | label: Str {
