@@ -123,7 +123,11 @@ pub fn Outlook.gaps(self) -> List<Span> {
   // So the first is the earliest, and no gap is listed in pieces.
   claim if days.are_in_order(@covers.map(cover => cover.day)) { days.are_apart(result) }
 
-  days.runs(@days_with(:nobody))
+  uncovered = @days_with(:nobody)
+
+  // Leaving some days out keeps the rest in order.
+  prove if days.are_in_order(@covers.map(cover => cover.day)) { days.are_in_order(uncovered) }
+  days.runs(uncovered)
 }
 
 // The person has a confirmed claim to the service, and no colleague could repair it on that day.
@@ -180,19 +184,7 @@ pub fn left_uncovered(team: Directory, person_id: Str, span: Span, today: Date) 
     every day: Date {
       row.is_uncovered(day) == (dates.has(day) and rests_on(team, person_id, row.service, day))
     }
-  } by {
-    uncovered_means_nobody(row, rest, dates, day)
   }
 
   rows.filter(row => row.has_gap())
-}
-
-proof fn uncovered_means_nobody(row: Outlook, team: Directory, dates: [Date], day: Date) {
-  require is_row_for(row, team, row.service, dates)
-
-  claim row.is_uncovered(day)
-    == (dates.has(day)
-      and (every member in team.members { not could_repair(member, row.service, day) }))
-
-  if dates.find(day) is some(i) { prove row.covers[i].day == day }
 }

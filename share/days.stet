@@ -13,8 +13,6 @@ pub fn Span.has(self, day: Date) -> Bool { @first <= day <= @last }
 pub fn Span.overlaps(self, other: Span) -> Bool {
   claim result == (any day: Date { @has(day) and other.has(day) })
 
-  spec first = max(@first, other.first)
-  prove if @first <= other.last and other.first <= @last { @has(first) and other.has(first) }
   @first <= other.last and other.first <= @last
 }
 
@@ -29,7 +27,6 @@ pub fn Span.days_from(self, today: Date) -> List<Date>? {
       and (every day: Date { dates.has(day) == (today <= day and @first <= day <= @last) })
   }
 
-  proof dates_go_by_number()
   if @last < today or @last > later(today, max_days_ahead + 1) { return none }
   max(@first, today).through(@last)
 }
@@ -47,7 +44,6 @@ pub fn weeks_from(first: Date, weeks: Int) -> List<Date> {
   claim every i, day in result { epoch_day(day) == epoch_day(first) + i }
   claim are_in_order(result)
 
-  proof dates_go_by_number()
   first.through(later(first, weeks * 7 - 1))
 }
 
@@ -102,16 +98,10 @@ pub fn runs(dates: [Date]) -> List<Span> {
 }
 
 // Dates compare by year, month and day, while std's claims count them from 1970.
-pub proof fn dates_go_by_number() {
+proof fn dates_go_by_number() {
   claim every a: Date {
     every b: Date {
       (a < b) == (epoch_day(a) < epoch_day(b)) and (a == b) == (epoch_day(a) == epoch_day(b))
     }
-  }
-
-  prove every a: Date {
-    every b: Date { (a < b) == (epoch_day(a) < epoch_day(b)) }
-  } by {
-    time.epoch_day_is_monotonic(a, b)
   }
 }

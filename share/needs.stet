@@ -13,10 +13,6 @@ pub fn ranked(rows: [Outlook]) -> List<Outlook> {
   }
 
   needy = rows.filter(row => row.experts.size <= 1 or row.has_gap())
-  prove every row in needy {
-    row.days_with(:nobody).size == row.covers.count(cover => cover.count == 0)
-  }
-
   needy.sorted_by(
     row => (
       row.experts.size,

@@ -104,6 +104,5 @@ pub fn shared_time_off(db: State, person_id: Str, now: Moment) -> List<Span> {
   }
 
   spans = rows.map(((_, entry)) => entry.span)
-  prove every i, row in rows { spans[i] == row.1.span }
   spans.filter(span => span.last >= days.earliest_today(now))
 }

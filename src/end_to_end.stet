@@ -97,13 +97,4 @@ proof fn member_matches_rows(
   require team_spec.are_the_claims(service.claims, db, service.id)
 
   claim coverage.could_repair(member, service, day) == covers(db, member.id, service.id, day)
-
-  prove every id: Text {
-    if db.time_off.row((member.id, id)) is some(entry) and entry.span.last >= day {
-      member.time_off.has(entry.span)
-    }
-  }
-
-  prove is_away(db, member.id, day)
-    == (any span in member.time_off { span.first <= day <= span.last })
 }

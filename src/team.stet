@@ -82,10 +82,6 @@ fn claims_on(db: State, user: User, service_id: Str) -> List<Claim> {
   }
 
   all_claims = rows.map(((key, saved)) => shown_claim(db, user, service_id, key.1, saved))
-  prove every i, row in rows {
-    all_claims[i].person_id == row.0.1 and shows(all_claims[i], row.1)
-  }
-
   all_claims.filter(it => db.is_on_team(it.person_id))
 }
 

@@ -14,7 +14,6 @@ pub type WeeksAhead = Int where 0 <= it <= max_weeks_ahead
 pub fn dates(today: Date, weeks: Weeks, ahead: WeeksAhead) -> List<Date> {
   claim every day in result { day >= today }
 
-  proof days.dates_go_by_number()
   days.weeks_from(days.later(today, Int(ahead) * 7), weeks)
 }
 
