@@ -19,25 +19,44 @@ Start reading at share/coverage.stet, which has the rule for coverage. src/state
 
 ## What's proved and what's tested
 
+The proofs are about calls that return, and take Stet's word for its store, its sign-in and how a page runs.
+
 **Proved for every change that the server can make:**
 - Nobody confirms their own claim. People confirm in their own name, and only the words that were claimed.
 - Nobody makes, rewords or withdraws someone else's claim, unless its service is being removed.
 - Only its confirmer or a manager sets someone else's claim back.
-- Only a manager adds, changes or removes a service.
+- Only a manager adds, changes or removes a service, and no claim is left without its service.
 - Nobody enters, changes or removes someone else's time off.
+- Only a manager says that someone has left or is back.
 
-**Proved of the functions that decide:**
-- A day's count is exactly the people who have a confirmed claim and aren't away, and a day is never called covered without one.
-- A preview counts exactly those who stay, and never makes a day look safer.
-- The ranking has exactly the services with under two experts or with a gap, and those with the fewest experts come first.
-- Any colleague is allowed to confirm a claim that's waiting.
-- Only one function can look inside a time-off note, and it reads as the person who is asking.
+**Proved of coverage:**
+- The directory that the server gathers has just the people who haven't left, all of their time off that isn't over, every service, and just those people's claims to it (src/team_spec.stet).
+- The grid has a row for each service, and skips no day. Each cell counts exactly those who, by the saved rows, haven't left, have a confirmed claim and aren't away (src/end_to_end.stet). Its mark is nobody for 0, one person for 1, and several for more.
+- Those counts are right for days that aren't over everywhere, and the page's today is never an earlier one, even if the device's clock is behind.
+- A service's gaps have exactly its uncovered days. Given days in order, they're in order too, and none is split.
+- The warning about time off has exactly the person's confirmed services that no colleague covers, each with exactly those days. It looks at every day that's still to come, or gives no answer if the time off is over or ends more than 732 days ahead.
+- A preview counts exactly those who stay, and never makes a day look safer. Every manager can open it, and no engineer.
+- The ranking has exactly the services with under two experts or with a gap, in the order that NOTES.md gives.
 
-The first three of those take the directory that the server sends as given. Gathering it from the saved rows, which leaves out people who have left, is only tested. So is drawing the answers.
+Those proofs stop at the functions that the screens call. Sending the directory to the page, passing those functions the right arguments and drawing their answers are only tested. For the grid and the preview, src/model.tests compares what's drawn with a plain model.
 
-**Checked on every change:** service names are unique, a claim's service exists, time off runs forward and doesn't overlap, and only a manager says who has left.
+**Proved of single requests:**
+- Any colleague can confirm the waiting claim of someone who hasn't left, and only in the version that they read. After an unconfirm or a withdrawal, the claim isn't confirmed.
+- Time off is saved with the days that were entered, and changes no other entry. The step that saves it refuses only an overlap, or days over two years away. The checks before that step, for past days and stale screens, are only tested.
+- A note on someone else's time off makes no difference to the directory, the preview's data, or your own time off and name, even in a refusal (src/privacy.stet). A new query has to be added there.
 
-**Only tested:** that a preview changes nothing for anyone else, who can see what, the totals and lists on each screen, and what happens with stale screens, races, lost replies and crashes.
+**Checked by the compiler:**
+- A preview can't save anything. Only the views that site/src/app.stet lists can send a change to the server, and the preview's screen isn't one. The page's code makes no requests but its calls to the server, and puts nothing in the browser's storage.
+- Only one function can look inside a time-off note. It's proved to read as the person who is asking.
+
+**Checked on every change, at run time:** service names are unique, and time off runs forward and doesn't overlap.
+
+**Only tested:**
+- Ticking names in a preview sends no request at all, and the ticks are gone on leaving it.
+- Who can see what, apart from the above. That includes email addresses, and that no other route gives away a note or past time off.
+- The furthest time off that the server accepts still gets its warning.
+- The totals, the order of other lists, and that other valid requests are accepted and saved.
+- What happens with stale screens, races, lost replies and crashes.
 
 ## Page parts
 
