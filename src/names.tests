@@ -1,10 +1,12 @@
 // Colleagues know each other only by name, so a name has to say who someone is.
 import calls { Edit }
+import tasks
 import test_tabs { css }
 import server/scenarios { start }
-import ./account { joined, signed_in }
+import ./account { UserName, joined, signed_in }
 import ./claims { make_expert }
 import ./main { play }
+import ./people { invited }
 import ./services { add_service }
 
 with scenarios
@@ -25,5 +27,56 @@ test "each admin that a new ADMIN_EMAIL adds can be told from the others" with t
     for name in ["second", "third"] { start(["ADMIN_EMAIL={name}@example.com"]) }
     expect signed_in("third").open_tab("/what-if").texts(css(".name-chip"))
       == ["Admin", "Admin 2", "Admin 3"]
+  })
+}
+
+test "a colleague's name is refused however it's disguised, even once they've left" {
+  play(() => {
+    (admin, bo, (_, zoe_id)) = (signed_in("admin"), joined("Bo"), invited("Zoe"))
+    _ = signed_in("Zoe").send(Server.account.rename(Edit.of("Zoe", "Zoë Li")))
+    admin.send(Server.people.set_has_left(zoe_id, each(false, true)))
+    disguises: List<UserName> = [
+      "Zoë Li", "ZOË li", " Zoë  Li ", "Zoe\u{308} Li", "Zoë\u{a0}Li", "Zoë\nLi", "Zo\u{200d}ë Li",
+      "Zoë Li\u{ad}", "Zoë Li\u{2800}", "\u{ff3a}oë Li", "\u{202e}iL ëoZ",
+    ]
+    for name in disguises {
+      expect bo.send(Server.account.rename(Edit.of("Bo", name))) fails e and e.kind is :invalid
+      expect admin.send(Server.people.invite(name, "new@example.com", :engineer)) fails e
+        and e.kind is :invalid
+    }
+
+    expect admin.send(Server.people.list()).map(it => it.name) == ["Admin", "Bo", "Zoë Li"]
+  })
+}
+
+test "a name that nobody else has is accepted, in any script" {
+  play(() => {
+    (admin, bo) = (signed_in("admin"), joined("Bo"))
+    for _ in 0..2 {
+      admin.send(Server.people.invite("Zoë Li", "zoe@example.com", :engineer))
+    }
+
+    names: List<UserName> = [
+      "Bo",
+      "BO",
+      "Zoe Li",
+      "Zoë Li (Berlin) ",
+      "O’Neil-Díaz",
+      "山田\u{3000}太郎",
+      "علی\u{200c}رضا",
+    ]
+    for i in 1..names.size {
+      expect bo.send(Server.account.rename(Edit.of(names[i - 1], names[i]))) == names[i]
+    }
+  })
+}
+
+test "of two people who take the same name at once, one is refused" {
+  play(() => {
+    names: List<UserName> = ["Ann", "Bo"]
+    racing = names.map(name => joined(name).new_call(Server.account.rename(Edit.of(name, "Sam"))))
+    simulate(only: [], () => {
+      expect tasks.map_index(2, i => racing[i].send().status()).sorted() == [200, 400]
+    })
   })
 }

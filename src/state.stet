@@ -61,6 +61,21 @@ pub fn State.is_on_team(self, person_id: Str) -> Bool {
   @people.get(person_id) is some(person) and not person.has_left
 }
 
+// Whether anyone else has this name. That includes those who have left, since their confirmations
+// are still shown.
+pub fn State.has_namesake(self, person_id: Str, name: Str) -> Bool {
+  wanted = as_it_reads(name)
+  @people.all()
+    .to_list()
+    .any(((id, other)) => id != person_id and as_it_reads(other.name) == wanted)
+}
+
+// Leaves out what a reader can't go by: case, spacing, and characters that aren't drawn.
+fn as_it_reads(name: Str) -> Text {
+  drawn = unicode.split_where(unicode.nfkc(name), unicode.is_default_ignorable).join("")
+  unicode.name_key(unicode.words(drawn).join(" "))
+}
+
 pub const database = saved_state.Database<State>.new()
 
 // Users sign in with an email address that they've shown is theirs. Their session is in a cookie.
@@ -92,6 +107,15 @@ pub State is saved_state.Stored {
     kept_team =
       tx.keeps_rule("only a manager can say who is on the team", is_manager or only_own_name)
     proved require kept_team
+
+    // This isn't an invariant, since an earlier release may have saved namesakes.
+    names_are_free = people.all_changes(before.people, (id, old_person, new_person) => {
+      name = new_person?.name else return true
+      old_person?.name == name or not after.has_namesake(id, name)
+    })
+
+    kept_names = tx.keeps_rule("nobody is given a name that someone else has", names_are_free)
+    proved require kept_names
 
     kept_services = tx.keeps_rule(
       "only a manager can add, change or remove a service",

@@ -42,6 +42,24 @@ test "only a manager can say who is on the team" {
   expect not is_allowed(each("ann", "bo"), db => db.people.put("ann", gone))
 }
 
+test "nobody is given a name that someone else has" {
+  expect is_allowed(each("bo", "maya"), db => db.people.put("bo", Person { name: "Ann B" }))
+  expect not is_allowed(each("bo", "maya"), db => db.people.put("bo", Person { name: "ANN" }))
+  expect is_allowed("ann", db => db.people.put("ann", Person { name: "ANN" }))
+  expect not is_allowed("maya", db => {
+    for id in ["bo", "cy"] { db.people.put(id, Person { name: "Twin" }) }
+  })
+}
+
+test "namesakes that are already saved can still be marked as having left" {
+  var before = sample_state(), tx = saved_state.fake_tx("maya", Moment.epoch(), Role.manager.rank())
+  before.people.insert("twin", Person { name: "Ann" })
+  var after = copy before
+  after.people.put("twin", Person { name: "Ann", has_left: true })
+  saved_state.run_rules(before, after, edit tx)
+  expect tx.broken_rule is none
+}
+
 test "only a manager can add, change or remove a service" {
   (user_id, id) = (each("maya", "bo"), each("wiki", "new"))
   expect is_allowed(user_id, db => db.services.put(id, service_named("Docs")))
