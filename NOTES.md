@@ -43,6 +43,7 @@ The brief is silent on these. Each has the answer that the app gives today.
 - Time off never ends before it starts, and one person's entries never overlap.
 - Nobody else can read the note on your time off, not even an admin.
 - Only a manager can say that someone has left or is back.
+- Nobody is given a name that someone else has, even someone who has left.
 
 ## Other rules that a user would notice
 
@@ -57,3 +58,5 @@ The brief is silent on these. Each has the answer that the app gives today.
 - A preview's ticks are forgotten at a reload, or on leaving that screen.
 - Someone who is marked as back gets their claims and time off back too.
 - Service names that differ only in case or in spaces at their ends count as the same.
+- People's names count as the same if they differ only in case, spacing or characters that aren't drawn. One with a hidden character, such as a direction mark, is refused. Namesakes that are already saved stay until one changes their name.
+- An admin that ADMIN_EMAIL adds is called "Admin", or "Admin 2" and so on if that's taken.

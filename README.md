@@ -28,6 +28,7 @@ The proofs are about calls that return, and take Stet's word for its store, its 
 - Only a manager adds, changes or removes a service, and no claim is left without its service.
 - Nobody enters, changes or removes someone else's time off.
 - Only a manager says that someone has left or is back.
+- Nobody is given a name that someone else has. Which spellings count as the same name is only tested.
 
 **Proved of coverage:**
 - The directory that the server gathers has just the people who haven't left, all of their time off that isn't over, every service, and just those people's claims to it (src/team_spec.stet).

@@ -1,9 +1,11 @@
 // Joining, signing in, and a user's own account.
 import calls { Edit }
+import error
 import server/backend { Password, Session, User }
 import ../share/joining { anyone_may_join }
 import ./access
 import ./account_mail
+import ./names
 import ./roles { Role }
 import ./state { database, State }
 
@@ -21,6 +23,7 @@ export query is_admin(user: User) -> Bool { user.role >= Role.admin.rank() }
 export mutation rename(user: User, edit db: State, name: Edit<UserName>) -> UserName {
   var person = db.people.get(user.id) else fail calls.not_found()
   person.name = name.over(person.name)
+  names.check_free(db, user.id, person.name)
   db.people.put(user.id, person)
   person.name
 }
@@ -41,6 +44,10 @@ export mutation join(
   if not anyone_may_join { fail calls.forbidden("You need an invitation to join.") }
   account_mail.check_can_send()
   backend.sign_up_with_code(edit session, email, password, code, database, (draft, user) => {
+    names.check_free(draft.state, user.id, name) catch _ {
+      fail error.bad_request("Please choose another name.")
+    }
+
     draft.state.people.insert(user.id, state.Person { name })
   })
 }

@@ -1,9 +1,8 @@
-// Colleagues know each other only by name, so a name has to say who someone is.
 import calls { Edit }
 import tasks
 import test_tabs { css }
 import server/scenarios { start }
-import ./account { UserName, joined, signed_in }
+import ./account { joined, signed_in }
 import ./claims { make_expert }
 import ./main { play }
 import ./people { invited }
@@ -15,7 +14,10 @@ test "nobody can confirm a claim under a colleague's name" with test_tabs {
   play(() => {
     (admin, _, bo, cy) = (signed_in("admin"), joined("Ann"), joined("Bo"), joined("Cy"))
     wiki = add_service(admin, "Wiki")
-    _ = bo.post_call(Server.account.rename(Edit.of("Bo", "Ann")))
+    tab = bo.open_tab("/account")
+    tab.type("Your name", "Ann")
+    tab.click("Change name")
+    expect tab.is_visible("Someone else has that name. Add a surname or an initial.")
     make_expert(cy, wiki, bo)
     expect admin.open_tab("/services/{wiki}").texts(css("#claims small"))
       == ["Confirmed by Bo on Mar 1, 2027"]

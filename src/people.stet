@@ -10,6 +10,7 @@ import server/password_reset
 import ./account
 import ./account { UserName }
 import ./account_mail
+import ./names
 import ./roles
 import ./roles { Role }
 import ./state { database, State }
@@ -23,7 +24,8 @@ pub fn add_first_admin() {
     database,
     Role.admin.rank(),
     (draft, admin) => {
-      draft.state.people.insert(admin.id, state.Person { name: "Admin" })
+      name = names.for_new_admin(draft.state, admin.id)
+      draft.state.people.insert(admin.id, state.Person { name })
     },
   )
 }
@@ -66,6 +68,7 @@ Invitation is backend.Change {
     if @role is not :engineer { roles.check_may_give_roles(staff.role) }
     member = password_reset.invite(edit tx, @email, members.as_staff(staff), database)
     members.set_role(edit tx, member.id, @role.rank(), members.as_staff(staff), database)
+    names.check_free(db, member.id, @name)
     db.people.put(member.id, state.Person { name: @name })
   }
 }

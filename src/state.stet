@@ -64,10 +64,15 @@ pub fn State.is_on_team(self, person_id: Str) -> Bool {
 // Whether anyone else has this name. That includes those who have left, since their confirmations
 // are still shown.
 pub fn State.has_namesake(self, person_id: Str, name: Str) -> Bool {
-  wanted = as_it_reads(name)
-  @people.all()
-    .to_list()
-    .any(((id, other)) => id != person_id and as_it_reads(other.name) == wanted)
+  claim result == (any id: Text {
+    id != person_id
+      and @people.row(id) is some(other)
+      and as_it_reads(other.name) == as_it_reads(name)
+  })
+
+  (rows, wanted) = (@people.all().to_list(), as_it_reads(name))
+  prove every (id, other) in rows { @people.row(id) == other }
+  rows.any(((id, other)) => id != person_id and as_it_reads(other.name) == wanted)
 }
 
 // Leaves out what a reader can't go by: case, spacing, and characters that aren't drawn.
