@@ -46,6 +46,14 @@ test "the furthest day that can be booked gets its warning, even where it's stil
   })
 }
 
+test "a gap of over a year doesn't read as one of three days" {
+  play(() => {
+    tab = sample_team().cy.open_tab("/time-off")
+    type_days(tab, "2027-03-10", "2028-03-12")
+    expect tab.texts(css(".consequences li")) == ["Wiki on Mar 10, 2027 – Mar 12, 2028"]
+  })
+}
+
 test "nobody is reassured about days that are too far off to have been looked at" {
   play(() => {
     tab = sample_team().cy.open_tab("/time-off")
