@@ -35,7 +35,7 @@ test "the furthest day that can be booked gets its warning, even where it's stil
     tab.visit("/time-off")
     sign_in_by_form(tab, "cy", "a-password")
     type_days(tab, "2029-03-01", "2029-03-01")
-    expect tab.texts(css("form .success, .consequences li")) == ["Wiki on Mar 1"]
+    expect tab.texts(css("form .success, .consequences li")) == ["Wiki on Mar 1, 2029"]
     tab.click("Add time off")
     expect tab.texts(css("#mine .titled > *"))[2..]
       == ["Mar 1, 2029 · 1 day", "Leaves a gap in Wiki"]

@@ -26,7 +26,7 @@ view CoverageScreen(edit weeks: Weeks = 4, edit ahead: WeeksAhead = 0) at "/" in
       <PeriodBar weeks={edit @weeks} ahead={edit @ahead} shown={@dates}/>
       <Grid rows={@rows} dates={@dates} people={@overview.members} today={@date}/>
     </div>
-    <div class="halves"><Gaps rows={@rows}/><Needs rows={@rows}/></div>
+    <div class="halves"><Gaps rows={@rows} today={@date}/><Needs rows={@rows}/></div>
   }
 }
 

@@ -7,7 +7,7 @@ import ../../share/coverage { Outlook }
 import ./badges { StageBadge }
 import ./words
 
-pub view DayDialog(row: Outlook, day: Date, on.close) {
+pub view DayDialog(row: Outlook, day: Date, today: Date, on.close) {
   live service = row.service
 
   <dialog.Dialog aria-label="{@service.details.name} on {words.day(day)}" on.close={on.close()}>
@@ -24,7 +24,7 @@ pub view DayDialog(row: Outlook, day: Date, on.close) {
             <Avatar name={expert.name}/>
             <div>{expert.name}</div>
             if expert.time_off.first_where(span => span.has(day)) is some(span) {
-              <span class="badge danger">"Away {words.span(span)}"</span>
+              <span class="badge danger">"Away {words.span(span, today)}"</span>
             } else {
               <span class="badge success">"Here"</span>
             }

@@ -57,7 +57,7 @@ pub view Grid(
     </table>
   </div>
   if @opened is some((id, day)) and rows.first_where(it => it.service.id == id) is some(row) {
-    <DayDialog row={row} day={day} on.close={@opened = none}/>
+    <DayDialog row={row} day={day} today={today} on.close={@opened = none}/>
   }
 }
 

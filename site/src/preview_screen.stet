@@ -38,7 +38,7 @@ view Preview(overview: Directory, edit weeks: Weeks, edit ahead: WeeksAhead) {
       <PeriodBar weeks={edit @weeks} ahead={edit @ahead} shown={@dates}/>
       <Grid rows={@rows} dates={@dates} people={@imagined.members} today={@date} actual={@actual}/>
     </div>
-    <div class="halves"><Needs rows={@rows}/><Gaps rows={@rows}/></div>
+    <div class="halves"><Needs rows={@rows}/><Gaps rows={@rows} today={@date}/></div>
   }
 }
 

@@ -1,5 +1,6 @@
 // What a grid comes to, in figures and in words.
 import locale
+import time { Date }
 import ../../share/coverage { Outlook }
 import ../../share/directory { Service, Stage }
 import ../../share/needs { Figure }
@@ -25,7 +26,7 @@ pub view Figures(rows: List<Outlook>, actual: List<Outlook>? = none) {
   </dl>
 }
 
-pub view Gaps(rows: List<Outlook>) {
+pub view Gaps(rows: List<Outlook>, today: Date) {
   live gaps = rows.flat_map(row => row.gaps().map(span => (span, copy row)))
 
   <section id="gaps">
@@ -46,7 +47,7 @@ pub view Gaps(rows: List<Outlook>) {
               }
             </small>
           </div>
-          <span class="badge danger">{words.span(span)}</span>
+          <span class="badge danger">{words.span(span, today)}</span>
         </li>
       }
     </ul>

@@ -24,7 +24,7 @@ fn listing_for(member: Member, overview: Directory) -> Listing {
     knows_alone: known_alone.map(service => service.details.name).join(", "),
     next_away: member.time_off_from(today.date(overview))
         .first()
-        .map(span => words.span_in_full(span, today.date(overview)))
+        .map(span => words.span_and_length(span, today.date(overview)))
       else "",
   }
 }

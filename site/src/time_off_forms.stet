@@ -60,7 +60,8 @@ view PlanFields(edit plan: Draft<Plan>, overview: Directory) {
 }
 
 view Consequences(span: Span, overview: Directory) {
-  live uncovered = coverage.left_uncovered(overview, overview.my_id, span, today.date(overview))
+  live date = today.date(overview)
+  live uncovered = coverage.left_uncovered(overview, overview.my_id, span, @date)
 
   exposed = @uncovered else return
 
@@ -72,7 +73,7 @@ view Consequences(span: Span, overview: Directory) {
         "You can still go, but nobody would be here to repair:"
         <ul class="consequences">
           for row in exposed key row.service.id {
-            <li><b>{row.service.details.name}</b> " on {words.spans(row.gaps())}"</li>
+            <li><b>{row.service.details.name}</b> " on {words.spans(row.gaps(), @date)}"</li>
           }
         </ul>
       </div>

@@ -44,7 +44,7 @@ view TimeOffScreen() at "/time-off" in Shell {
 
 view OwnEntry(entry: Entry, overview: Directory) {
   live decision = calls.deciding_on(entry)
-  live dates = words.span(entry.plan.span)
+  live dates = words.span(entry.plan.span, today.date(overview))
   var is_editing = false
 
   action remove() {
@@ -61,7 +61,7 @@ view OwnEntry(entry: Entry, overview: Directory) {
 
   <li tabindex="-1">
     <div class="titled">
-      <span>{words.span_in_full(entry.plan.span, today.date(overview))}</span>
+      <span>{words.span_and_length(entry.plan.span, today.date(overview))}</span>
       if not entry.plan.note.is_blank() { <small>{entry.plan.note}</small> }
       <GapWarning person_id={overview.my_id} span={entry.plan.span} overview={overview}/>
     </div>
@@ -98,7 +98,7 @@ view Colleagues(overview: Directory) {
             <span>
               {member.name} if span.has(@date) { " " <span class="badge">"Away now"</span> }
             </span>
-            <small>{words.span_in_full(span, @date)}</small>
+            <small>{words.span_and_length(span, @date)}</small>
             <GapWarning person_id={member.id} span={span} overview={overview}/>
           </div>
         </li>

@@ -6,16 +6,17 @@ import ../../share/directory { Member }
 
 pub fn day(date: Date) -> Text { locale.date(date, :month_and_day) }
 
-pub fn span(run: Span) -> Text {
-  if run.first == run.last { day(run.first) } else { "{day(run.first)} – {day(run.last)}" }
+// Leaves out a year only where the reader can tell which it is.
+pub fn span(run: Span, today: Date) -> Text {
+  if run.first.year != run.last.year { return "{locale.date(run.first)} – {locale.date(run.last)}" }
+  last = if run.last.year == today.year { day(run.last) } else { locale.date(run.last) }
+  if run.first == run.last { last } else { "{day(run.first)} – {last}" }
 }
 
-pub fn spans(runs: [Span]) -> Text { locale.list(runs.map(run => span(run))) }
+pub fn spans(runs: [Span], today: Date) -> Text { locale.list(runs.map(run => span(run, today))) }
 
-// Adds its length, and its year if that isn't this one.
-pub fn span_in_full(run: Span, today: Date) -> Text {
-  year = if run.last.year == today.year { "" } else { ", {run.last.year}" }
-  "{span(run)}{year} · {run.length().with_noun("day", "days")}"
+pub fn span_and_length(run: Span, today: Date) -> Text {
+  "{span(run, today)} · {run.length().with_noun("day", "days")}"
 }
 
 pub fn names(people: [Member]) -> Text { locale.list(people.map(person => person.name)) }
