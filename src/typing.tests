@@ -1,0 +1,38 @@
+// What someone types stays until they save it or cancel.
+import test_tabs { BrowserTab, css }
+import server/scenarios { wait }
+import ./main { play }
+import ./sample_team { sample_team }
+
+with scenarios, test_tabs
+
+fn click_beside_dialog(tab: BrowserTab) {
+  tab.point_at(css("dialog"), -20.0, -20.0)
+  tab.pointer_down()
+  tab.pointer_up()
+}
+
+test "a click that misses the dialog doesn't throw away the words of a claim" {
+  set_time_limit(2m)
+  play(() => {
+    tab = sample_team().ann.open_tab("/claims")
+    tab.click("I can repair Wiki")
+    tab.type(css("textarea"), "I wrote it")
+    click_beside_dialog(tab)
+    expect tab.count(css("dialog")) == 1 and tab.value(css("textarea")) == "I wrote it"
+  })
+}
+
+test "someone who is extending their time off can finish, though its last day ends meanwhile" {
+  play(() => {
+    cy = sample_team().cy
+    wait(38h + 55m)
+    tab = cy.open_tab("/time-off")
+    tab.click("Change Feb 27 – Mar 2")
+    tab.type("Last day away", "2027-03-04")
+    wait(10m)
+    expect tab.count(css("dialog")) == 1
+    tab.click("Save")
+    expect tab.texts(css("#mine .titled > span")) == ["Feb 27 – Mar 4 · 6 days"]
+  })
+}
