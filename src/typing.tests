@@ -1,8 +1,12 @@
 // What someone types stays until they save it or cancel.
-import test_tabs { BrowserTab, css }
-import server/scenarios { wait }
+import test_tabs { BrowserTab, css, role }
+import server/scenarios { kill, start, wait }
+import ../share/days { march }
+import ./account { signed_in }
 import ./main { play }
 import ./sample_team { sample_team }
+import ./services { add_service }
+import ./time_off { book }
 
 with scenarios, test_tabs
 
@@ -34,5 +38,34 @@ test "someone who is extending their time off can finish, though its last day en
     expect tab.count(css("dialog")) == 1
     tab.click("Save")
     expect tab.texts(css("#mine .titled > span")) == ["Feb 27 – Mar 4 · 6 days"]
+  })
+}
+
+test "each dialog keeps its typing through whatever happens around it, until Escape is pressed" {
+  set_time_limit(3m)
+  (screen, button, field): (Str, Str, Str) = each(
+    ("Claims", "I can repair Wiki", "What have you done with it? (optional)"),
+    ("Services", "Add a service", "What it does"),
+    ("Wiki", "Edit", "What it does"),
+    ("Time off", "Change Mar 1", "A note that only you can see"),
+  )
+  play(() => {
+    admin = signed_in("admin")
+    _ = add_service(admin, "Wiki")
+    book(admin, march(1, 1))
+    wait(14h + 58m)
+    tab = admin.open_tab("/services")
+    tab.click(role(:link, screen))
+    tab.click(button)
+    tab.type(field, "Half a thought")
+
+    click_beside_dialog(tab)
+    _ = add_service(admin, "Billing", :critical)
+    kill()
+    start([])
+    wait(4m)  // past midnight
+    expect tab.count(css("dialog")) == 1 and tab.value(field) == "Half a thought"
+    tab.press("escape")
+    expect tab.count(css("dialog")) == 0
   })
 }

@@ -2,10 +2,12 @@
 // import that file here.
 import calls { CallError }
 import site
+import widgets/dialog
 import ./layout { Layout }
 import ./account_screen
 import ./claims_screen
 import ./coverage_screen
+import ./day_dialog
 import ./people_screen
 import ./preview_screen
 import ./reset_screens
@@ -27,6 +29,9 @@ claim never uses Server.mutations except [
 // Nor can a preview get round that by a request of its own, or by leaving its ticks on the device.
 claim never uses network except [Server]
 claim never uses Storage
+
+// A click beside a Dialog closes it, which would lose what was typed. Put a form in an AlertDialog.
+claim never uses dialog.Dialog except [day_dialog.DayDialog]
 
 // The page's settings, which an ordinary app leaves as they are.
 const config = site.Config {}
