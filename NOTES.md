@@ -60,3 +60,4 @@ The brief is silent on these. Each has the answer that the app gives today.
 - Service names that differ only in case or in spaces at their ends count as the same.
 - People's names count as the same if they differ only in case, spacing or characters that aren't drawn. One with a hidden character, such as a direction mark, is refused. Namesakes that are already saved stay until one changes their name.
 - An admin that ADMIN_EMAIL adds is called "Admin", or "Admin 2" and so on if that's taken.
+- A dialog that has a form is closed by Cancel or Escape, and not by a click beside it.

@@ -95,7 +95,7 @@ pub view VolunteerButtons(service: Service, my_id: Str) {
 }
 
 view ClaimDialog(service: Service, on.close) {
-  <dialog.Dialog aria-label="Make a claim" on.close={on.close()}>
+  <dialog.AlertDialog aria-label="Make a claim" on.close={on.close()}>
     <form
       on.submit={
         await Server.claims.make(service.id, form)
@@ -121,5 +121,5 @@ view ClaimDialog(service: Service, on.close) {
         <button class="primary">"Ask for confirmation"</button>
       </footer>
     </form>
-  </dialog.Dialog>
+  </dialog.AlertDialog>
 }

@@ -9,7 +9,7 @@ import ./layout { Field }
 pub view NewServiceDialog(on.close) {
   var draft = Draft<ServiceDetails>.blank()
 
-  <dialog.Dialog aria-label="New service" on.close={on.close()}>
+  <dialog.AlertDialog aria-label="New service" on.close={on.close()}>
     <form
       edits={edit @draft}
       key={1}
@@ -27,13 +27,13 @@ pub view NewServiceDialog(on.close) {
         <button class="primary">"Add"</button>
       </footer>
     </form>
-  </dialog.Dialog>
+  </dialog.AlertDialog>
 }
 
 pub view EditServiceDialog(service: Service, on.close) {
   var draft = Draft.of(service.details)
 
-  <dialog.Dialog aria-label="Edit the service" on.close={on.close()}>
+  <dialog.AlertDialog aria-label="Edit the service" on.close={on.close()}>
     <form
       edits={edit @draft}
       key={service.id}
@@ -49,7 +49,7 @@ pub view EditServiceDialog(service: Service, on.close) {
         <button class="primary">"Save"</button>
       </footer>
     </form>
-  </dialog.Dialog>
+  </dialog.AlertDialog>
 }
 
 view ServiceFields(edit details: Draft<ServiceDetails>) {

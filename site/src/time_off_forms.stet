@@ -29,7 +29,7 @@ pub view NewTimeOffForm(overview: Directory) {
 pub view EditTimeOffDialog(entry: Entry, overview: Directory, on.close) {
   var draft = Draft.of(entry.plan)
 
-  <dialog.Dialog aria-label="Change your time off" on.close={on.close()}>
+  <dialog.AlertDialog aria-label="Change your time off" on.close={on.close()}>
     <form
       edits={edit @draft}
       key={entry.id}
@@ -45,7 +45,7 @@ pub view EditTimeOffDialog(entry: Entry, overview: Directory, on.close) {
         <button class="primary">"Save"</button>
       </footer>
     </form>
-  </dialog.Dialog>
+  </dialog.AlertDialog>
 }
 
 view PlanFields(edit plan: Draft<Plan>, overview: Directory) {

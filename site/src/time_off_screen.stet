@@ -19,6 +19,9 @@ view TimeOffScreen() at "/time-off" in Shell {
   live coming = @mine.filter(entry => entry.plan.span.last >= today.date(@overview))
   live past = @mine.filter(entry => entry.plan.span.last < today.date(@overview))
 
+  // Its dialog isn't in the entry's row, since that can move to the other list at midnight.
+  var editing_id: Text? = none
+
   <title>"Time off"</title>
   <hgroup><h1>"Time off"</h1><p>"Your team sees when you're away, and never why."</p></hgroup>
   <div class="halves">
@@ -27,25 +30,27 @@ view TimeOffScreen() at "/time-off" in Shell {
       <NewTimeOffForm overview={@overview}/>
       if @coming.is_empty() { <p class="empty">"You have no time off planned."</p> }
       <ul class="list" tabindex="-1">
-        for entry in @coming { <OwnEntry entry={entry} overview={@overview}/> }
+        for entry in @coming { <OwnEntry entry={entry} overview={@overview} on.open={@editing_id = entry.id}/> }
       </ul>
       if not @past.is_empty() {
         <details>
           <summary>"Past time off"</summary>
           <ul class="list" tabindex="-1">
-            for entry in @past.reversed() { <OwnEntry entry={entry} overview={@overview}/> }
+            for entry in @past.reversed() { <OwnEntry entry={entry} overview={@overview} on.open={@editing_id = entry.id}/> }
           </ul>
         </details>
       }
     </section>
     <Colleagues overview={@overview}/>
   </div>
+  if @mine.first_where(it => it.id == @editing_id) is some(entry) {
+    <EditTimeOffDialog key={entry.id} entry={entry} overview={@overview} on.close={@editing_id = none}/>
+  }
 }
 
-view OwnEntry(entry: Entry, overview: Directory) {
+view OwnEntry(entry: Entry, overview: Directory, on.open) {
   live decision = calls.deciding_on(entry)
   live dates = words.span(entry.plan.span, today.date(overview))
-  var is_editing = false
 
   action remove() {
     skip if running
@@ -65,18 +70,10 @@ view OwnEntry(entry: Entry, overview: Directory) {
       if not entry.plan.note.is_blank() { <small>{entry.plan.note}</small> }
       <GapWarning person_id={overview.my_id} span={entry.plan.span} overview={overview}/>
     </div>
-    <button class="small ghost" aria-label="Change {@dates}" on.click={@is_editing = true}>
+    <button class="small ghost" aria-label="Change {@dates}" on.click={on.open()}>
       "Change"
     </button>
     <button class="small ghost" aria-label="Remove {@dates}" on.click={remove()}>"Remove"</button>
-    if @is_editing {
-      <EditTimeOffDialog
-        key={entry.id}
-        entry={entry}
-        overview={overview}
-        on.close={@is_editing = false}
-      />
-    }
   </li>
 }
 
