@@ -69,6 +69,18 @@ test "someone who is back early can end their time off in the past, but can't mo
   })
 }
 
+test "leave that began over two years ago can still be cut short or extended" {
+  play(() => {
+    ann = joined("Ann")
+    book(ann, march(-730, 30))
+    wait(24h)
+    Entry { id, plan } = copy ann.send(Server.time_off.mine())[0]
+    span = march(-730, each(2, 60))
+    expect ann.send(Server.time_off.update(id, Edit.of(plan, Plan { span }))) succeeds
+    expect spans_seen_by(ann) == [span]
+  })
+}
+
 test "colleagues see time off until its last day is over in every time zone" {
   play(() => {
     (ann, bo) = (joined("Ann"), joined("Bo"))
