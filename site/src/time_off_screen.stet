@@ -30,13 +30,17 @@ view TimeOffScreen() at "/time-off" in Shell {
       <NewTimeOffForm overview={@overview}/>
       if @coming.is_empty() { <p class="empty">"You have no time off planned."</p> }
       <ul class="list" tabindex="-1">
-        for entry in @coming { <OwnEntry entry={entry} overview={@overview} on.open={@editing_id = entry.id}/> }
+        for entry in @coming {
+          <OwnEntry entry={entry} overview={@overview} on.open={@editing_id = entry.id}/>
+        }
       </ul>
       if not @past.is_empty() {
         <details>
           <summary>"Past time off"</summary>
           <ul class="list" tabindex="-1">
-            for entry in @past.reversed() { <OwnEntry entry={entry} overview={@overview} on.open={@editing_id = entry.id}/> }
+            for entry in @past.reversed() {
+              <OwnEntry entry={entry} overview={@overview} on.open={@editing_id = entry.id}/>
+            }
           </ul>
         </details>
       }
@@ -44,7 +48,12 @@ view TimeOffScreen() at "/time-off" in Shell {
     <Colleagues overview={@overview}/>
   </div>
   if @mine.first_where(it => it.id == @editing_id) is some(entry) {
-    <EditTimeOffDialog key={entry.id} entry={entry} overview={@overview} on.close={@editing_id = none}/>
+    <EditTimeOffDialog
+      key={entry.id}
+      entry={entry}
+      overview={@overview}
+      on.close={@editing_id = none}
+    />
   }
 }
 
@@ -70,9 +79,7 @@ view OwnEntry(entry: Entry, overview: Directory, on.open) {
       if not entry.plan.note.is_blank() { <small>{entry.plan.note}</small> }
       <GapWarning person_id={overview.my_id} span={entry.plan.span} overview={overview}/>
     </div>
-    <button class="small ghost" aria-label="Change {@dates}" on.click={on.open()}>
-      "Change"
-    </button>
+    <button class="small ghost" aria-label="Change {@dates}" on.click={on.open()}>"Change"</button>
     <button class="small ghost" aria-label="Remove {@dates}" on.click={remove()}>"Remove"</button>
   </li>
 }
