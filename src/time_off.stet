@@ -70,6 +70,12 @@ fn save(edit db: State, user: User, id: Str, plan: Plan, now: Moment) {
     == (is_within_two_years(plan.span, now) and is_free(old db, user.id, id, plan.span))
   claim if succeeds { saves_just(old db, db, user.id, id, plan.span) }
 
+  // However long someone has been away, they can still say when they're back.
+  spec keeps_start = (old db).time_off.row((user.id, id))?.span.first == plan.span.first
+  claim if keeps_start and plan.span.last <= time.date(now + 24h * 731) {
+    succeeds == is_free(old db, user.id, id, plan.span)
+  }
+
   if plan.span.first < time.date(now - two_years) or plan.span.last > time.date(now + two_years) {
     fail calls.invalid("Choose days within two years of today.")
   }
