@@ -49,7 +49,7 @@ The brief is silent on these. Each has the answer that the app gives today.
 
 - Today is the date on the reader's device. Time off is in whole days, and includes its first and last.
 - Time off is never refused for leaving a gap. The person is shown the gap, and decides. For days that are over, or too far off to be booked, the form says nothing either way.
-- New time off is refused if it's over in every time zone, or reaches more than two years from today. Someone who is back early can move an entry's last day into the past.
+- New time off is refused if it's over in every time zone, or reaches more than two years from today. An entry that keeps its first day can be changed however old that is, and its last day can be moved into the past.
 - Colleagues stop seeing time off once it's over. Its owner still can, and can remove it.
 - Saying that you'll learn a service is shown to the team, and counts for nothing in the grid.
 - To reword a claim, withdraw it and make it again. It then needs a new confirmation.

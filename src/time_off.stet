@@ -24,7 +24,6 @@ export mutation add(user: User, edit db: State, edit tx: Tx, plan: Plan) {
     any id: Text { saves_just(old db, db, user.id, id, plan.span) }
   }
 
-  check_not_over(plan.span, tx.now)
   save(edit db, user, tx.new_id(), plan, tx.now)
 }
 
@@ -37,11 +36,7 @@ export mutation update(
 ) -> Plan {
   claim if succeeds { saves_just(old db, db, user.id, id, result.span) }
 
-  saved = own_entry(db, user, id).plan
-  plan = change.over(saved)
-
-  // Someone who has come back early may move just their last day into the past.
-  if plan.span.first != saved.span.first { check_not_over(plan.span, tx.now) }
+  plan = change.over(own_entry(db, user, id).plan)
   save(edit db, user, id, plan, tx.now)
   plan
 }
@@ -60,23 +55,27 @@ fn own_entry(db: State, user: User, id: Str) -> Entry {
   }
 }
 
-fn check_not_over(span: Span, now: Moment) {
-  if span.last < days.earliest_today(now) { fail calls.invalid("Those days have already passed.") }
-}
-
 fn save(edit db: State, user: User, id: Str, plan: Plan, now: Moment) {
+  spec keeps_start = (old db).time_off.row((user.id, id))?.span.first == plan.span.first
+
   // It's never refused for leaving a gap.
   claim succeeds
-    == (is_within_two_years(plan.span, now) and is_free(old db, user.id, id, plan.span))
+    == (is_in_reach(plan.span, keeps_start, now) and is_free(old db, user.id, id, plan.span))
   claim if succeeds { saves_just(old db, db, user.id, id, plan.span) }
 
   // However long someone has been away, they can still say when they're back.
-  spec keeps_start = (old db).time_off.row((user.id, id))?.span.first == plan.span.first
   claim if keeps_start and plan.span.last <= time.date(now + 24h * 731) {
     succeeds == is_free(old db, user.id, id, plan.span)
   }
 
-  if plan.span.first < time.date(now - two_years) or plan.span.last > time.date(now + two_years) {
+  // Someone who has come back early may move just their last day into the past.
+  Span { first, last } = plan.span
+  is_new_start = db.time_off.get((user.id, id))?.span.first != first
+  if is_new_start and last < days.earliest_today(now) {
+    fail calls.invalid("Those days have already passed.")
+  }
+
+  if (is_new_start and first < time.date(now - two_years)) or last > time.date(now + two_years) {
     fail calls.invalid("Choose days within two years of today.")
   }
 
@@ -91,8 +90,9 @@ fn save(edit db: State, user: User, id: Str, plan: Plan, now: Moment) {
   db.notes.put((user.id, id), Private(user.id, Note { text: plan.note }))
 }
 
-spec fn is_within_two_years(span: Span, now: Moment) -> Bool {
-  time.date(now - 24h * 731) <= span.first and span.last <= time.date(now + 24h * 731)
+spec fn is_in_reach(span: Span, keeps_start: Bool, now: Moment) -> Bool {
+  is_recent = time.date(now - 24h * 731) <= span.first and time.date(now - 12h) <= span.last
+  (keeps_start or is_recent) and span.last <= time.date(now + 24h * 731)
 }
 
 // Whether the span is clear of this person's other entries.
