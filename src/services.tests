@@ -47,6 +47,26 @@ test "a name that's taken, or a link that isn't one, is explained" with test_tab
   })
 }
 
+test "a runbook link that's saved is shown, and one that couldn't be is refused" with test_tabs {
+  (link, is_usable): (Str, Bool) = each(
+    ("https://ops@wiki.example/fax", false),
+    (`https://wiki.example/ops\fax`, false),
+    ("https://wiki example/fax", false),
+    ("https://", false),
+    ("https://wiki.example/Fax runbook#restart", true),
+    ("http://wiki:8090/fax?v=2", true),
+  )
+  play(() => {
+    admin = signed_in("admin")
+    tab = admin.open_tab("/services/{add_service(admin, "Fax")}")
+    tab.click("Edit")
+    tab.type("Runbook link", link)
+    tab.click("Save")
+    expect tab.is_visible("Runbook") == is_usable
+    expect tab.has_text(css("body"), "That link can't be opened.") != is_usable
+  })
+}
+
 test "an engineer can't add a service, and a visitor can't see any" with test_tabs {
   play(() => {
     ann = joined("ann")
