@@ -61,3 +61,4 @@ The brief is silent on these. Each has the answer that the app gives today.
 - People's names count as the same if they differ only in case, spacing or characters that aren't drawn. One with a hidden character, such as a direction mark, is refused. Namesakes that are already saved stay until one changes their name.
 - An admin that ADMIN_EMAIL adds is called "Admin", or "Admin 2" and so on if that's taken.
 - A dialog that has a form is closed by Cancel or Escape, and not by a click beside it.
+- A runbook link is refused unless it's an http or https address with a valid host, and no user name or backslash.

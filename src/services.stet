@@ -39,5 +39,13 @@ fn save(edit db: State, id: Str, details: ServiceDetails) {
     fail calls.invalid("There's already a service with that name.", field: "name")
   }
 
+  // The page wouldn't draw such a link. WebLink can't rule it out, since some may be saved already.
+  if details.runbook is some(link) and safe_href(link) is none {
+    fail calls.invalid(
+      "That link can't be opened. Check its host, and leave out any user name or backslash.",
+      field: "runbook",
+    )
+  }
+
   db.services.put(id, state.Service { details })
 }

@@ -62,7 +62,7 @@ test "a runbook link that's saved is shown, and one that couldn't be is refused"
     tab.click("Edit")
     tab.type("Runbook link", link)
     tab.click("Save")
-    expect tab.is_visible("Runbook") == is_usable
+    expect tab.texts(css("main header a")).has("Runbook") == is_usable
     expect tab.has_text(css("body"), "That link can't be opened.") != is_usable
   })
 }
