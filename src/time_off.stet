@@ -35,6 +35,7 @@ export mutation update(
   change: Edit<Plan>,
 ) -> Plan {
   claim if succeeds { saves_just(old db, db, user.id, id, result.span) }
+  claim if succeeds { last Edit<Plan>.over returned entered and entered == result }
 
   plan = change.over(own_entry(db, user, id).plan)
   save(edit db, user, id, plan, tx.now)
@@ -42,6 +43,12 @@ export mutation update(
 }
 
 export mutation remove(user: User, edit db: State, seen: Seen<Entry>) {
+  claim if succeeds {
+    db.time_off.row((user.id, seen.value.id)) is none
+      and db.time_off.differs_only_at((old db).time_off, (user.id, seen.value.id))
+      and db.notes.row((user.id, seen.value.id)) is none
+  }
+
   id = seen.value.id
   seen.check_unchanged(own_entry(db, user, id))
   db.time_off.remove((user.id, id))
