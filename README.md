@@ -31,7 +31,7 @@ The proofs are about calls that return, and take Stet's word for its store, its 
 - Nobody is given a name that someone else has. Which spellings count as the same name is only tested.
 
 **Proved of coverage:**
-- The directory that the server gathers has just the people who haven't left, all of their time off that isn't over, every service, and just those people's claims to it (src/team_spec.stet).
+- The directory that the server gathers has just the people who haven't left, all of their time off that isn't over, every service, and just those people's claims to it. It gives each person, claim and confirmation the right name (src/team_spec.stet).
 - The grid has a row for each service, and skips no day. Each cell counts exactly those who, by the saved rows, haven't left, have a confirmed claim and aren't away (src/end_to_end.stet). Its mark is nobody for 0, one person for 1, and several for more.
 - Those counts are right for days that aren't over everywhere, and the page's today is never an earlier one, even if the device's clock is behind.
 - A service's gaps have exactly its uncovered days. Given days in order, they're in order too, and none is split.

@@ -46,7 +46,8 @@ fn members(db: State, now: Moment) -> List<Member> {
 }
 
 fn shown_member(db: State, id: Str, now: Moment) -> Member {
-  claim result.id == id and is_the_time_off(result.time_off, db, id, days.earliest_today(now))
+  claim result.id == id and team_spec.is_called(db, id, result.name)
+  claim is_the_time_off(result.time_off, db, id, days.earliest_today(now))
 
   spans = access.shared_time_off(db, id, now)
   spec unsorted = spans
@@ -92,7 +93,8 @@ fn shown_claim(
   person_id: Str,
   saved: state.Claim,
 ) -> Claim {
-  claim result.person_id == person_id and shows(result, saved)
+  claim result.person_id == person_id and result.version.service_id == service_id
+  claim shows(result, saved, db)
 
   Claim {
     person_id,

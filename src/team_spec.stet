@@ -17,10 +17,15 @@ pub spec fn ids_here(db: State) -> [Text] {
   db.people.entries().filter(((_, person)) => not person.has_left).map(((id, _)) => id)
 }
 
-// Everyone who hasn't left is listed once, with their time off, and nobody else is.
+// Everyone who hasn't left is listed once, with their name and time off, and nobody else is.
 pub spec fn are_the_members(members: [Member], db: State, known_from: Date) -> Bool {
   is_permutation(members.map(member => member.id), ids_here(db))
+    and (every member in members { is_called(db, member.id, member.name) })
     and (every member in members { is_the_time_off(member.time_off, db, member.id, known_from) })
+}
+
+pub spec fn is_called(db: State, person_id: Str, name: Str) -> Bool {
+  if db.people.row(person_id) is some(person) { person.name == name }
 }
 
 // It has all of this person's time off that isn't over by `known_from`, and nothing else.
@@ -46,7 +51,8 @@ pub spec fn are_the_claims(claims: [Claim], db: State, service_id: Str) -> Bool 
   (every shown in claims {
     is_here(db, shown.person_id)
       and db.claims.row((service_id, shown.person_id)) is some(saved)
-      and shows(shown, saved)
+      and shows(shown, saved, db)
+      and shown.version.service_id == service_id
   })
     and (every person_id: Text {
       if is_here(db, person_id) and db.claims.row((service_id, person_id)) is not none {
@@ -55,10 +61,15 @@ pub spec fn are_the_claims(claims: [Claim], db: State, service_id: Str) -> Bool 
     })
 }
 
-// A colleague confirms by `revision`, so it has to go with the words that they read.
-pub spec fn shows(shown: Claim, saved: state.Claim) -> Bool {
+// A colleague confirms by `version`, so it has to go with the name and the words that they read.
+pub spec fn shows(shown: Claim, saved: state.Claim, db: State) -> Bool {
   (shown.stage is :confirmed) == (saved.stage is :confirmed(_))
     and (shown.stage is :waiting) == (saved.stage is :waiting)
     and shown.evidence == saved.evidence
     and shown.version.revision == saved.revision
+    and shown.version.person_id == shown.person_id
+    and is_called(db, shown.person_id, shown.name)
+    and (if saved.stage is :confirmed(colleague_id) {
+      shown.confirmed_by is some(name) and is_called(db, colleague_id, name)
+    })
 }
