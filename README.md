@@ -32,11 +32,11 @@ The proofs are about calls that return, and take Stet's word for its store, its 
 
 **Proved of coverage:**
 - The directory that the server gathers has just the people who haven't left, all of their time off that isn't over, every service, and just those people's claims to it. It gives each person, claim and confirmation the right name (src/team_spec.stet).
-- The grid has a row for each service, and skips no day. Each cell counts exactly those who, by the saved rows, haven't left, have a confirmed claim and aren't away (src/end_to_end.stet). Its mark is nobody for 0, one person for 1, and several for more.
+- The grid has a row for each service, and a column for each day of the chosen weeks. Each cell counts exactly those who, by the saved rows, haven't left, have a confirmed claim and aren't away (src/end_to_end.stet). Its mark is nobody for 0, one person for 1, and several for more.
 - Those counts are right for days that aren't over everywhere, and the page's today is never an earlier one, even if the device's clock is behind.
 - A service's gaps have exactly its uncovered days. Given days in order, they're in order too, and none is split.
 - The warning about time off has exactly the person's confirmed services that no colleague covers, each with exactly those days. It looks at every day that's still to come, or gives no answer if the time off is over or ends more than 732 days ahead.
-- A preview counts exactly those who stay, and never makes a day look safer. Every manager can open it, and no engineer.
+- A preview counts exactly those who stay, has just their claims, and never makes a day look safer. Every manager can open it, and no engineer.
 - The ranking has exactly the services with under two experts or with a gap, in the order that NOTES.md gives.
 
 Those proofs stop at the functions that the screens call. Sending the directory to the page, passing those functions the right arguments and drawing their answers are only tested. For the grid and the preview, src/model.tests compares what's drawn with a plain model.

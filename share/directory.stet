@@ -93,6 +93,18 @@ pub fn Directory.without(self, leaving: [Text]) -> Directory {
     service.id == @services[i].id and service.details == @services[i].details
   }
 
+  // Nobody who is leaving is listed as an expert, or suggested as the next one.
+  claim every member: Member {
+    result.members.has(member) == (@members.has(member) and not leaving.has(member.id))
+  }
+
+  claim every i, service in result.services {
+    every made: Claim {
+      service.claims.has(made)
+        == (@services[i].claims.has(made) and not leaving.has(made.person_id))
+    }
+  }
+
   members = @members.filter(member => not leaving.has(member.id))
   services = @services.map(service => Service {
     ..service,

@@ -1,7 +1,7 @@
 // Which weeks a grid shows, and the buttons that choose them.
 import icons { Icon }
 import locale
-import time { Date }
+import time { Date, epoch_day }
 import ../../share/days
 import ./grid { Legend }
 import ./words
@@ -13,6 +13,8 @@ pub type WeeksAhead = Int where 0 <= it <= max_weeks_ahead
 
 pub fn dates(today: Date, weeks: Weeks, ahead: WeeksAhead) -> List<Date> {
   claim every day in result { day >= today }
+  claim result.size == weeks * 7
+  claim every i, day in result { epoch_day(day) == epoch_day(today) + ahead * 7 + i }
 
   days.weeks_from(days.later(today, Int(ahead) * 7), weeks)
 }
