@@ -26,7 +26,7 @@ The proofs are about calls that return, and take Stet's word for its store, its 
 - Nobody makes, rewords or withdraws someone else's claim, unless its service is being removed.
 - Only its confirmer or a manager sets someone else's claim back.
 - Only a manager adds, changes or removes a service, and no claim is left without its service.
-- Nobody enters, changes or removes someone else's time off.
+- Nobody enters, changes or removes someone else's time off, and one person's entries never overlap.
 - Only a manager says that someone has left or is back.
 - Nobody is given a name that someone else has. Which spellings count as the same name is only tested.
 
@@ -51,7 +51,7 @@ Those proofs stop at the functions that the screens call. Sending the directory 
 - A preview can't save anything. Only the views that site/src/app.stet lists can send a change to the server, and the preview's screen isn't one. The page's code makes no requests but its calls to the server, and puts nothing in the browser's storage.
 - Only one function can look inside a time-off note. It's proved to read as the person who is asking.
 
-**Checked on every change, at run time:** service names are unique, and time off runs forward and doesn't overlap.
+**Checked on every change, at run time:** service names are unique, and time off runs forward.
 
 **Only tested:**
 - Ticking names in a preview sends no request at all, and the ticks are gone on leaving it.

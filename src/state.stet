@@ -178,11 +178,33 @@ pub State is saved_state.Stored {
 
     are_apart = time_off.all_changes(before.time_off, (key, _, entry) => {
       span = entry?.span else return true
-      time_off.all().under(key.0).values().count(other => other.span.overlaps(span)) == 1
+      not overlaps_another(after, key.0, key.1, span)
     })
 
-    checks.guard_rule("one person's time off never overlaps", are_apart)
+    kept_apart = checks.keeps_rule("one person's time off never overlaps", are_apart)
+    proved require kept_apart
   }
+}
+
+fn overlaps_another(db: State, person_id: Str, id: Str, span: Span) -> Bool {
+  claim result == (any other_id: Text {
+    other_id != id
+      and db.time_off.row((person_id, other_id)) is some(other)
+      and other.span.overlaps(span)
+  })
+
+  rows = db.time_off.all().under(person_id).to_list()
+  prove every (key, other) in rows {
+    key.0 == person_id and db.time_off.row((person_id, key.1)) == other
+  }
+
+  prove every other_id: Text {
+    if db.time_off.row((person_id, other_id)) is not none {
+      any (key, _) in rows { key.1 == other_id }
+    }
+  }
+
+  rows.any(((key, other)) => key.1 != id and other.span.overlaps(span))
 }
 
 fn words_are_own(before: State, after: State, user_id: Str) -> Bool {
