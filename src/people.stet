@@ -86,9 +86,7 @@ export mutation set_role(staff: Staff, edit _db: State, edit tx: Tx, id: Text, r
 
 // Someone who has left is signed out, can't sign in, and covers nothing.
 export mutation set_has_left(staff: Staff, edit db: State, edit tx: Tx, id: Text, has_left: Bool) {
-  claim if succeeds and (old db).people.row(id) is not none {
-    db.people.row(id)?.has_left == has_left
-  }
+  claim if succeeds { db.people.row(id)?.has_left == has_left }
 
   if has_left {
     members.disable(edit tx, id, members.as_staff(staff), database)
@@ -96,5 +94,6 @@ export mutation set_has_left(staff: Staff, edit db: State, edit tx: Tx, id: Text
     members.enable(edit tx, id, members.as_staff(staff), database)
   }
 
-  _ = db.people.update(id, person => { person.has_left = has_left })
+  is_found = db.people.update(id, person => { person.has_left = has_left })
+  if not is_found { panic("each account is saved with a person") }
 }
