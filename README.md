@@ -43,7 +43,7 @@ Those proofs stop at the functions that the screens call. Sending the directory 
 
 **Proved of single requests:**
 - Any colleague can confirm the waiting claim of someone who hasn't left, and only in the version that they read. After an unconfirm or a withdrawal, the claim isn't confirmed.
-- Time off is saved with the days that were entered, and changes no other entry. The step that saves it refuses only an overlap, a last day over two years ahead, or a new first day of time off that's over or began over two years ago. The check for a stale screen is only tested.
+- Time off is saved with the days and the note that were entered, and changes no other entry's days. The step that saves it refuses only an overlap, a last day over two years ahead, or a new first day of time off that's over or began over two years ago. The check for a stale screen is only tested.
 - Removing time off removes its days and its note, and no other entry's days.
 - A note on someone else's time off makes no difference to the directory, the preview's data, or your own time off and name, even in a refusal (src/privacy.stet). A new query has to be added there.
 

@@ -69,6 +69,9 @@ fn save(edit db: State, user: User, id: Str, plan: Plan, now: Moment) {
   claim succeeds
     == (is_in_reach(plan.span, keeps_start, now) and is_free(old db, user.id, id, plan.span))
   claim if succeeds { saves_just(old db, db, user.id, id, plan.span) }
+  claim if succeeds {
+    db.notes.row((user.id, id)) == Private(user.id, Note { text: plan.note })
+  }
 
   // However long someone has been away, they can still say when they're back.
   claim if keeps_start and plan.span.last <= time.date(now + 24h * 731) {
