@@ -4,10 +4,11 @@
 
 The brief is silent on these. Each has the answer that the app gives today.
 
+- **What stops a manager confirming their own claim from a second account?** Nothing. They can invite another address of theirs under a made-up name, confirm from it, and mark it as having left. Engineers then see only that name on the confirmation. The alternative is that nobody can be confirmed by someone whom they invited, directly or not, but then the first admin could never be confirmed. Please decide before a release.
 - **Does whoever confirms a claim have to be an expert too?** No. Otherwise a service's first claim could never be confirmed. Everyone can see who confirmed it.
-- **Do weekends count?** Yes, since services break on Saturdays too. Someone is away only on the days that they've entered.
+- **Do weekends count?** Yes, since services break on Saturdays too. Someone is away only on the days that they've entered, so two entries of Monday to Friday leave them counted for the weekend between.
 - **Does a confirmation expire?** No, not even when the colleague who gave it leaves. Its date is shown, and it can be taken back.
-- **What stops someone confirming their own claim from a second account?** Accounts are by invitation only. A manager could still invite themselves twice, in full view of the team.
+- **May people choose their own names?** Yes, if nobody else has the name, and their earlier confirmations then show the new one. A look-alike letter, such as a Cyrillic "А" in "Ann", still counts as different. The alternative is that only managers set names.
 - **Is there more than one team?** No. One server is one team.
 
 ## Rules that must always hold

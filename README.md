@@ -22,7 +22,7 @@ Start reading at share/coverage.stet, which has the rule for coverage. src/state
 The proofs are about calls that return, and take Stet's word for its store, its sign-in and how a page runs.
 
 **Proved for every change that the server can make:**
-- Nobody confirms their own claim. People confirm in their own name, and only the words that were claimed.
+- No account confirms its own claim, but a manager could have two (see NOTES.md). People confirm in their own name, and only the words that were claimed.
 - Nobody makes, rewords or withdraws someone else's claim, unless its service is being removed.
 - Only its confirmer or a manager sets someone else's claim back.
 - Only a manager adds, changes or removes a service, and no claim is left without its service.
@@ -57,6 +57,7 @@ Those proofs stop at the functions that the screens call. Sending the directory 
 - Ticking names in a preview sends no request at all, and the ticks are gone on leaving it.
 - Who can see what, apart from the above. That includes email addresses, and that no other route gives away a note or past time off.
 - The furthest time off that the server accepts still gets its warning.
+- How dates are put into words, and that a dialog keeps what's typed in it.
 - The totals, the order of other lists, and that other valid requests are accepted and saved.
 - What happens with stale screens, races, lost replies and crashes.
 
