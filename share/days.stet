@@ -73,6 +73,7 @@ pub fn runs(dates: [Date]) -> List<Span> {
   proof dates_go_by_number()
   var spans = List<Span>()
   for at, day in dates {
+    // The runs so far have just the days so far.
     invariant have_just(spans, dates[..at])
     invariant spans.last()?.last == dates[..at].last()
     invariant if are_in_order(dates) { are_apart(spans) }
@@ -84,6 +85,7 @@ pub fn runs(dates: [Date]) -> List<Span> {
       spans.push(Span { first: day, last: day })
     }
 
+    // No run has lost a day.
     prove every span in before {
       any wider in spans { wider.first == span.first and span.last <= wider.last }
     }
