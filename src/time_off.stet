@@ -21,7 +21,7 @@ export query mine(user: User, db: State) -> List<Entry> {
 
 export mutation add(user: User, edit db: State, edit tx: Tx, plan: Plan) {
   claim if succeeds {
-    any id: Text { saves_just(old db, db, user.id, id, plan.span) }
+    any id: Text { saves_just(old db, db, user.id, id, plan) }
   }
 
   save(edit db, user, tx.new_id(), plan, tx.now)
@@ -34,7 +34,7 @@ export mutation update(
   id: Text,
   change: Edit<Plan>,
 ) -> Plan {
-  claim if succeeds { saves_just(old db, db, user.id, id, result.span) }
+  claim if succeeds { saves_just(old db, db, user.id, id, result) }
   claim if succeeds { last Edit<Plan>.over returned entered and entered == result }
 
   plan = change.over(own_entry(db, user, id).plan)
@@ -68,10 +68,7 @@ fn save(edit db: State, user: User, id: Str, plan: Plan, now: Moment) {
   // It's never refused for leaving a gap.
   claim succeeds
     == (is_in_reach(plan.span, keeps_start, now) and is_free(old db, user.id, id, plan.span))
-  claim if succeeds { saves_just(old db, db, user.id, id, plan.span) }
-  claim if succeeds {
-    db.notes.row((user.id, id)) == Private(user.id, Note { text: plan.note })
-  }
+  claim if succeeds { saves_just(old db, db, user.id, id, plan) }
 
   // However long someone has been away, they can still say when they're back.
   claim if keeps_start and plan.span.last <= time.date(now + 24h * 731) {
@@ -114,8 +111,9 @@ spec fn is_free(db: State, person_id: Str, id: Str, span: Span) -> Bool {
   }
 }
 
-// Whether this entry now has these days, and all other time off is as it was.
-spec fn saves_just(before: State, after: State, person_id: Str, id: Str, span: Span) -> Bool {
-  after.time_off.row((person_id, id))?.span == span
+// Whether this entry now has the plan's days and note, and all other days are as they were.
+spec fn saves_just(before: State, after: State, person_id: Str, id: Str, plan: Plan) -> Bool {
+  after.time_off.row((person_id, id))?.span == plan.span
+    and after.notes.row((person_id, id)) == Private(person_id, Note { text: plan.note })
     and after.time_off.differs_only_at(before.time_off, (person_id, id))
 }
