@@ -2,14 +2,11 @@
 
 ## Open questions
 
-The brief is silent on these. Each has the answer that the app gives today.
+The ticket on last days is silent on these. Each has the answer that the app gives today.
 
-- **What stops a manager confirming their own claim from a second account?** Nothing. They can invite another address of theirs under a made-up name, confirm from it, and mark it as having left. Engineers then see only that name on the confirmation. The alternative is that nobody can be confirmed by someone whom they invited, directly or not, but then the first admin could never be confirmed. Please decide before a release.
-- **Does whoever confirms a claim have to be an expert too?** No. Otherwise a service's first claim could never be confirmed. Everyone can see who confirmed it.
-- **Do weekends count?** Yes, since services break on Saturdays too. Someone is away only on the days that they've entered, so two entries of Monday to Friday leave them counted for the weekend between.
-- **Does a confirmation expire?** No, not even when the colleague who gave it leaves. Its date is shown, and it can be taken back.
-- **May people choose their own names?** Yes, if nobody else has the name, and their earlier confirmations then show the new one. A look-alike letter, such as a Cyrillic "А" in "Ann", still counts as different. The alternative is that only managers set names.
-- **Is there more than one team?** No. One server is one team.
+- **Do colleagues see time off that falls after someone's last day?** No. Their screens cut it at that day. Its owner still sees all of it, and it counts again if the last day is moved or cleared.
+- **Does the ranking suggest a learner who is leaving?** Only if they're still here on the last date shown, as with experts.
+- **Is marking someone as having left refused if their last day has just been changed?** No. It says that they've gone, whatever was planned, and clears the day.
 
 ## Rules that must always hold
 
@@ -18,24 +15,41 @@ The brief is silent on these. Each has the answer that the app gives today.
 | Person | Sees | Does |
 |-|-|-|
 | A visitor, or someone who has left | Nothing | Nothing |
-| An engineer | The services, all claims, the grid, and the dates of everyone's current and coming time off | Makes and withdraws their own claims, confirms colleagues' claims, and enters their own time off |
-| A manager | That, email addresses, and the departure preview | That, and lists the services, sends claims back, invites engineers and marks them as having left |
+| An engineer | The services, all claims, the grid, last days, handovers, and the dates of everyone's current and coming time off | Makes and withdraws their own claims, confirms colleagues' claims, and enters their own time off |
+| A manager | That, email addresses, and the departure preview | That, and lists the services, sends claims back, names successors, invites engineers, sets their last days and marks them as having left |
 | An admin | The same as a manager | That, and gives out roles |
+
+- One server is one team.
+- One account counts as one person, and managers are trusted. Nothing stops one from inviting another address of theirs, confirming their own claim from it, and marking it as having left.
 
 ### Coverage
 
 - A service is covered on a day only if someone with a confirmed claim is not away that day.
+- Weekends count. Someone is away only on the days that they've entered, so two entries of Monday to Friday leave them counted for the weekend between.
 - Someone who has left covers nothing.
+- Someone counts as usual through their last day, and covers nothing after it. They're then gone, and are never called away.
+- Neither giving someone a last day who had none, nor a preview, makes any day look safer.
 - Previewing a departure never changes anything that other people see.
 
 ### Claims
 
-- Nobody can confirm their own claim.
+- Nobody can confirm their own claim. Any colleague can, expert or not, and everyone sees who did.
+- A confirmation doesn't expire, even when the colleague who gave it leaves.
 - Nobody can confirm in someone else's name, and a confirmation is for the words that were confirmed.
 - Nobody can make, reword or withdraw someone else's claim. Claims do go when their service is removed.
 - Only the colleague who gave a confirmation, or a manager, can take it back.
 - Only a manager can send someone's claim back to learning.
 - Every claim is for a service that's listed.
+
+### Last days and handovers
+
+- Only a manager can set, change or clear a last day, and only for someone whom they could mark as having left.
+- Only someone on the team has a last day, so marking them as having left clears it. Its passing locks nobody out.
+- Only a manager can name, replace or remove a successor, and doing so changes no claim and no day's cover.
+- A handover has a row for each of the leaver's confirmed services. A row reads "Done" only while its successor's claim is confirmed.
+- A successor is on the team, has no last day, and wasn't confirmed for the service when they were named.
+- A naming is dropped for good when its row goes, or its successor gets a last day or is no longer on the team.
+- An out-of-date screen can't overwrite a newer last day or successor.
 
 ### Services, time off and people
 
@@ -54,11 +68,25 @@ The brief is silent on these. Each has the answer that the app gives today.
 - Colleagues stop seeing time off once it's over. Its owner still can, and can remove it.
 - Saying that you'll learn a service is shown to the team, and counts for nothing in the grid.
 - To reword a claim, withdraw it and make it again. It then needs a new confirmation.
+- A last day is refused if it's over in every time zone, or more than two years ahead. As for time off, that's 731 days from the date in UTC.
+- A last day is set under Team, "Invite and manage", beside "Mark as having left". The form says that everyone will see it. It shows on the Team screen and under the grid, even if it's after the weeks shown.
+- Once a last day has passed, the Team screen reminds every manager to mark that person as having left. They then no longer count under "Who can repair it", or against a colleague's "Nobody else knows".
+- Someone's own time-off warning stops at their last day.
+- The ranking and the "Known by" totals count only experts who are still here on the last date shown.
 - A service needs another expert if it has under two, or has a gap in the weeks that are shown. Those with the fewest experts rank first, then the most important, then those with the most uncovered days.
 - The totals and the gaps cover only the weeks that are shown, so a gap may go on past its listed end.
-- A preview's ticks are forgotten at a reload, or on leaving that screen.
-- Someone who is marked as back gets their claims and time off back too.
+- In a preview, a ticked name with no date is gone throughout. With a date, that or their real last day applies, whichever is earlier.
+- A preview's ticks and dates are forgotten at a reload, or on leaving that screen.
+- A handover's rows go by how many experts stay, meaning that they have no last day, then by importance, then by name.
+- A row reads "No successor", or follows the successor's claim: "Not started", "Learning", "Waiting to be confirmed" or "Done". After the last day, a successor who isn't done is also "Overdue".
+- Days together are the Mondays to Fridays, from today through the last day, on which neither person is away.
+- Choices of successor with a waiting claim come first, then learners, then the rest. Ties go to the most days together, then by name.
+- Moving a last day keeps its successors. Clearing it drops them.
+- A successor who isn't done sees that at the top of their Claims screen, soonest first. The ranking names them too, unless they're ticked in a preview.
+- Someone who is marked as back gets their claims and time off back too, but no last day or naming.
+- The grid shows a lone expert's initials. People on the team who share theirs get another letter, as in "AnL" and "AlL", or failing that a number, and a key under the grid says who is who.
 - Service names that differ only in case or in spaces at their ends count as the same.
+- People choose their own names, and their earlier confirmations then show the new one. A look-alike letter, such as a Cyrillic "А" in "Ann", makes a different name, and different initials.
 - People's names count as the same if they differ only in case, spacing or characters that aren't drawn. One with a hidden character, such as a direction mark, is refused. Namesakes that are already saved stay until one changes their name.
 - An admin that ADMIN_EMAIL adds is called "Admin", or "Admin 2" and so on if that's taken.
 - A dialog that has a form is closed by Cancel or Escape, and not by a click beside it.
