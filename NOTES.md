@@ -84,7 +84,7 @@ The ticket on last days is silent on these. Each has the answer that the app giv
 - Moving a last day keeps its successors. Clearing it drops them.
 - A successor who isn't done sees that at the top of their Claims screen, soonest first. The ranking names them too, unless they're ticked in a preview.
 - Someone who is marked as back gets their claims and time off back too, but no last day or naming.
-- The grid shows a lone expert's initials. People on the team who share theirs get another letter, as in "AnL" and "AlL", or failing that a number, and a key under the grid says who is who.
+- The grid shows a lone expert's initials. Experts who share theirs, even in different services, get another letter, as in "AnL" and "AlL", or failing that a number, and a key under the grid says who is who.
 - Service names that differ only in case or in spaces at their ends count as the same.
 - People choose their own names, and their earlier confirmations then show the new one. A look-alike letter, such as a Cyrillic "А" in "Ann", makes a different name, and different initials.
 - People's names count as the same if they differ only in case, spacing or characters that aren't drawn. One with a hidden character, such as a direction mark, is refused. Namesakes that are already saved stay until one changes their name.

@@ -81,6 +81,10 @@ pub fn Directory.experts_in(self, service: Service) -> List<Member> {
   @members.filter(member => service.has_expert(member.id))
 }
 
+pub fn Directory.all_experts(self) -> List<Member> {
+  @members.filter(member => @services.any(service => service.has_expert(member.id)))
+}
+
 pub fn Directory.count_to_confirm(self) -> Int {
   @services.flat_map(service => service.claims).count(it => it.allowed.has(:confirm))
 }

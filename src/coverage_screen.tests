@@ -1,4 +1,5 @@
 // The expected figures are worked out by hand, from the table in sample_team.tests.
+import calls { Edit }
 import test_tabs { css, open_blank_tab, role }
 import server/scenarios { becomes_true, wait }
 import ./account { sign_in_by_form, signed_in }
@@ -111,5 +112,22 @@ test "a new team is told where to begin" {
     tab = signed_in("admin").open_tab("/")
     tab.click("List your services")
     expect tab.is_visible("Add a service")
+  })
+}
+
+test "people who share their initials read differently, and the same in every grid" {
+  play(() => {
+    team = sample_team()
+    _ = team.ann.send(Server.account.rename(Edit.of("Ann", "Ann Lee")))
+    _ = team.cy.send(Server.account.rename(Edit.of("Cy", "Alex Liu")))
+    tab = team.admin.open_tab("/?weeks=1")
+    expect grid_of(tab)[..2] == ["22BB0AnLAnL", "2222AlL22"]
+    expect tab.texts(css(".name-key li")) == ["AlL Alex Liu", "AnL Ann Lee"]
+
+    tab.visit("/services/{team.payments}")
+    expect tab.texts(css("#cell-0-5, .name-key li")) == ["AnL", "AnL Ann Lee"]
+    tab.visit("/what-if")
+    tab.click("Alex Liu leaves")
+    expect tab.texts(css("#cell-0-5")) == ["AnL"]
   })
 }

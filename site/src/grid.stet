@@ -1,25 +1,27 @@
 // The grid of services and days, with a bar under it for each person who is away.
 import locale
 import time { Date }
-import unicode
 import extra/data_table/cells { Cell }
 import ../../share/coverage { Cover, Outlook }
 import ../../share/directory { Member }
+import ../../share/short_names { initials }
 import ./badges { ImportanceBadge }
 import ./day_dialog { DayDialog }
 import ./words
 
 // In a preview, `actual` is the real grid, and the days that are marked worse than there are
-// outlined.
+// outlined. `all_experts` is from the real team, so that a person reads the same in every grid.
 pub view Grid(
   rows: List<Outlook>,
   dates: List<Date>,
   people: List<Member>,
+  all_experts: List<Member>,
   today: Date,
   actual: List<Outlook> = [],
 ) {
   var opened: (Text, Date)? = none  // a service's id, and a day
   var focused = Cell { line: 0, column: 0 }
+  live shorts = short_names.for_team(all_experts)
   live last = Cell { line: max(rows.size, 1) - 1, column: max(dates.size, 1) - 1 }
 
   // Tab stops at just this cell, and the arrow keys reach the rest.
@@ -45,6 +47,7 @@ pub view Grid(
           <ServiceRow
             row={row}
             actual={actual.get(line)?.covers else []}
+            shorts={@shorts}
             line={line}
             tab_stop={if line == @cursor.line { @cursor.column } else { none }}
             on.reach={@focused = value}
@@ -56,6 +59,7 @@ pub view Grid(
       <AwayRows dates={dates} people={people}/>
     </table>
   </div>
+  <NameKey people={people} shorts={@shorts}/>
   if @opened is some((id, day)) and rows.first_where(it => it.service.id == id) is some(row) {
     <DayDialog row={row} day={day} today={today} on.close={@opened = none}/>
   }
@@ -87,6 +91,7 @@ view DayHeadings(dates: List<Date>, today: Date) {
 view ServiceRow(
   row: Outlook,
   actual: List<Cover>,
+  shorts: Map<Text, Text>,
   line: Size,
   tab_stop: Size?,
   on.reach: Cell,
@@ -103,6 +108,7 @@ view ServiceRow(
         <CoverButton
           row={row}
           cover={cover}
+          shorts={shorts}
           class.worse={actual.get(column) is some(real) and real.level() != cover.level()}
           id="cell-{line}-{column}"
           tabindex={if tab_stop == column { 0 } else { -1 }}
@@ -115,7 +121,7 @@ view ServiceRow(
   </tr>
 }
 
-view CoverButton(row: Outlook, cover: Cover, ...button) {
+view CoverButton(row: Outlook, cover: Cover, shorts: Map<Text, Text>, ...button) {
   live present = row.experts.filter(expert => not expert.is_away(cover.day))
   live who = match cover.level() {
     :nobody => "nobody"
@@ -125,20 +131,19 @@ view CoverButton(row: Outlook, cover: Cover, ...button) {
   live label = "{row.service.details.name} on {words.day(cover.day)}: {@who}"
 
   <button class="plain cover {cover.level().name}" aria-label={@label} data-tip={@label} ...>
-    if @present is [only] { "{initials(only.name)}" } else { "{cover.count}" }
+    if @present is [only] { "{shorts[only.id]}" } else { "{cover.count}" }
   </button>
 }
 
-fn initials(name: Str) -> Text {
-  var letters = ""
-  for word in name.words() {
-    for letter in word.chars {
-      if letters.char_count() < 2 { letters.push_char(letter) }
-      break
-    }
-  }
+// Explains each short name that isn't just someone's initials.
+view NameKey(people: List<Member>, shorts: Map<Text, Text>) {
+  live unusual = people.filter(person => shorts.get(person.id) is some(short) and short != initials(person.name))
 
-  unicode.upper(letters)
+  if not @unusual.is_empty() {
+    <ul class="legend name-key" aria-label="Who is who">
+      for person in @unusual { <li><b>{shorts[person.id]}</b> " {person.name}"</li> }
+    </ul>
+  }
 }
 
 view AwayRows(dates: List<Date>, people: List<Member>) {

@@ -36,7 +36,7 @@ view Preview(overview: Directory, edit weeks: Weeks, edit ahead: WeeksAhead) {
     <Figures rows={@rows} actual={@actual}/>
     <div class="stack weeks">
       <PeriodBar weeks={edit @weeks} ahead={edit @ahead} shown={@dates}/>
-      <Grid rows={@rows} dates={@dates} people={@imagined.members} today={@date} actual={@actual}/>
+      <Grid rows={@rows} dates={@dates} people={@imagined.members} all_experts={overview.all_experts()} today={@date} actual={@actual}/>
     </div>
     <div class="halves"><Needs rows={@rows}/><Gaps rows={@rows} today={@date}/></div>
   }
