@@ -65,7 +65,7 @@ pub fn Service.version(self) -> ServiceVersion {
   ServiceVersion { id: @id, details: @details, claims: @claims.map(it => it.version) }
 }
 
-pub data Member { key id: Text, name: Text, time_off: List<Span> }
+pub data Member { key id: Text, name: Text, time_off: List<Span>, last_day: Date? = none }
 
 pub fn Member.is_away(self, day: Date) -> Bool { @time_off.any(span => span.has(day)) }
 

@@ -1,6 +1,7 @@
 // Who may do what. Queries and mutations ask these functions, and don't test the user themselves.
 import calls
-import server/backend { User }
+import server/backend { Staff, User }
+import server/members
 import server/private_rows
 import ../share/days { Span }
 import ../share/directory { ClaimAction }
@@ -13,6 +14,19 @@ pub fn is_manager(user: User) -> Bool { user.role >= Role.manager.rank() }
 // `deed` ends the sentence "Only a manager can …".
 pub fn check_manager(user: User, deed: Str) {
   if not is_manager(user) { fail calls.forbidden("Only a manager can {deed}.") }
+}
+
+// Whether they could mark this member as having left. server/members enforces that one itself.
+pub fn may_manage(staff: Staff, member: members.Member) -> Bool {
+  member.role < staff.role
+    or (member.role == staff.role and staff.role >= Role.admin.rank() and member.id != staff.id)
+}
+
+pub fn check_may_set_last_day(db: State, staff: Staff, id: Str, account: members.Member?) {
+  if not db.is_on_team(id) { fail calls.not_found("They've left the team.") }
+  if not may_manage(staff, account else panic("each person is saved with an account")) {
+    fail calls.forbidden("Only someone who could mark them as having left can set their last day.")
+  }
 }
 
 pub fn service_to_change(db: State, user: User, id: Str) -> Service {

@@ -4,10 +4,12 @@ import server/two_worlds
 import ../share/days { march }
 import ./account { joined, signed_in }
 import ./claims { make_expert, own_claim }
+import ./departures { give_last_day }
 import ./main { play }
 import ./people { invited }
 import ./services { add_service }
 import ./time_off { Plan, book }
+import ./team
 
 // This finds each export by itself, and fails if a user can see or change what's another's, or use
 // what's only for managers. What the team is meant to share is listed here.
@@ -77,6 +79,7 @@ fn set_up_users(name: Str) -> Customer {
   expect signed_out.post("/_calls/sign_out", "").status() == 204
   ((manager, _), (leaver, leaver_id)) =
     (invited("manager-{name}", :manager), invited("left-{name}", :manager))
+  give_last_day(admin, user.send(Server.team.overview()).my_id, 26)
   make_claims(name, user, admin)
   book(user, march(8, 12), "A trip for {name}")
   Customer {
@@ -84,7 +87,7 @@ fn set_up_users(name: Str) -> Customer {
     staff: [copy admin, copy manager],  // They may see every user's data.
     staff_only: [
       "/_calls/people/*", "/_calls/services/*", "/_calls/claims/send_back",
-      "/_calls/team/for_preview",
+      "/_calls/team/for_preview", "/_calls/departures/*",
     ],
     refused: [(signed_out, "/_calls/account/my_name"), (manager, only_for_admins)],
     leavers: [(leaver, admin.new_call(Server.people.set_has_left(leaver_id, true)))],

@@ -4,12 +4,15 @@
 //
 // Nothing here sets a password or an address, since whoever can do that can sign in as anyone, and
 // read what's private to them. People choose their own passwords, by a link that's mailed to them.
+import time { Date }
 import server/backend { After, Staff, Tx }
 import server/members
 import server/password_reset
+import ./access
 import ./account
 import ./account { UserName }
 import ./account_mail
+import ./departures { DepartureVersion }
 import ./names
 import ./roles
 import ./roles { Role }
@@ -37,6 +40,8 @@ pub data Account {
   role: Role,
   is_invited: Bool,
   has_left: Bool,
+  last_day: Date?,
+  departure: DepartureVersion,
   may_change: Bool,
 }
 
@@ -48,8 +53,9 @@ export query list(staff: Staff) -> List<Account> {
     role: roles.with_rank(member.role),
     is_invited: member.invited,
     has_left: member.disabled,
-    may_change: member.role < staff.role
-      or (member.role == staff.role and staff.role >= Role.admin.rank() and member.id != staff.id),
+    last_day: database.state().departures.get(member.id)?.last_day,
+    departure: departures.version_of(database.state(), member.id),
+    may_change: access.may_manage(staff, member),
   })
 }
 
@@ -77,6 +83,7 @@ Invitation is backend.Change {
 export mutation withdraw(staff: Staff, edit db: State, edit tx: Tx, id: Text) {
   members.withdraw_invitation(edit tx, id, members.as_staff(staff), database)
   db.people.remove(id)
+  departures.cancel(edit db, id)
 }
 
 export mutation set_role(staff: Staff, edit _db: State, edit tx: Tx, id: Text, role: Role) {
@@ -87,9 +94,11 @@ export mutation set_role(staff: Staff, edit _db: State, edit tx: Tx, id: Text, r
 // Someone who has left is signed out, can't sign in, and covers nothing.
 export mutation set_has_left(staff: Staff, edit db: State, edit tx: Tx, id: Text, has_left: Bool) {
   claim if succeeds { db.people.row(id)?.has_left == has_left }
+  claim if succeeds and has_left { db.departures.row(id) is none }
 
   if has_left {
     members.disable(edit tx, id, members.as_staff(staff), database)
+    departures.cancel(edit db, id)
   } else {
     members.enable(edit tx, id, members.as_staff(staff), database)
   }

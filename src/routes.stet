@@ -7,6 +7,7 @@ import ./services
 import ./team
 import ./time_off
 import ./claims
+import ./departures
 import ./people
 import ./reset
 import ./state { database }
@@ -22,6 +23,7 @@ pub fn config() -> http.Config {
 pub fn add(edit router: backend.Router) {
   account.add_routes(edit router)
   claims.add_routes(edit router)
+  departures.add_routes(edit router)
   people.add_routes(edit router)
   reset.add_routes(edit router)
   services.add_routes(edit router)

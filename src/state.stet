@@ -1,5 +1,6 @@
 // What the server saves, and the rules that it follows. Rows are held in memory, and each change is
 // synced to a log on disk before the reply is sent.
+import time { Date }
 import unicode
 import server/members
 import server/private_rows { Private }
@@ -41,6 +42,9 @@ pub fn Claim.confirmer(self) -> Text? {
 pub data TimeOff { span: Span }
 pub data Note { text: NoteText }
 
+// Each change gives it a new `revision`, as with a claim.
+pub data Departure { last_day: Date, revision: Text }
+
 pub type State {
   // By user id. Show these to others, and not email addresses.
   pub people: store.Table<Text, Person> = store.Table(),
@@ -53,6 +57,9 @@ pub type State {
 
   // by id
   pub services: store.Table<Text, Service, store.InMemory, ServiceIndexes> = store.Table(),
+
+  // By the id of the person who is leaving.
+  pub departures: store.Table<Text, Departure> = store.Table(),
 }
 
 pub State is store.Tables
@@ -102,7 +109,7 @@ pub State is saved_state.Stored {
   // nothing is saved. state.tests breaks each one on purpose.
   fn rules(before: State, after: State, edit tx: saved_state.Tx) {
     // A new table won't compile until it's listed here. Give it a rule, or write `name: _`.
-    State { people, services, claims: _, time_off, notes } = after
+    State { people, services, claims: _, time_off, notes, departures } = after
     is_manager = tx.role >= Role.manager.rank()
 
     only_own_name = people.all_changes(before.people, (id, old_person, new_person) => {
@@ -151,11 +158,17 @@ pub State is saved_state.Stored {
     kept_time_off =
       tx.keeps_rule("nobody can enter, change or remove someone else's time off", only_own_time_off)
     proved require kept_time_off
+
+    kept_last_days = tx.keeps_rule(
+      "only a manager can set, change or clear a last day",
+      is_manager or departures.all_changes(before.departures, (_, _, _) => false),
+    )
+    proved require kept_last_days
   }
 
   // These are true of all the rows, so a release also tests them on those that it starts with.
   fn invariants(before: State, after: State, edit checks: saved_state.Checks) {
-    State { services, claims, time_off, .. } = after
+    State { people, services, claims, time_off, departures, .. } = after
 
     confirmed_by_others = claims.all_changes(before.claims, (key, _, new_claim) => {
       some(:confirmed(colleague_id)) = new_claim?.stage else return true
@@ -183,7 +196,22 @@ pub State is saved_state.Stored {
 
     kept_apart = checks.keeps_rule("one person's time off never overlaps", are_apart)
     proved require kept_apart
+
+    leavers_are_here = departures.all_changes(
+      before.departures,
+      (id, _, departure) => departure is none or after.is_on_team(id),
+    )
+      and people.all_changes(
+        before.people,
+        (id, _, _) => not (leaves(before, after, id) and departures.has(id)),
+      )
+    kept_leavers = checks.keeps_rule("only someone on the team has a last day", leavers_are_here)
+    proved require kept_leavers
   }
+}
+
+fn leaves(before: State, after: State, person_id: Str) -> Bool {
+  before.is_on_team(person_id) and not after.is_on_team(person_id)
 }
 
 fn overlaps_another(db: State, person_id: Str, id: Str, span: Span) -> Bool {

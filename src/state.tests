@@ -1,18 +1,26 @@
 // These tests break each rule on purpose. The mutations never do, so nothing else would notice if a
 // rule were weakened or removed.
-import ../share/days { march }
+import ../share/days { day_of_march, march }
 
-// On the wiki, Bo has confirmed Ann, Cy is waiting and Di is learning.
+// On the wiki, Bo has confirmed Ann, Cy is waiting and Di is learning. Ann is leaving.
 fn sample_state() -> State {
   var sample = State {}
   sample.people.insert("ann", Person { name: "Ann" })
+  sample.people.insert("cy", Person { name: "Cy" })
   sample.services.insert("wiki", service_named("Wiki"))
   sample.services.insert("chat", service_named("Chat"))
   set_claim(edit sample, "ann", :confirmed("bo"))
   set_claim(edit sample, "cy", :waiting)
   set_claim(edit sample, "di", :learning)
   sample.time_off.insert(("ann", "trip"), TimeOff { span: march(8, 12) })
+  sample.departures.insert("ann", leaving_on(19))
   sample
+}
+
+fn leaving_on(day: Int) -> Departure { Departure { last_day: day_of_march(day), revision: "1" } }
+
+fn mark_as_left(edit db: State, id: Str) {
+  _ = db.people.update(id, person => { person.has_left = true })
 }
 
 fn service_named(name: directory.ServiceName) -> Service {
@@ -37,9 +45,8 @@ test "only a manager can say who is on the team" {
   expect is_allowed(each("ann", "maya"), db => db.people.put("ann", Person { name: "Annie" }))
   expect not is_allowed("bo", db => db.people.put("ann", Person { name: "Annie" }))
 
-  gone = Person { name: "Ann", has_left: true }
-  expect is_allowed("maya", db => db.people.put("ann", gone))
-  expect not is_allowed(each("ann", "bo"), db => db.people.put("ann", gone))
+  expect is_allowed("maya", db => mark_as_left(edit db, "cy"))
+  expect not is_allowed(each("cy", "bo"), db => mark_as_left(edit db, "cy"))
 }
 
 test "nobody is given a name that someone else has" {
@@ -116,4 +123,16 @@ test "one person's time off never overlaps" {
   }))
 
   expect is_allowed("bo", db => db.time_off.put(("bo", "new"), TimeOff { span: march(12, 13) }))
+}
+
+test "only a manager can set, change or clear a last day" {
+  (user_id, id) = (each("maya", "ann", "cy"), each("ann", "cy"))
+  expect is_allowed(user_id, db => db.departures.put(id, leaving_on(26))) == (user_id == "maya")
+  expect is_allowed(user_id, db => db.departures.remove("ann")) == (user_id == "maya")
+}
+
+test "only someone on the team has a last day" {
+  expect not is_allowed("maya", db => db.departures.put("stranger", leaving_on(26)))
+  expect not is_allowed("maya", db => mark_as_left(edit db, "ann"))
+  expect not is_allowed("maya", db => db.people.remove("ann"))
 }

@@ -47,13 +47,14 @@ fn members(db: State, now: Moment) -> List<Member> {
 
 fn shown_member(db: State, id: Str, now: Moment) -> Member {
   claim result.id == id and team_spec.is_called(db, id, result.name)
+  claim result.last_day == db.departures.row(id)?.last_day
   claim is_the_time_off(result.time_off, db, id, days.earliest_today(now))
 
   spans = access.shared_time_off(db, id, now)
   spec unsorted = spans
   time_off = spans.sorted_by(span => span.first)
   prove every span: Span { time_off.has(span) == unsorted.has(span) }
-  Member { id, name: account.name_of(db, id), time_off }
+  Member { id, name: account.name_of(db, id), time_off, last_day: db.departures.get(id)?.last_day }
 }
 
 fn services(db: State, user: User) -> List<Service> {

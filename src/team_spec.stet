@@ -17,11 +17,12 @@ pub spec fn ids_here(db: State) -> [Text] {
   db.people.entries().filter(((_, person)) => not person.has_left).map(((id, _)) => id)
 }
 
-// Everyone who hasn't left is listed once, with their name and time off, and nobody else is.
+// Everyone who hasn't left is listed once, with their name, time off and last day. Nobody else is.
 pub spec fn are_the_members(members: [Member], db: State, known_from: Date) -> Bool {
   is_permutation(members.map(member => member.id), ids_here(db))
     and (every member in members { is_called(db, member.id, member.name) })
     and (every member in members { is_the_time_off(member.time_off, db, member.id, known_from) })
+    and (every member in members { member.last_day == db.departures.row(member.id)?.last_day })
 }
 
 pub spec fn is_called(db: State, person_id: Str, name: Str) -> Bool {

@@ -1,0 +1,67 @@
+// How a manager records that someone is leaving.
+import calls { Seen }
+import time { Date }
+import server/backend { Staff, Tx }
+import ../share/days
+import ./access
+import ./state { Departure, State }
+import ./team_spec
+
+// The page passes this back, and is refused if the last day has changed since. `revision` is none
+// if they had none.
+pub data DepartureVersion { person_id: Text, revision: Text? }
+
+pub fn version_of(db: State, person_id: Str) -> DepartureVersion {
+  DepartureVersion { person_id, revision: db.departures.get(person_id)?.revision }
+}
+
+// Passing none clears it.
+export mutation set_last_day(
+  staff: Staff,
+  edit db: State,
+  edit tx: Tx,
+  seen: Seen<DepartureVersion>,
+  last_day: Date?,
+) {
+  claim if succeeds {
+    (old db).departures.row(seen.value.person_id)?.revision == seen.value.revision
+      and team_spec.is_here(db, seen.value.person_id)
+      and sets_just(old db, db, seen.value.person_id, last_day)
+  }
+
+  claim if succeeds and last_day is some(day) {
+    time.date(old tx.now - 12h) <= day <= time.date(old tx.now + 24h * 731)
+  }
+
+  id = seen.value.person_id
+  access.check_may_set_last_day(db, staff, id, tx.members.get(id))
+  seen.check_unchanged(version_of(db, id))
+  if last_day is some(day) {
+    check_in_reach(day, tx.now)
+    db.departures.put(id, Departure { last_day: day, revision: tx.new_id() })
+  } else {
+    cancel(edit db, id)
+  }
+}
+
+// Whether they now have this last day, and all else that the grid is drawn from is as it was.
+pub spec fn sets_just(before: State, after: State, person_id: Str, last_day: Date?) -> Bool {
+  after.departures.row(person_id)?.last_day == last_day
+    and after.departures.differs_only_at(before.departures, person_id)
+    and identical(after.people, before.people)
+    and identical(after.claims, before.claims)
+    and identical(after.time_off, before.time_off)
+    and identical(after.services, before.services)
+}
+
+fn check_in_reach(day: Date, now: Moment) {
+  if day < days.earliest_today(now) {
+    fail calls.invalid("That day has already passed.", field: "last_day")
+  }
+
+  if day > time.date(now + 24h * days.max_days_ahead) {
+    fail calls.invalid("Choose a day within two years of today.", field: "last_day")
+  }
+}
+
+pub fn cancel(edit db: State, person_id: Str) { db.departures.remove(person_id) }
