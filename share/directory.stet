@@ -67,6 +67,8 @@ pub fn Service.version(self) -> ServiceVersion {
 
 pub data Member { key id: Text, name: Text, time_off: List<Span>, last_day: Date? = none }
 
+pub fn Member.is_gone(self, day: Date) -> Bool { @last_day is some(last) and last < day }
+
 pub fn Member.is_away(self, day: Date) -> Bool { @time_off.any(span => span.has(day)) }
 
 pub fn Member.time_off_from(self, day: Date) -> List<Span> {
@@ -80,6 +82,8 @@ pub data Directory { my_id: Text, known_from: Date, members: List<Member>, servi
 pub fn Directory.experts_in(self, service: Service) -> List<Member> {
   @members.filter(member => service.has_expert(member.id))
 }
+
+pub fn Directory.leavers(self) -> List<Member> { @members.filter(member => member.last_day is not none) }
 
 pub fn Directory.all_experts(self) -> List<Member> {
   @members.filter(member => @services.any(service => service.has_expert(member.id)))

@@ -8,6 +8,7 @@ import widgets/toasts
 import ../../src/account
 import ../../src/people { Account }
 import ../../src/roles { Role }
+import ./last_day_form { LastDayDialog }
 import ./layout { Field, Shell }
 
 data Listing { id: Text, name: Text, email: Text, role: Text, status: Text }
@@ -38,6 +39,7 @@ view PeopleScreen() at "/team/accounts" in Shell {
   ]
   live listings = @everyone.map(person => Listing(person))
   live table = data_table.table(@listings, listing => listing.id, @columns, default_sort: "name")
+  var leaver_id: Text? = none  // whose last day is being set
 
   <title>"Accounts"</title>
   <hgroup>
@@ -49,10 +51,13 @@ view PeopleScreen() at "/team/accounts" in Shell {
       if field != "actions" {
         "{@table.cell_text(listing, field)}"
       } else if @everyone.first_where(it => it.id == listing.id and it.may_change) is some(person) {
-        <AccountMenu person={person} is_admin={@is_admin}/>
+        <AccountMenu person={person} is_admin={@is_admin} on.last_day={@leaver_id = person.id}/>
       }
     }
   </DataTable>
+  if @everyone.first_where(it => it.id == @leaver_id) is some(person) {
+    <LastDayDialog key={person.id} person={person} on.close={@leaver_id = none}/>
+  }
 }
 
 view InviteForm(is_admin: Bool) {
@@ -87,7 +92,7 @@ view InviteForm(is_admin: Bool) {
   </form>
 }
 
-view AccountMenu(person: Account, is_admin: Bool) {
+view AccountMenu(person: Account, is_admin: Bool, on.last_day) {
   action mark_as_left() {
     skip if running
 
@@ -112,6 +117,9 @@ view AccountMenu(person: Account, is_admin: Bool) {
     } else if person.is_invited {
       <MenuItem on.click={Server.people.withdraw(person.id)}>"Withdraw the invitation"</MenuItem>
     } else {
+      <MenuItem on.click={on.last_day()}>
+        if person.last_day is none { "Set a last day" } else { "Change the last day" }
+      </MenuItem>
       <MenuItem on.click={mark_as_left()}>"Mark as having left"</MenuItem>
     }
   </Menu>

@@ -50,6 +50,7 @@ view TeamScreen() at "/team" in Shell {
       <a class="button" href="/team/accounts"><Icon name={icons.user_plus}/>"Invite and manage"</a>
     }
   </header>
+  <Leavers overview={@overview} is_manager={@is_manager}/>
   <DataTable table={@table} label="Everyone on the team">
     view cell(listing, field) {
       match field {
@@ -59,4 +60,35 @@ view TeamScreen() at "/team" in Shell {
       }
     }
   </DataTable>
+}
+
+view Leavers(overview: Directory, is_manager: Bool) {
+  live date = today.date(overview)
+  live leavers = overview.members
+    .filter_map(member => member.last_day.map(day => (day, copy member)))
+    .sorted_by(((day, _)) => day)
+
+  if @leavers.is_empty() { return }
+
+  for (day, leaver) in @leavers if is_manager and leaver.is_gone(@date) key leaver.id {
+    <div class="alert warning reminder">
+      <div>
+        <span>"{leaver.name}'s last day was {words.single_day(day, @date)}, and they can still sign in."</span>
+        " " <a href="/team/accounts">"Mark {leaver.name} as having left"</a>
+      </div>
+    </div>
+  }
+  <section id="leaving">
+    <h2>"Who's leaving"</h2>
+    <ul class="list">
+      for (day, leaver) in @leavers key leaver.id {
+        <li>
+          <Avatar name={leaver.name}/>
+          <div class="titled">
+            <span>{leaver.name}</span><small>"Last day {words.single_day(day, @date)}"</small>
+          </div>
+        </li>
+      }
+    </ul>
+  </section>
 }

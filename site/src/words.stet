@@ -13,6 +13,8 @@ pub fn span(run: Span, today: Date) -> Text {
   if run.first == run.last { last } else { "{day(run.first)} – {last}" }
 }
 
+pub fn single_day(date: Date, today: Date) -> Text { span(Span { first: date, last: date }, today) }
+
 pub fn spans(runs: [Span], today: Date) -> Text { locale.list(runs.map(run => span(run, today))) }
 
 pub fn span_and_length(run: Span, today: Date) -> Text {
