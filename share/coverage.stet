@@ -25,7 +25,12 @@ pub data Outlook { service: Service, experts: List<Member>, covers: List<Cover> 
 // mistakes.
 pub spec fn could_repair(member: Member, service: Service, day: Date) -> Bool {
   is_confirmed(member, service)
+    and stays_through(member, day)
     and (every span in member.time_off { day < span.first or span.last < day })
+}
+
+pub spec fn stays_through(member: Member, day: Date) -> Bool {
+  if member.last_day is some(last) { day <= last }
 }
 
 spec fn is_confirmed(member: Member, service: Service) -> Bool {
@@ -54,7 +59,7 @@ pub fn outlook(team: Directory, service: Service, dates: [Date]) -> Outlook {
   }
 
   experts = team.experts_in(service)
-  covers = dates.map(day => Cover { day, count: experts.count(expert => not expert.is_away(day)) })
+  covers = dates.map(day => Cover { day, count: experts.count(expert => expert.is_here(day)) })
   Outlook { service, experts, covers }
 }
 
@@ -130,11 +135,16 @@ pub fn Outlook.gaps(self) -> List<Span> {
   days.runs(uncovered)
 }
 
-// The person has a confirmed claim to the service, and no colleague could repair it on that day.
+// The person has a confirmed claim to the service and hasn't gone, and no colleague could repair it
+// on that day.
 pub spec fn rests_on(team: Directory, person_id: Str, service: Service, day: Date) -> Bool {
   (any made in service.claims { made.person_id == person_id and made.stage == :confirmed })
     and (every member in team.members {
-      member.id == person_id or not could_repair(member, service, day)
+      if member.id == person_id {
+        stays_through(member, day)
+      } else {
+        not could_repair(member, service, day)
+      }
     })
 }
 
@@ -143,7 +153,7 @@ spec fn is_to_come(day: Date, span: Span, today: Date) -> Bool {
 }
 
 // Returns the person's own services that would have a gap if they were away for what's left of this
-// span. It's none if the span is over, or too far off to be booked.
+// span, up to any last day. It's none if the span is over, or too far off to be booked.
 pub fn left_uncovered(team: Directory, person_id: Str, span: Span, today: Date) -> List<Outlook>? {
   claim (result is none) == (span.days_from(today) is none)
 
@@ -170,7 +180,8 @@ pub fn left_uncovered(team: Directory, person_id: Str, span: Span, today: Date) 
     }
   }
 
-  dates = try span.days_from(today)
+  coming = try span.days_from(today)
+  dates = coming.filter(day => not team.members.any(it => it.id == person_id and it.is_gone(day)))
   others = team.members.filter(member => member.id != person_id)
   theirs = team.services.filter(service => service.has_expert(person_id))
   rest = Directory { ..team, members: others, services: theirs }

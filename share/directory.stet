@@ -69,10 +69,21 @@ pub data Member { key id: Text, name: Text, time_off: List<Span>, last_day: Date
 
 pub fn Member.is_gone(self, day: Date) -> Bool { @last_day is some(last) and last < day }
 
-pub fn Member.is_away(self, day: Date) -> Bool { @time_off.any(span => span.has(day)) }
+pub fn Member.is_here(self, day: Date) -> Bool { not @is_gone(day) and not @is_away(day) }
 
+pub fn Member.is_away(self, day: Date) -> Bool {
+  // Someone who has gone is never called away.
+  claim if result and @last_day is some(last) { day <= last }
+
+  not @is_gone(day) and @time_off.any(span => span.has(day))
+}
+
+// Returns their time off that isn't over by this day, cut short at their last day.
 pub fn Member.time_off_from(self, day: Date) -> List<Span> {
-  @time_off.filter(span => span.last >= day)
+  @time_off.filter_map(span => {
+    last = min(span.last, @last_day else span.last)
+    if last < span.first or last < day { none } else { some(Span { first: span.first, last }) }
+  })
 }
 
 // People who have left aren't in it. Members go by name, and services by importance and then name.

@@ -6,7 +6,7 @@ import ./account { sign_in_by_form, signed_in }
 import ./claims { own_claim }
 import ./main { play }
 import ./people
-import ./sample_team { grid_of, ranking_of, sample_team }
+import ./sample_team { gaps_of, grid_of, ranking_of, sample_team }
 
 with scenarios, test_tabs
 
@@ -35,14 +35,11 @@ test "the figures, the gaps and the ranking sum up the grid" {
       "Known by nobody",
       "1",
     ]
-    expect tab.texts(css("#gaps a, #gaps small, #gaps .danger"))
-        .chunks(3)
-        .map(row => row.join(" | "))
-      == [
-        "Wiki | Cy will be away | Mar 1 – Mar 2",
-        "Fax | Nobody has a confirmed claim | Mar 1 – Mar 14",
-        "Payments | Ann and Bo will be away | Mar 5",
-      ]
+    expect gaps_of(tab) == [
+      "Wiki | Cy will be away | Mar 1 – Mar 2",
+      "Fax | Nobody has a confirmed claim | Mar 1 – Mar 14",
+      "Payments | Ann and Bo will be away | Mar 5",
+    ]
     expect ranking_of(tab) == [
       "Fax | Nobody is learning it yet | No expert",
       "Wiki | Learning it: Bo | Only Cy",

@@ -17,11 +17,16 @@ spec fn is_away(db: State, person_id: Str, day: Date) -> Bool {
   }
 }
 
-spec fn covers(db: State, person_id: Str, service_id: Str, day: Date) -> Bool {
-  is_expert(db, person_id, service_id) and not is_away(db, person_id, day)
+spec fn has_gone(db: State, person_id: Str, day: Date) -> Bool {
+  db.departures.row(person_id) is some(departure) and departure.last_day < day
 }
 
-// Each cell counts exactly those who haven't left, have a confirmed claim and aren't away.
+spec fn covers(db: State, person_id: Str, service_id: Str, day: Date) -> Bool {
+  is_expert(db, person_id, service_id) and not is_away(db, person_id, day) and not has_gone(db, person_id, day)
+}
+
+// Each cell counts exactly those who haven't left, have a confirmed claim, aren't away and aren't
+// past their last day.
 pub proof fn grid_counts_the_saved_rows(
   db: State,
   team: Directory,
@@ -57,7 +62,7 @@ pub proof fn grid_counts_the_saved_rows(
 }
 
 // An expert who plans time off is warned of each service that no colleague covers on one of its
-// days.
+// days, up to their last.
 pub proof fn warning_misses_no_saved_row(
   db: State,
   team: Directory,
@@ -69,7 +74,7 @@ pub proof fn warning_misses_no_saved_row(
 ) {
   require is_true_to(team, db), team.services.has(service)
   require team.known_from <= today <= day, span.first <= day <= span.last
-  require is_expert(db, person_id, service.id)
+  require is_expert(db, person_id, service.id), not has_gone(db, person_id, day)
   require every id: Text { id == person_id or not covers(db, id, service.id, day) }
 
   claim if coverage.left_uncovered(team, person_id, span, today) is some(warnings) {
@@ -95,6 +100,7 @@ proof fn member_matches_rows(
 ) {
   require day >= known_from, team_spec.is_the_time_off(member.time_off, db, member.id, known_from)
   require team_spec.are_the_claims(service.claims, db, service.id)
+  require member.last_day == db.departures.row(member.id)?.last_day
 
   claim coverage.could_repair(member, service, day) == covers(db, member.id, service.id, day)
 }

@@ -6,6 +6,7 @@ import server/scenarios { TestClient, kill, start, wait }
 import ../share/days { march }
 import ./account { signed_in }
 import ./claims { make_expert, own_claim }
+import ./departures { give_last_day }
 import ./main { play }
 import ./people { invited }
 import ./sample_team { grid_of }
@@ -29,6 +30,7 @@ type Step =
   | cut_short(Who)
   | cancel(Who)
   | leave_or_return(Who)
+  | set_last_day(Who, ahead: FewDays?)
   | next_day
   | crash
 
@@ -43,12 +45,18 @@ data Model {
   waiting: Set<(Int, Int)> = Set(),
   trips: List<Trip> = [],
   gone: Set<Int> = Set(),
+  last_days: List<Int?> = [none, none, none],
 }
 
 fn Model.capable(self, which: Int, day: Int, ticked: Int?) -> List<Int> {
   [0, 1, 2].filter(who => {
     is_away = @trips.any(trip => trip.who == who and trip.first <= day <= trip.last)
-    @confirmed.has((who, which)) and not @gone.has(who) and ticked != who and not is_away
+    is_past_last_day = @last_days[who] is some(last) and day > last
+    @confirmed.has((who, which))
+      and not @gone.has(who)
+      and ticked != who
+      and not is_away
+      and not is_past_last_day
   })
 }
 
@@ -99,6 +107,11 @@ fn take_step(edit model: Model, office: Office, step: Step) {
     :leave_or_return(who) => {
       if not model.gone.swap_remove(who) { model.gone.add(who) }
       admin.send(Server.people.set_has_left(people[who].1, model.gone.has(who)))
+      model.last_days[who] = none
+    }
+    :set_last_day(who, ahead) if not model.gone.has(who) => {
+      model.last_days[who] = ahead.map(count => model.today + count)
+      give_last_day(admin, people[who].1, model.last_days[who])
     }
     :next_day => {
       wait(24h)

@@ -45,6 +45,10 @@ pub fn grid_of(tab: BrowserTab) -> List<Text> {
   tab.texts(css(".cover")).chunks(tab.count(css(".cover-grid thead th"))).map(row => row.join(""))
 }
 
+pub fn gaps_of(tab: BrowserTab) -> List<Text> {
+  tab.texts(css("#gaps a, #gaps small, #gaps .danger")).chunks(3).map(row => row.join(" | "))
+}
+
 pub fn ranking_of(tab: BrowserTab) -> List<Text> {
   tab.texts(css("#needs a, #needs small, #needs li > .badge")).chunks(3).map(row => row.join(" | "))
 }

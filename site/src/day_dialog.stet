@@ -17,13 +17,19 @@ pub view DayDialog(row: Outlook, day: Date, today: Date, on.close) {
         <p class="alert danger">"Nobody has a confirmed claim to this service."</p>
       } else if row.experts.all(expert => expert.is_away(day)) {
         <p class="alert danger">"Everyone who could repair it is away."</p>
+      } else if row.experts.all(expert => expert.is_gone(day)) {
+        <p class="alert danger">"Everyone who could repair it has gone."</p>
+      } else if not row.experts.any(expert => expert.is_here(day)) {
+        <p class="alert danger">"Nobody who could repair it is here."</p>
       }
       <ul class="list">
         for expert in row.experts {
           <li>
             <Avatar name={expert.name}/>
             <div>{expert.name}</div>
-            if expert.time_off.first_where(span => span.has(day)) is some(span) {
+            if expert.is_gone(day) and expert.last_day is some(last_day) {
+              <span class="badge danger">"Gone after {words.single_day(last_day, today)}"</span>
+            } else if expert.time_off_from(day).first_where(span => span.has(day)) is some(span) {
               <span class="badge danger">"Away {words.span(span, today)}"</span>
             } else {
               <span class="badge success">"Here"</span>

@@ -50,8 +50,8 @@ thead th[aria-current] b { background: var(--primary); color: var(--primary-fore
 .one { background: var(--cover-one); color: var(--foreground) }
 .several { background: var(--cover-several); color: var(--success) }
 
-.cover-grid .absences th[scope=rowgroup] { padding-block: 1.1rem 0.2rem; font-weight: 600 }
-.cover-grid .absences th[scope=row] { color: var(--muted-foreground); font-weight: 400 }
+.cover-grid :is(.absences, .leavers) th[scope=rowgroup] { padding-block: 1.1rem 0.2rem; font-weight: 600 }
+.cover-grid :is(.absences, .leavers) th[scope=row] { color: var(--muted-foreground); font-weight: 400 }
 .cover-grid .away + .away { padding-inline-start: 0 }
 .cover-grid .away:has(+ .away) { padding-inline-end: 0 }
 .away span {
@@ -63,6 +63,10 @@ thead th[aria-current] b { background: var(--primary); color: var(--primary-fore
 }
 .away + .away span { border-start-start-radius: 0; border-end-start-radius: 0 }
 .away:has(+ .away) span { border-start-end-radius: 0; border-end-end-radius: 0 }
+.leavers small { display: block }
+.cover-grid .gone + .gone { padding-inline-start: 0 }
+.cover-grid .gone { padding-inline-end: 0 }
+.gone span { display: block; height: 0.2rem; background: var(--muted-foreground); print-color-adjust: exact }
 
 .legend { display: flex; flex-wrap: wrap; gap: 0.25rem 1rem; margin: 0; padding: 0; font-size: 0.8rem }
 .legend li { display: flex; align-items: center; gap: 0.4rem; margin: 0; color: var(--muted-foreground) }

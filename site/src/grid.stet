@@ -1,4 +1,4 @@
-// The grid of services and days, with a bar under it for each person who is away.
+// The grid of services and days, with a bar under it for each person who is away or leaving.
 import locale
 import time { Date }
 import extra/data_table/cells { Cell }
@@ -57,6 +57,7 @@ pub view Grid(
         }
       </tbody>
       <AwayRows dates={dates} people={people}/>
+      <LeaverRows dates={dates} people={people} today={today}/>
     </table>
   </div>
   <NameKey people={people} shorts={@shorts}/>
@@ -122,7 +123,7 @@ view ServiceRow(
 }
 
 view CoverButton(row: Outlook, cover: Cover, shorts: Map<Text, Text>, ...button) {
-  live present = row.experts.filter(expert => not expert.is_away(cover.day))
+  live present = row.experts.filter(expert => expert.is_here(cover.day))
   live who = match cover.level() {
     :nobody => "nobody"
     :one => "only {words.names(@present)}"
@@ -159,6 +160,27 @@ view AwayRows(dates: List<Date>, people: List<Member>) {
             <td class.monday={day.weekday() == 1} class.away={person.is_away(day)}>
               if person.is_away(day) {
                 <span role="img" aria-label="{person.name} is away on {words.day(day)}"></span>
+              }
+            </td>
+          }
+        </tr>
+      }
+    </tbody>
+  }
+}
+
+view LeaverRows(dates: List<Date>, people: List<Member>, today: Date) {
+  if people.any(person => person.last_day is not none) {
+    <tbody class="leavers">
+      <tr><th scope="rowgroup">"Who's leaving"</th></tr>
+      for person in people {
+        last_day = person.last_day else continue
+        <tr>
+          <th scope="row">"{person.name} " <small>"Last day {words.single_day(last_day, today)}"</small></th>
+          for day in dates key day {
+            <td class.monday={day.weekday() == 1} class.gone={person.is_gone(day)}>
+              if person.is_gone(day) {
+                <span role="img" aria-label="{person.name} is gone on {words.day(day)}"></span>
               }
             </td>
           }

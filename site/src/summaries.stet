@@ -2,7 +2,8 @@
 import locale
 import time { Date }
 import ../../share/coverage { Outlook }
-import ../../share/directory { Service, Stage }
+import ../../share/days { Span }
+import ../../share/directory { Member, Service, Stage }
 import ../../share/needs { Figure }
 import ./badges { ImportanceBadge }
 import ./words
@@ -39,19 +40,34 @@ pub view Gaps(rows: List<Outlook>, today: Date) {
         <li>
           <div class="titled">
             <ServiceLink service={row.service}/>
-            <small>
-              if row.experts.is_empty() {
-                "Nobody has a confirmed claim"
-              } else {
-                "{words.names(row.experts)} will be away"
-              }
-            </small>
+            <small>{reason_for(span, row.experts)}</small>
           </div>
           <span class="badge danger">{words.span(span, today)}</span>
         </li>
       }
     </ul>
   </section>
+}
+
+table Absence     | ending: Str {
+  away            | "will be away"
+  away_until_gone | "will be away and then gone"
+  gone            | "will have gone"
+}
+
+fn absence_in(gap: Span, expert: Member) -> Absence {
+  if expert.is_gone(gap.first) { return :gone }
+  if expert.is_gone(gap.last) { :away_until_gone } else { :away }
+}
+
+fn reason_for(gap: Span, experts: [Member]) -> Text {
+  if experts.is_empty() { return "Nobody has a confirmed claim" }
+  reasons = Absence.all.filter_map(absence => {
+    people = experts.filter(expert => absence_in(gap, expert) == absence)
+    if people.is_empty() { none } else { some("{words.names(people)} {absence.ending}") }
+  })
+
+  reasons.join(", and ")
 }
 
 pub view Needs(rows: List<Outlook>) {

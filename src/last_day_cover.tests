@@ -1,0 +1,82 @@
+// What a last day does to cover. The figures are worked out by hand from leaving_team.tests.
+import test_tabs { css }
+import server/scenarios { TestClient }
+import ../share/days { march }
+import ./departures { give_last_day }
+import ./leaving_team { leaving_team }
+import ./main { play }
+import ./sample_team { gaps_of, grid_of }
+import ./time_off { book }
+
+with scenarios, test_tabs
+
+test "someone counts through their last day, and is then gone" {
+  play(() => {
+    team = leaving_team()
+    tab = team.di.open_tab("/")
+    payments: Text = "2B{"2".repeat(10)}BB000{"B".repeat(11)}"
+    expect grid_of(tab)[0] == payments
+    expect gaps_of(tab) == [
+      "Fax | Ann will be away | Mar 2",
+      "Fax | Ann will have gone | Mar 13 – Mar 28",
+      "Payments | Bo will be away, and Ann will have gone | Mar 15 – Mar 17",
+    ]
+    expect tab.texts(css(".leavers th[scope=row]")) == ["Ann Last day Mar 12"]
+    expect tab.count(css(".gone")) == 16
+
+    tab.click("Payments on Mar 15: nobody")
+    expect tab.texts(css("dialog .alert, dialog .badge"))
+      == ["Nobody who could repair it is here.", "Gone after Mar 12", "Away Mar 15 – Mar 17"]
+    tab.visit("/services/{team.payments}")
+    expect grid_of(tab) == [payments] and tab.is_visible("Last day Mar 12")
+    tab.visit("/?weeks=1")
+    expect tab.is_visible("Last day Mar 12") and tab.count(css(".gone")) == 0
+  })
+}
+
+test "no screen calls someone away after their last day" {
+  play(() => {
+    team = leaving_team()
+    for span in [march(11, 16), march(22, 23)] { book(team.ann, span) }
+    tab = team.di.open_tab("/")
+    expect gaps_of(tab)[1..] == [
+      "Fax | Ann will be away and then gone | Mar 11 – Mar 28",
+      "Payments | Bo will be away, and Ann will have gone | Mar 15 – Mar 17",
+    ]
+    expect tab.count(css(".away")) == 3 + 3 + 6
+    tab.click("Fax on Mar 12: nobody")
+    expect tab.texts(css("dialog .danger"))
+      == ["Everyone who could repair it is away.", "Away Mar 11 – Mar 12"]
+    tab.click("Close")
+    tab.click("Fax on Mar 13: nobody")
+    expect tab.texts(css("dialog .danger"))
+      == ["Everyone who could repair it has gone.", "Gone after Mar 12"]
+
+    tab.visit("/time-off")
+    expect tab.texts(css("#colleagues .titled > *")) == [
+      "Ann", "Mar 2 · 1 day", "Leaves a gap in Fax",
+      "Cy", "Mar 4 – Mar 9 · 6 days",
+      "Ann", "Mar 11 – Mar 12 · 2 days", "Leaves a gap in Fax",
+      "Bo", "Mar 15 – Mar 17 · 3 days", "Leaves a gap in Payments",
+    ]
+    give_last_day(team.maya, team.ann_id, 1)
+    expect team.di.open_tab("/team").texts(css("tbody tr > :last-child"))[0] == ""
+  })
+}
+
+fn warning_for(person: TestClient, first: Str, last: Str) -> List<Text> {
+  tab = person.open_tab("/time-off")
+  tab.type("First day away", first)
+  tab.type("Last day away", last)
+  tab.texts(css("form .success, .consequences li"))
+}
+
+test "a warning about time off counts on nobody who has gone, and stops at one's own last day" {
+  play(() => {
+    team = leaving_team()
+    expect warning_for(team.bo, "2027-03-11", "2027-03-14") == ["Payments on Mar 13 – Mar 14"]
+    expect warning_for(team.ann, "2027-03-11", "2027-03-16") == ["Fax on Mar 11 – Mar 12"]
+    expect warning_for(team.ann, "2027-03-13", "2027-03-16")
+      == ["No service depends on you alone on those days."]
+  })
+}
