@@ -1,7 +1,7 @@
 // Who could repair each service on each day. Every figure that the page shows starts here.
 import time { Date }
 import ./days { Span }
-import ./directory { Directory, Member, Service }
+import ./directory { Claim, Directory, Member, Service }
 
 pub type Level = nobody | one | several
 
@@ -18,8 +18,9 @@ pub fn Cover.level(self) -> Level {
   }
 }
 
-// One row of the grid. `experts` are the people on the team whose claims are confirmed.
-pub data Outlook { service: Service, experts: List<Member>, covers: List<Cover> }
+// One row of the grid. `experts` are the people on the team whose claims are confirmed, and
+// `leavers` are all those who have a last day.
+pub data Outlook { service: Service, experts: List<Member>, leavers: List<Member>, covers: List<Cover> }
 
 // This is the brief's rule, written without the code's helpers so that it can't share their
 // mistakes.
@@ -60,7 +61,7 @@ pub fn outlook(team: Directory, service: Service, dates: [Date]) -> Outlook {
 
   experts = team.experts_in(service)
   covers = dates.map(day => Cover { day, count: experts.count(expert => expert.is_here(day)) })
-  Outlook { service, experts, covers }
+  Outlook { service, experts, leavers: team.leavers(), covers }
 }
 
 pub fn outlooks(team: Directory, dates: [Date]) -> List<Outlook> {
@@ -105,6 +106,23 @@ pub proof fn preview_counts_those_who_stay(
   prove count
     == imagined.members.count(member => could_repair(member, imagined.services[line], day))
   prove count == imagined.members.count(member => could_repair(member, service, day))
+}
+
+// Returns the experts who are still here on the last date shown.
+pub fn Outlook.lasting_experts(self) -> List<Member> {
+  claim if @covers.last() is some(end) {
+    result == @experts.filter(expert => stays_through(expert, end.day))
+  }
+
+  end = @covers.last() else return @experts
+  @experts.filter(expert => not expert.is_gone(end.day))
+}
+
+// Returns the claims that don't count yet, but for those of people who have gone by this day.
+pub fn Outlook.hopefuls_on(self, day: Date) -> List<Claim> {
+  @service.claims.filter(made => {
+    made.stage is not :confirmed and not @leavers.any(it => it.id == made.person_id and it.is_gone(day))
+  })
 }
 
 pub fn Outlook.days_with(self, level: Level) -> List<Date> {

@@ -1,21 +1,27 @@
-// Sums up a grid, and says which services most need another expert.
+// Sums up a grid, and says which services most need another expert. Only those who are still here
+// on its last date count as experts.
 import ./coverage { Outlook }
 
 // Those with the fewest experts come first, then the most important, then the longest uncovered.
 pub fn ranked(rows: [Outlook]) -> List<Outlook> {
   claim is_permutation(
     result,
-    rows.filter(row => row.experts.size < 2 or row.covers.any(cover => cover.count == 0)),
+    rows.filter(row => row.lasting_experts().size < 2 or row.covers.any(cover => cover.count == 0)),
   )
-  claim every i in 1..result.size { result[i - 1].experts.size <= result[i].experts.size }
   claim every i in 1..result.size {
-    if result[i - 1].experts.size == result[i].experts.size { wins_tie(result[i - 1], result[i]) }
+    result[i - 1].lasting_experts().size <= result[i].lasting_experts().size
   }
 
-  needy = rows.filter(row => row.experts.size <= 1 or row.has_gap())
+  claim every i in 1..result.size {
+    if result[i - 1].lasting_experts().size == result[i].lasting_experts().size {
+      wins_tie(result[i - 1], result[i])
+    }
+  }
+
+  needy = rows.filter(row => row.lasting_experts().size <= 1 or row.has_gap())
   needy.sorted_by(
     row => (
-      row.experts.size,
+      row.lasting_experts().size,
       Int(row.service.details.importance),
       -Int(row.days_with(:nobody).size),
     )
@@ -39,7 +45,7 @@ pub fn Figure.in_grid(self, rows: [Outlook]) -> Int {
   match self {
     :with_gap => rows.count(row => row.has_gap())
     :uncovered_days => rows.flat_map(row => row.days_with(:nobody)).size
-    :known_by_one => rows.count(row => row.experts.size == 1)
-    :known_by_nobody => rows.count(row => row.experts.is_empty())
+    :known_by_one => rows.count(row => row.lasting_experts().size == 1)
+    :known_by_nobody => rows.count(row => row.lasting_experts().is_empty())
   }
 }

@@ -1,11 +1,11 @@
 // What a last day does to cover. The figures are worked out by hand from leaving_team.tests.
 import test_tabs { css }
-import server/scenarios { TestClient }
+import server/scenarios { TestClient, becomes_true }
 import ../share/days { march }
 import ./departures { give_last_day }
 import ./leaving_team { leaving_team }
 import ./main { play }
-import ./sample_team { gaps_of, grid_of }
+import ./sample_team { gaps_of, grid_of, ranking_of }
 import ./time_off { book }
 
 with scenarios, test_tabs
@@ -78,5 +78,54 @@ test "a warning about time off counts on nobody who has gone, and stops at one's
     expect warning_for(team.ann, "2027-03-11", "2027-03-16") == ["Fax on Mar 11 – Mar 12"]
     expect warning_for(team.ann, "2027-03-13", "2027-03-16")
       == ["No service depends on you alone on those days."]
+  })
+}
+
+test "the totals and the ranking count only experts who are still here on the last date shown" {
+  play(() => {
+    team = leaving_team()
+    tab = team.di.open_tab("/")
+    expect tab.texts(css(".stats dd")) == ["2", "20", "1", "1"]
+    expect ranking_of(tab)
+      == ["Fax | Learning it: Cy | No expert", "Payments | Nobody is learning it yet | Only Bo"]
+    give_last_day(team.maya, team.ann_id, 27)
+    expect becomes_true(5s, () => tab.texts(css(".stats dd")) == ["1", "2", "1", "1"])
+    give_last_day(team.maya, team.ann_id, 28)
+    expect becomes_true(5s, () => tab.texts(css(".stats dd")) == ["1", "1", "1", "0"])
+    expect ranking_of(tab) == ["Fax | Learning it: Cy | Only Ann"]
+  })
+}
+
+test "a learner isn't suggested for days after their last" {
+  play(() => {
+    team = leaving_team()
+    give_last_day(team.maya, team.cy_id, 14)
+    expect ranking_of(team.di.open_tab("/?weeks=2"))[0] == "Fax | Learning it: Cy | No expert"
+    tab = team.di.open_tab("/")
+    expect ranking_of(tab)[0] == "Fax | Nobody is learning it yet | No expert"
+    for day in [14, 15] {
+      tab.click("Fax on Mar {day}: nobody")
+      expect tab.is_visible("Doesn't count yet") == (day == 14)
+      tab.click("Close")
+    }
+  })
+}
+
+test "the lists of services and people stop relying on someone once their last day has passed" {
+  play(() => {
+    (team, has_passed) = (leaving_team(), each(false, true))
+    give_last_day(team.maya, team.ann_id, if has_passed { 0 } else { 1 })
+    tab = team.di.open_tab("/services")
+    expect tab.texts(css("tbody tr > :nth-child(3)")).join("|")
+      == (if has_passed {
+        "Only Bo|Bo and Cy|Nobody"
+      } else {
+        "Ann and Bo|Ann, Bo, and Cy|Only Ann"
+      })
+
+    expect tab.texts(css("tbody tr > :last-child"))[0] == "Mar 15"
+    tab.visit("/team")
+    expect tab.texts(css("tbody tr > :nth-child(3)"))[1]
+      == (if has_passed { "Payments" } else { "" })
   })
 }

@@ -36,7 +36,7 @@ pub view DayDialog(row: Outlook, day: Date, today: Date, on.close) {
             }
           </li>
         }
-        for hopeful in @service.claims if hopeful.stage is not :confirmed key hopeful.person_id {
+        for hopeful in row.hopefuls_on(day) key hopeful.person_id {
           <li>
             <Avatar name={hopeful.name}/>
             <div>{hopeful.name} <small>"Doesn't count yet"</small></div>

@@ -27,15 +27,16 @@ data Listing {
 
 Listing is fields.Fields
 
-fn Listing.new(row: Outlook) -> Listing {
+fn Listing.new(row: Outlook, date: Date) -> Listing {
   details = row.service.details
+  experts = row.experts.filter(expert => not expert.is_gone(date))
   Listing {
     id: row.service.id,
     name: details.name,
     summary: details.summary,
     importance: details.importance,
-    expert_count: row.experts.size,
-    experts: words.names(row.experts),
+    expert_count: experts.size,
+    experts: words.names(experts),
     next_gap: row.gaps().first()?.first,
   }
 }
@@ -54,7 +55,7 @@ view ServicesScreen() at "/services" in Shell {
   ]
   live date = today.date(@overview)
   live rows = coverage.outlooks(@overview, days.weeks_from(@date, weeks_searched))
-  live listings = @rows.map(row => Listing(row))
+  live listings = @rows.map(row => Listing(row, @date))
   live table = data_table.table(@listings, listing => listing.id, @columns)
   var is_adding = false
 

@@ -82,12 +82,13 @@ pub view Needs(rows: List<Outlook>) {
       for row in @ranked key row.service.id {
         <li>
           <div class="titled">
-            <ServiceLink service={row.service}/><small>{next_step(row.service)}</small>
+            <ServiceLink service={row.service}/><small>{next_step(row)}</small>
           </div>
-          match row.experts {
+          experts = row.lasting_experts()
+          match experts {
             [] => <span class="badge danger">"No expert"</span>
             [only] => <span class="badge warning">"Only {only.name}"</span>
-            else => <span class="badge">"{row.experts.size} experts, away together"</span>
+            else => <span class="badge">"{experts.size} experts, away together"</span>
           }
         </li>
       }
@@ -96,14 +97,15 @@ pub view Needs(rows: List<Outlook>) {
 }
 
 // Names whoever is closest to becoming its next expert.
-fn next_step(service: Service) -> Text {
-  if names_at(service, :waiting) is some(names) { return "Waiting to be confirmed: {names}" }
-  if names_at(service, :learning) is some(names) { return "Learning it: {names}" }
+fn next_step(row: Outlook) -> Text {
+  if names_at(row, :waiting) is some(names) { return "Waiting to be confirmed: {names}" }
+  if names_at(row, :learning) is some(names) { return "Learning it: {names}" }
   "Nobody is learning it yet"
 }
 
-fn names_at(service: Service, stage: Stage) -> Text? {
-  names = service.claims.filter(it => it.stage == stage).map(it => it.name)
+fn names_at(row: Outlook, stage: Stage) -> Text? {
+  end = try row.covers.last()
+  names = row.hopefuls_on(end.day).filter(it => it.stage == stage).map(it => it.name)
   if names.is_empty() { none } else { locale.list(names) }
 }
 

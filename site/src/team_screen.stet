@@ -16,7 +16,10 @@ Listing is fields.Fields
 
 fn listing_for(member: Member, overview: Directory) -> Listing {
   known = overview.services.filter(service => service.has_expert(member.id))
-  known_alone = known.filter(service => overview.experts_in(service).size == 1)
+  known_alone = known.filter(service => {
+    overview.experts_in(service).all(it => it.id == member.id or it.is_gone(today.date(overview)))
+  })
+
   Listing {
     id: member.id,
     name: member.name,
