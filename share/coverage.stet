@@ -1,7 +1,7 @@
 // Who could repair each service on each day. Every figure that the page shows starts here.
 import time { Date }
 import ./days { Span }
-import ./directory { Claim, Directory, Member, Service }
+import ./directory { Claim, Directory, Member, Service, Ticks }
 
 pub type Level = nobody | one | several
 
@@ -80,10 +80,14 @@ pub fn outlooks(team: Directory, dates: [Date]) -> List<Outlook> {
   team.services.map(service => outlook(team, service, dates))
 }
 
+spec fn stays_in_preview(leaving: Ticks, person_id: Str, day: Date) -> Bool {
+  if leaving.get(person_id) is some(typed) { typed is some(last) and day <= last }
+}
+
 // A preview counts exactly the people who stay, so a departure never makes a day look safer.
 pub proof fn preview_counts_those_who_stay(
   team: Directory,
-  leaving: [Text],
+  leaving: Ticks,
   dates: [Date],
   line: Size,
   column: Size,
@@ -95,7 +99,7 @@ pub proof fn preview_counts_those_who_stay(
   spec day = dates[column]
   spec count = outlooks(imagined, dates)[line].covers[column].count
   claim count == team.members.count(
-    member => not leaving.has(member.id) and could_repair(member, service, day)
+    member => stays_in_preview(leaving, member.id, day) and could_repair(member, service, day)
   )
   claim count <= outlooks(team, dates)[line].covers[column].count
 

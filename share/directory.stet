@@ -104,30 +104,43 @@ pub fn Directory.count_to_confirm(self) -> Int {
   @services.flat_map(service => service.claims).count(it => it.allowed.has(:confirm))
 }
 
-// Returns the team as it would be if these people had left.
-pub fn Directory.without(self, leaving: [Text]) -> Directory {
+// The people who are ticked in a preview, by id. One who has no date is gone throughout.
+pub type Ticks = Map<Text, Date?>
+
+fn is_gone_throughout(leaving: Ticks, person_id: Str) -> Bool { leaving.get(person_id) is some(none) }
+
+// If they have a real last day too, the earlier applies.
+pub fn Member.as_ticked(self, leaving: Ticks) -> Member {
+  some(some(day)) = leaving.get(@id) else return self
+  Member { ..self, last_day: min(day, @last_day else day) }
+}
+
+// Returns the team as it would be if these people left.
+pub fn Directory.without(self, leaving: Ticks) -> Directory {
   // The preview's rows line up with the real grid's, which they're compared with.
   claim result.services.size == @services.size
   claim every i, service in result.services {
     service.id == @services[i].id and service.details == @services[i].details
   }
 
-  // Nobody who is leaving is listed as an expert, or suggested as the next one.
+  // Nobody who is gone throughout is listed as an expert, or suggested as the next one.
   claim every member: Member {
-    result.members.has(member) == (@members.has(member) and not leaving.has(member.id))
+    result.members.has(member) == (any real in @members {
+      member == real.as_ticked(leaving) and leaving.get(real.id) is not some(none)
+    })
   }
 
   claim every i, service in result.services {
     every made: Claim {
       service.claims.has(made)
-        == (@services[i].claims.has(made) and not leaving.has(made.person_id))
+        == (@services[i].claims.has(made) and leaving.get(made.person_id) is not some(none))
     }
   }
 
-  members = @members.filter(member => not leaving.has(member.id))
+  members = @members.filter(member => not is_gone_throughout(leaving, member.id)).map(member => member.as_ticked(leaving))
   services = @services.map(service => Service {
     ..service,
-    claims: service.claims.filter(it => not leaving.has(it.person_id)),
+    claims: service.claims.filter(it => not is_gone_throughout(leaving, it.person_id)),
   })
 
   Directory { ..self, members, services }

@@ -79,6 +79,9 @@ form.card { max-width: none }
 .preview { padding: 1rem; border: 1.5px dashed var(--ring); border-radius: 0.75rem; background: var(--selected) }
 .preview p { font-size: 0.875rem }
 .preview p svg { display: inline; vertical-align: -0.2em }
+.last-days { align-items: end }
+.last-days label { width: 11rem; overflow-wrap: anywhere }
+.last-days > small { flex-basis: 100% }
 .name-chip {
   display: flex;
   align-items: center;

@@ -3,7 +3,7 @@
 import calls { Edit, Seen }
 import test_tabs { BrowserTab, css }
 import server/scenarios { TestClient, kill, start, wait }
-import ../share/days { march }
+import ../share/days { day_of_march, march }
 import ./account { signed_in }
 import ./claims { make_expert, own_claim }
 import ./departures { give_last_day }
@@ -125,12 +125,13 @@ fn take_step(edit model: Model, office: Office, step: Step) {
   }
 }
 
-// Compares each cell's text and its mark.
-fn check_grid(tab: BrowserTab, model: Model, ticked: Int? = none) {
+// Compares each cell's text and its mark. Whoever is ticked counts through the day `stays_until`.
+fn check_grid(tab: BrowserTab, model: Model, ticked: Int? = none, stays_until: Int = 0) {
   rows = grid_of(tab)
   for which in 0..2 {
     for column in 0..7 {
-      capable = model.capable(which, model.today + column, ticked)
+      day = model.today + column
+      capable = model.capable(which, day, if day > stays_until { ticked } else { none })
       (text, mark): (Text, Text) = match capable {
         [] => ("0", "nobody")
         [only] => (names[only].first_bytes(1), "one")
@@ -143,7 +144,11 @@ fn check_grid(tab: BrowserTab, model: Model, ticked: Int? = none) {
   }
 }
 
-test "the grid and the preview agree with a plain model" (steps: Steps, ticked: Who) {
+test "the grid and the preview agree with a plain model" (
+  steps: Steps,
+  ticked: Who,
+  notice: FewDays,
+) {
   set_time_limit(5m)
   play(() => {
     admin = signed_in("admin")
@@ -173,5 +178,8 @@ test "the grid and the preview agree with a plain model" (steps: Steps, ticked: 
     tab.visit("/what-if?weeks=1")
     if not model.gone.has(ticked) { tab.click("{names[ticked]} leaves") }
     check_grid(tab, model, ticked)
+    if model.gone.has(ticked) { return }
+    tab.type("{names[ticked]}'s last day", "{day_of_march(model.today + notice)}")
+    check_grid(tab, model, ticked, model.today + notice)
   })
 }

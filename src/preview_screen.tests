@@ -2,9 +2,10 @@
 import test_tabs { BrowserTab, TabStorageArea, css }
 import server/scenarios { StoredRow, TestClient, checkpoint, stored_rows, wait }
 import ./every_screen { addresses }
+import ./leaving_team { leaving_team }
 import ./main { play }
 import ./people { invited }
-import ./sample_team { grid_of, ranking_of, sample_team }
+import ./sample_team { gaps_of, grid_of, ranking_of, sample_team }
 
 with scenarios, test_tabs
 
@@ -70,6 +71,8 @@ fn preview_everyone(tab: BrowserTab) {
   tab.click("Search on Mar 1: nobody")
   tab.click("Close")
   expect tab.is_visible("Without Admin, Ann, Bo, Cy, and Maya.")
+  tab.type("Bo's last day", "2027-03-03")
+  expect tab.is_visible("Without Admin, Ann, Bo (after Mar 3), Cy, and Maya.")
 }
 
 fn screens_of(person: TestClient, service_id: Str) -> List<Text> {
@@ -144,5 +147,46 @@ test "only a manager can open the preview" {
     expect not tab.is_visible("What if")
     tab.visit("/what-if")
     expect tab.is_visible("Only a manager can preview a departure.")
+  })
+}
+
+test "a ticked name can be given a last day, and the earlier of that and a real one applies" {
+  play(() => {
+    team = leaving_team()
+    (tab, onlooker) = (team.maya.open_tab("/what-if"), team.di.open_tab("/"))
+    real_screen = onlooker.screen()
+    tab.click("Bo leaves")
+    tab.type("Bo's last day", "2027-03-19")
+    expect gaps_of(tab)[2..] == [
+      "Payments | Bo will be away, and Ann will have gone | Mar 15 – Mar 17",
+      "Payments | Ann and Bo will have gone | Mar 20 – Mar 28",
+    ]
+    expect tab.texts(css(".leavers th[scope=row]")) == ["Ann Last day Mar 12", "Bo Last day Mar 19"]
+
+    cells = grid_of(tab)
+    tab.click("Ann leaves")
+    tab.type("Ann's last day", "2027-03-20")
+    expect grid_of(tab) == cells
+    expect tab.is_visible("Without Ann (after Mar 12) and Bo (after Mar 19).")
+    tab.type("Ann's last day", "2027-03-04")
+    expect grid_of(tab)[2] == "A0AA{"0".repeat(24)}"
+    tab.type("Ann's last day", "")
+    expect grid_of(tab)[2] == "0".repeat(28)
+    wait(10s)
+    expect onlooker.screen() == real_screen
+
+    for _ in 0..2 { tab.click("Bo leaves") }
+    expect tab.value("Bo's last day") == "" and grid_of(tab)[0] == "0".repeat(28)
+  })
+}
+
+test "a preview takes any date, as a browser gives while a year is being typed" {
+  play(() => {
+    tab = sample_team().admin.open_tab("/what-if?weeks=1")
+    tab.click("Cy leaves")
+    tab.type("Cy's last day", "0002-03-19")
+    expect grid_of(tab)[2] == "0000000"
+    tab.type("Cy's last day", "9999-12-31")
+    expect grid_of(tab)[2] == "00CCCCC"
   })
 }

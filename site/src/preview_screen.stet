@@ -1,8 +1,10 @@
-// Where a manager ticks names to see the grid without those people. The ticks are only in this
-// view's memory: they aren't sent, stored or put in the address.
+// Where a manager ticks names to see the grid without those people. The ticks and their dates are
+// only in this view's memory: they aren't sent, stored or put in the address.
 import icons { Icon }
+import locale
+import time { Date }
 import ../../share/coverage
-import ../../share/directory { Directory, Member }
+import ../../share/directory { Directory, Member, Ticks }
 import ../../src/team
 import ./grid { Grid }
 import ./layout { Shell }
@@ -22,14 +24,14 @@ view PreviewScreen(edit weeks: Weeks = 4, edit ahead: WeeksAhead = 0) at "/what-
 }
 
 view Preview(overview: Directory, edit weeks: Weeks, edit ahead: WeeksAhead) {
-  var leaving: List<Text> = []
+  var leaving: Ticks = Map()
   live imagined = overview.without(@leaving)
   live date = today.date(overview)
   live dates = period.dates(@date, @weeks, @ahead)
   live actual = coverage.outlooks(overview, @dates)
   live rows = coverage.outlooks(@imagined, @dates)
 
-  <NamePicker members={overview.members} leaving={edit @leaving}/>
+  <NamePicker members={overview.members} today={@date} leaving={edit @leaving}/>
   if @rows.is_empty() {
     <p class="empty">"No services have been listed yet."</p>
   } else {
@@ -42,8 +44,15 @@ view Preview(overview: Directory, edit weeks: Weeks, edit ahead: WeeksAhead) {
   }
 }
 
-view NamePicker(members: List<Member>, edit leaving: List<Text>) {
+view NamePicker(members: List<Member>, today: Date, edit leaving: Ticks) {
   live ticked = members.filter(member => @leaving.has(member.id))
+  live described = @ticked.map(member => {
+    if @leaving[member.id] is not none and member.as_ticked(@leaving).last_day is some(day) {
+      "{member.name} (after {words.single_day(day, today)})"
+    } else {
+      copy member.name
+    }
+  })
 
   <div class="preview stack">
     <div class="row" role="group" aria-label="Who leaves">
@@ -56,9 +65,9 @@ view NamePicker(members: List<Member>, edit leaving: List<Text>) {
             checked={@leaving.has(member.id)}
             on.change={
               if checked {
-                @leaving.push(member.id)
+                @leaving[member.id] = none
               } else {
-                @leaving.retain(id => id != member.id)
+                _ = @leaving.swap_remove(member.id)
               }
             }
           />
@@ -66,16 +75,32 @@ view NamePicker(members: List<Member>, edit leaving: List<Text>) {
         </label>
       }
     </div>
+    if not @ticked.is_empty() {
+      <div class="row last-days">
+        for member in @ticked {
+          <label>
+            "{member.name}'s last day"
+            <input
+              type="date"
+              data-never-store=""
+              value={@leaving.get(member.id) else none}
+              on.change={@leaving[member.id] = value}
+            />
+          </label>
+        }
+        <small class="muted">"Left blank, they're gone throughout. An earlier real last day still applies."</small>
+      </div>
+    }
     <div class="row">
       <p role="status">
         <Icon name={icons.eye_off}/>
         if not @ticked.is_empty() {
-          " " <b>"Without {words.names(@ticked)}."</b> " Outlined days get worse."
+          " " <b>"Without {locale.list(@described)}."</b> " Outlined days get worse."
         }
         " Only you can see this, and nothing is saved."
       </p>
       if not @ticked.is_empty() {
-        <button class="link" on.click={@leaving = []}>"Clear"</button>
+        <button class="link" on.click={@leaving = Map()}>"Clear"</button>
       }
     </div>
   </div>
