@@ -48,7 +48,10 @@ pub data Claim {
   allowed: List<ClaimAction>,
 }
 
-pub data Service { key id: Text, details: ServiceDetails, claims: List<Claim> }
+// Someone who has been named to take a service over from a leaver.
+pub data Successor { leaver_id: Text, person_id: Text, name: Text, revision: Text }
+
+pub data Service { key id: Text, details: ServiceDetails, claims: List<Claim>, successors: List<Successor> = [] }
 
 pub fn Service.claim_by(self, person_id: Str) -> Claim? {
   @claims.first_where(it => it.person_id == person_id)
@@ -63,6 +66,17 @@ pub data ServiceVersion { id: Text, details: ServiceDetails, claims: List<ClaimV
 
 pub fn Service.version(self) -> ServiceVersion {
   ServiceVersion { id: @id, details: @details, claims: @claims.map(it => it.version) }
+}
+
+pub fn Service.successor_to(self, leaver_id: Str) -> Successor? {
+  @successors.first_where(it => it.leaver_id == leaver_id)
+}
+
+// What a manager saw of a handover's row. `revision` is none if it had no successor.
+pub data NamingVersion { service_id: Text, leaver_id: Text, revision: Text? }
+
+pub fn Service.naming_version(self, leaver_id: Str) -> NamingVersion {
+  NamingVersion { service_id: @id, leaver_id, revision: @successor_to(leaver_id)?.revision }
 }
 
 pub data Member { key id: Text, name: Text, time_off: List<Span>, last_day: Date? = none }

@@ -6,9 +6,10 @@ import ./account { joined, signed_in }
 import ./claims { make_expert, own_claim }
 import ./departures { give_last_day }
 import ./main { play }
-import ./people { invited }
+import ./people { id_of, invited }
 import ./services { add_service }
 import ./time_off { Plan, book }
+import ./successors { name_successor }
 import ./team
 
 // This finds each export by itself, and fails if a user can see or change what's another's, or use
@@ -79,7 +80,7 @@ fn set_up_users(name: Str) -> Customer {
   expect signed_out.post("/_calls/sign_out", "").status() == 204
   ((manager, _), (leaver, leaver_id)) =
     (invited("manager-{name}", :manager), invited("left-{name}", :manager))
-  give_last_day(admin, user.send(Server.team.overview()).my_id, 26)
+  plan_departure(name, user, admin)
   make_claims(name, user, admin)
   book(user, march(8, 12), "A trip for {name}")
   Customer {
@@ -87,7 +88,7 @@ fn set_up_users(name: Str) -> Customer {
     staff: [copy admin, copy manager],  // They may see every user's data.
     staff_only: [
       "/_calls/people/*", "/_calls/services/*", "/_calls/claims/send_back",
-      "/_calls/team/for_preview", "/_calls/departures/*",
+      "/_calls/team/for_preview", "/_calls/departures/*", "/_calls/successors/*",
     ],
     refused: [(signed_out, "/_calls/account/my_name"), (manager, only_for_admins)],
     leavers: [(leaver, admin.new_call(Server.people.set_has_left(leaver_id, true)))],
@@ -103,4 +104,14 @@ fn make_claims(name: Str, user: TestClient, admin: TestClient) {
   user.send(Server.claims.withdraw(own_claim(user, wiki)))
   user.send(Server.claims.make(wiki, ""))
   admin.send(Server.claims.send_back(own_claim(user, wiki)))
+}
+
+// A call that sets nothing leaves its version as it was, so the test can send it again.
+fn plan_departure(name: Str, user: TestClient, admin: TestClient) {
+  (fax, user_id) =
+    (add_service(admin, "The fax of {name}"), user.send(Server.team.overview()).my_id)
+  make_expert(user, fax, admin)
+  give_last_day(admin, user_id, 26)
+  give_last_day(admin, id_of(admin, "old-{name}"), none)
+  name_successor(admin, fax, user_id, none)
 }

@@ -43,6 +43,7 @@ export mutation unconfirm(user: User, edit db: State, edit tx: Tx, seen: Seen<Cl
 
   saved = as_seen(db, user, seen, :unconfirm)
   db.claims.put(key_of(seen), new_version(edit tx, saved.evidence, :waiting))
+  db.namings.remove(key_of(seen))
 }
 
 // For someone who isn't ready yet, so that their claim doesn't wait in everyone's list for ever.
@@ -56,6 +57,7 @@ export mutation withdraw(user: User, edit db: State, seen: Seen<ClaimVersion>) {
 
   _ = as_seen(db, user, seen, :withdraw)
   db.claims.remove(key_of(seen))
+  db.namings.remove(key_of(seen))
 }
 
 // Keeps a screen that's out of date from replacing a claim, and losing its confirmation.

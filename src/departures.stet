@@ -39,6 +39,7 @@ export mutation set_last_day(
   if last_day is some(day) {
     check_in_reach(day, tx.now)
     db.departures.put(id, Departure { last_day: day, revision: tx.new_id() })
+    drop_as_successor(edit db, id)
   } else {
     cancel(edit db, id)
   }
@@ -64,4 +65,22 @@ fn check_in_reach(day: Date, now: Moment) {
   }
 }
 
-pub fn cancel(edit db: State, person_id: Str) { db.departures.remove(person_id) }
+// For someone who is no longer on the team.
+pub fn forget(edit db: State, person_id: Str) {
+  cancel(edit db, person_id)
+  drop_as_successor(edit db, person_id)
+}
+
+// Clears their last day, and so their handover.
+fn cancel(edit db: State, person_id: Str) {
+  db.departures.remove(person_id)
+  for (key, _) in db.namings.all().to_list() {
+    if key.1 == person_id { db.namings.remove(key) }
+  }
+}
+
+fn drop_as_successor(edit db: State, person_id: Str) {
+  for (key, naming) in db.namings.all().to_list() {
+    if naming.successor_id == person_id { db.namings.remove(key) }
+  }
+}

@@ -83,7 +83,7 @@ Invitation is backend.Change {
 export mutation withdraw(staff: Staff, edit db: State, edit tx: Tx, id: Text) {
   members.withdraw_invitation(edit tx, id, members.as_staff(staff), database)
   db.people.remove(id)
-  departures.cancel(edit db, id)
+  departures.forget(edit db, id)
 }
 
 export mutation set_role(staff: Staff, edit _db: State, edit tx: Tx, id: Text, role: Role) {
@@ -98,7 +98,7 @@ export mutation set_has_left(staff: Staff, edit db: State, edit tx: Tx, id: Text
 
   if has_left {
     members.disable(edit tx, id, members.as_staff(staff), database)
-    departures.cancel(edit db, id)
+    departures.forget(edit db, id)
   } else {
     members.enable(edit tx, id, members.as_staff(staff), database)
   }

@@ -30,6 +30,7 @@ export mutation remove(user: User, edit db: State, seen: Seen<ServiceVersion>) {
   saved = access.service_to_change(db, user, id)
   seen.check_unchanged(team.shown_service(db, user, id, saved).version())
   _ = db.claims.remove_range(:under(id))
+  _ = db.namings.remove_range(:under(id))
   db.services.remove(id)
 }
 

@@ -42,8 +42,9 @@ pub fn Claim.confirmer(self) -> Text? {
 pub data TimeOff { span: Span }
 pub data Note { text: NoteText }
 
-// Each change gives it a new `revision`, as with a claim.
+// Each change gives these a new `revision`, as with a claim.
 pub data Departure { last_day: Date, revision: Text }
+pub data Naming { successor_id: Text, revision: Text }
 
 pub type State {
   // By user id. Show these to others, and not email addresses.
@@ -60,12 +61,23 @@ pub type State {
 
   // By the id of the person who is leaving.
   pub departures: store.Table<Text, Departure> = store.Table(),
+  // By the key of the leaver's claim.
+  pub namings: store.Table<(Text, Text), Naming> = store.Table(),
 }
 
 pub State is store.Tables
 
 pub fn State.is_on_team(self, person_id: Str) -> Bool {
   @people.get(person_id) is some(person) and not person.has_left
+}
+
+pub fn State.is_confirmed(self, service_id: Str, person_id: Str) -> Bool {
+  @claims.get((service_id, person_id))?.stage is some(:confirmed(_))
+}
+
+// Whether this person's handover has a row for the service.
+pub fn State.is_handing_over(self, service_id: Str, person_id: Str) -> Bool {
+  @departures.has(person_id) and @is_confirmed(service_id, person_id)
 }
 
 // Whether anyone else has this name. That includes those who have left, since their confirmations
@@ -109,7 +121,7 @@ pub State is saved_state.Stored {
   // nothing is saved. state.tests breaks each one on purpose.
   fn rules(before: State, after: State, edit tx: saved_state.Tx) {
     // A new table won't compile until it's listed here. Give it a rule, or write `name: _`.
-    State { people, services, claims: _, time_off, notes, departures } = after
+    State { people, services, claims, time_off, notes, departures, namings } = after
     is_manager = tx.role >= Role.manager.rank()
 
     only_own_name = people.all_changes(before.people, (id, old_person, new_person) => {
@@ -164,6 +176,24 @@ pub State is saved_state.Stored {
       is_manager or departures.all_changes(before.departures, (_, _, _) => false),
     )
     proved require kept_last_days
+
+    // An engineer's change can still end the claim that a naming was for.
+    only_dropped = namings.all_changes(before.namings, (key, _, naming) => {
+      naming is none and not after.is_confirmed(key.0, key.1)
+    })
+
+    kept_namings = tx.keeps_rule(
+      "only a manager can name, replace or remove a successor",
+      is_manager or only_dropped,
+    )
+    proved require kept_namings
+
+    kept_claims = tx.keeps_rule(
+      "naming a successor changes no claim",
+      namings.all_changes(before.namings, (_, _, naming) => naming is none)
+        or claims.all_changes(before.claims, (_, _, _) => false),
+    )
+    proved require kept_claims
   }
 
   // These are true of all the rows, so a release also tests them on those that it starts with.
@@ -207,11 +237,54 @@ pub State is saved_state.Stored {
       )
     kept_leavers = checks.keeps_rule("only someone on the team has a last day", leavers_are_here)
     proved require kept_leavers
+
+    kept_rows =
+      checks.keeps_rule("every naming is for a row of a handover", namings_have_rows(before, after))
+    proved require kept_rows
+
+    kept_successors = checks.keeps_rule(
+      "a successor is on the team, and has no last day",
+      successors_stay(before, after),
+    )
+    proved require kept_successors
   }
 }
 
 fn leaves(before: State, after: State, person_id: Str) -> Bool {
   before.is_on_team(person_id) and not after.is_on_team(person_id)
+}
+
+fn namings_have_rows(before: State, after: State) -> Bool {
+  after.namings.all_changes(
+    before.namings,
+    (key, _, naming) => naming is none or after.is_handing_over(key.0, key.1),
+  )
+    and after.claims.all_changes(before.claims, (key, _, _) => {
+      is_lost = before.is_confirmed(key.0, key.1) and not after.is_confirmed(key.0, key.1)
+      not (is_lost and after.namings.has(key))
+    })
+    and after.departures.all_changes(before.departures, (id, _, departure) => {
+      departure is not none or after.namings.all().to_list().all(((key, _)) => key.1 != id)
+    })
+}
+
+fn successors_stay(before: State, after: State) -> Bool {
+  after.namings.all_changes(before.namings, (_, _, naming) => {
+    id = naming?.successor_id else return true
+    after.is_on_team(id) and not after.departures.has(id)
+  })
+    and after.departures.all_changes(
+      before.departures,
+      (id, _, departure) => departure is none or not is_successor(after, id),
+    )
+    and after.people.all_changes(
+      before.people,
+      (id, _, _) => not (leaves(before, after, id) and is_successor(after, id)),
+    )
+}
+
+fn is_successor(db: State, person_id: Str) -> Bool {
+  db.namings.all().to_list().any(((_, naming)) => naming.successor_id == person_id)
 }
 
 fn overlaps_another(db: State, person_id: Str, id: Str, span: Span) -> Bool {

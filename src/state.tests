@@ -2,11 +2,13 @@
 // rule were weakened or removed.
 import ../share/days { day_of_march, march }
 
-// On the wiki, Bo has confirmed Ann, Cy is waiting and Di is learning. Ann is leaving.
+// On the wiki, Bo has confirmed Ann, Cy is waiting and Di is learning. Ann is leaving, and Di is to
+// take over.
 fn sample_state() -> State {
   var sample = State {}
   sample.people.insert("ann", Person { name: "Ann" })
   sample.people.insert("cy", Person { name: "Cy" })
+  sample.people.insert("di", Person { name: "Di" })
   sample.services.insert("wiki", service_named("Wiki"))
   sample.services.insert("chat", service_named("Chat"))
   set_claim(edit sample, "ann", :confirmed("bo"))
@@ -14,10 +16,18 @@ fn sample_state() -> State {
   set_claim(edit sample, "di", :learning)
   sample.time_off.insert(("ann", "trip"), TimeOff { span: march(8, 12) })
   sample.departures.insert("ann", leaving_on(19))
+  sample.namings.insert(("wiki", "ann"), naming("di"))
   sample
 }
 
 fn leaving_on(day: Int) -> Departure { Departure { last_day: day_of_march(day), revision: "1" } }
+
+fn naming(successor_id: Str) -> Naming { Naming { successor_id, revision: "1" } }
+
+fn unconfirm_ann(edit db: State, stage: Stage) {
+  set_claim(edit db, "ann", stage)
+  db.namings.remove(("wiki", "ann"))
+}
 
 fn mark_as_left(edit db: State, id: Str) {
   _ = db.people.update(id, person => { person.has_left = true })
@@ -94,8 +104,8 @@ test "nobody can make, reword or withdraw someone else's claim" {
 }
 
 test "only its confirmer or a manager can set someone else's claim back" {
-  expect is_allowed(each("bo", "maya"), db => set_claim(edit db, "ann", :waiting))
-  expect not is_allowed("cy", db => set_claim(edit db, "ann", each(Stage.waiting, Stage.learning)))
+  expect is_allowed(each("bo", "maya"), db => unconfirm_ann(edit db, :waiting))
+  expect not is_allowed("cy", db => unconfirm_ann(edit db, each(Stage.waiting, Stage.learning)))
   expect is_allowed("maya", db => set_claim(edit db, "cy", :learning))
   expect not is_allowed("bo", db => set_claim(edit db, "cy", :learning))
   expect not is_allowed("maya", db => set_claim(edit db, "di", :waiting))
@@ -128,11 +138,45 @@ test "one person's time off never overlaps" {
 test "only a manager can set, change or clear a last day" {
   (user_id, id) = (each("maya", "ann", "cy"), each("ann", "cy"))
   expect is_allowed(user_id, db => db.departures.put(id, leaving_on(26))) == (user_id == "maya")
-  expect is_allowed(user_id, db => db.departures.remove("ann")) == (user_id == "maya")
+  expect is_allowed(user_id, db => {
+    db.departures.remove("ann")
+    db.namings.remove(("wiki", "ann"))
+  }) == (user_id == "maya")
 }
 
 test "only someone on the team has a last day" {
   expect not is_allowed("maya", db => db.departures.put("stranger", leaving_on(26)))
   expect not is_allowed("maya", db => mark_as_left(edit db, "ann"))
   expect not is_allowed("maya", db => db.people.remove("ann"))
+}
+
+test "only a manager can name, replace or remove a successor" {
+  user_id = each("maya", "ann", "cy", "di")
+  expect is_allowed(user_id, db => db.namings.put(("wiki", "ann"), naming("cy")))
+    == (user_id == "maya")
+  expect is_allowed(user_id, db => db.namings.remove(("wiki", "ann"))) == (user_id == "maya")
+}
+
+test "naming a successor changes no claim" {
+  expect not is_allowed("maya", db => {
+    db.namings.put(("wiki", "ann"), naming("cy"))
+    set_claim(edit db, "cy", :confirmed("maya"))
+  })
+}
+
+test "every naming is for a row of a handover" {
+  expect not is_allowed("maya", db => db.namings.put(("chat", "ann"), naming("di")))
+  expect not is_allowed("maya", db => db.departures.remove("ann"))
+  expect not is_allowed("maya", db => set_claim(edit db, "ann", :waiting))
+  expect not is_allowed("ann", db => db.claims.remove(("wiki", "ann")))
+}
+
+test "a successor is on the team, and has no last day" {
+  expect not is_allowed(
+    "maya",
+    db => db.namings.put(("wiki", "ann"), naming(each("ann", "stranger"))),
+  )
+  expect not is_allowed("maya", db => db.departures.put("di", leaving_on(26)))
+  expect not is_allowed("maya", db => mark_as_left(edit db, "di"))
+  expect not is_allowed("maya", db => db.people.remove("di"))
 }

@@ -3,7 +3,7 @@ import time
 import unicode
 import server/backend { Now, User }
 import ../share/days { Span }
-import ../share/directory { Claim, ClaimAction, ClaimVersion, Directory, Member, Service }
+import ../share/directory { Claim, ClaimAction, ClaimVersion, Directory, Member, Service, Successor }
 import ./access
 import ./account
 import ./roles { Role }
@@ -66,7 +66,19 @@ fn services(db: State, user: User) -> List<Service> {
 }
 
 pub fn shown_service(db: State, user: User, id: Str, saved: state.Service) -> Service {
-  Service { id, details: saved.details, claims: claims_on(db, user, id) }
+  Service { id, details: saved.details, claims: claims_on(db, user, id), successors: successors_on(db, id) }
+}
+
+fn successors_on(db: State, service_id: Str) -> List<Successor> {
+  claim team_spec.are_the_successors(result, db, service_id)
+
+  rows = db.namings.all().under(service_id).to_list()
+  rows.map(((key, saved)) => Successor {
+    leaver_id: key.1,
+    person_id: saved.successor_id,
+    name: account.name_of(db, saved.successor_id),
+    revision: saved.revision,
+  })
 }
 
 fn claims_on(db: State, user: User, service_id: Str) -> List<Claim> {

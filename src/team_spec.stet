@@ -2,7 +2,7 @@
 // call none of the code that gathers it, so that they can't share its mistakes.
 import time { Date }
 import ../share/days { Span }
-import ../share/directory { Claim, Directory, Member, Service }
+import ../share/directory { Claim, Directory, Member, Service, Successor }
 import ./state { State }
 
 pub spec fn is_true_to(team: Directory, db: State) -> Bool {
@@ -38,12 +38,28 @@ pub spec fn is_the_time_off(spans: [Span], db: State, person_id: Str, known_from
   }
 }
 
-// Every service is listed once, with its own details and claims.
+// Every service is listed once, with its own details, claims and successors.
 pub spec fn are_the_services(services: [Service], db: State) -> Bool {
   is_permutation(services.map(service => service.id), db.services.entries().map(entry => entry.0))
     and (every service in services {
       db.services.row(service.id)?.details == service.details
         and are_the_claims(service.claims, db, service.id)
+        and are_the_successors(service.successors, db, service.id)
+    })
+}
+
+// It has each of this service's namings, and no others.
+pub spec fn are_the_successors(successors: [Successor], db: State, service_id: Str) -> Bool {
+  (every shown in successors {
+    db.namings.row((service_id, shown.leaver_id)) is some(saved)
+      and shown.person_id == saved.successor_id
+      and shown.revision == saved.revision
+      and is_called(db, shown.person_id, shown.name)
+  })
+    and (every leaver_id: Text {
+      if db.namings.row((service_id, leaver_id)) is not none {
+        any shown in successors { shown.leaver_id == leaver_id }
+      }
     })
 }
 
