@@ -34,7 +34,7 @@ pub spec fn stays_through(member: Member, day: Date) -> Bool {
   if member.last_day is some(last) { day <= last }
 }
 
-spec fn is_confirmed(member: Member, service: Service) -> Bool {
+pub spec fn is_confirmed(member: Member, service: Service) -> Bool {
   any made in service.claims { made.person_id == member.id and made.stage == :confirmed }
 }
 

@@ -1,0 +1,115 @@
+// What someone who is leaving has to hand over, who could take it, and how far they've got.
+import time { Date }
+import ./coverage { is_confirmed }
+import ./directory { Directory, Member, Service, Stage }
+
+pub table Progress | label: Str {
+  no_successor     | "No successor"
+  not_started      | "Not started"
+  learning         | "Learning"
+  waiting          | "Waiting to be confirmed"
+  done             | "Done"
+}
+
+// `staying` is how many of the service's experts have no last day.
+pub data Row { service: Service, staying: Size, progress: Progress, is_overdue: Bool }
+
+// Those with the fewest who stay come first, then the most important. Ties keep the directory's
+// order, which is by name.
+pub fn rows(team: Directory, leaver: Member, today: Date) -> List<Row> {
+  claim is_permutation(
+    result.map(row => row.service),
+    team.services.filter(service => is_confirmed(leaver, service)),
+  )
+  claim every row in result { is_true_row(row, team, leaver, today) }
+  claim every i in 1..result.size { may_come_before(result[i - 1], result[i]) }
+
+  listed = team.services
+    .filter(service => service.has_expert(leaver.id))
+    .map(service => row_for(team, leaver, service, today))
+  listed.sorted_by(row => (row.staying, Int(row.service.details.importance)))
+}
+
+spec fn is_true_row(row: Row, team: Directory, leaver: Member, today: Date) -> Bool {
+  is_late = leaver.last_day is some(last) and last < today
+  row.staying == team.members.count(it => is_confirmed(it, row.service) and it.last_day is none)
+    and row.progress == progress_of(row.service, leaver.id)
+    and row.is_overdue == (is_late and row.progress is :not_started | :learning | :waiting)
+}
+
+spec fn may_come_before(above: Row, below: Row) -> Bool {
+  if above.staying != below.staying { return above.staying < below.staying }
+  (upper, lower) = (above.service.details.importance, below.service.details.importance)
+  upper == lower or upper is :critical or lower is :minor
+}
+
+fn row_for(team: Directory, leaver: Member, service: Service, today: Date) -> Row {
+  progress = progress_of(service, leaver.id)
+  Row {
+    service,
+    staying: team.experts_in(service).count(expert => expert.last_day is none),
+    progress,
+    is_overdue: leaver.is_gone(today) and progress is not :no_successor | :done,
+  }
+}
+
+pub fn progress_of(service: Service, leaver_id: Str) -> Progress {
+  claim (result is :no_successor)
+    == (every named in service.successors { named.leaver_id != leaver_id })
+
+  // Nobody is told that a service has been handed over to someone who isn't confirmed for it.
+  claim if result is :done {
+    any named in service.successors {
+      named.leaver_id == leaver_id
+        and (any made in service.claims {
+          made.person_id == named.person_id and made.stage == :confirmed
+        })
+    }
+  }
+
+  successor = service.successor_to(leaver_id) else return :no_successor
+  match service.claim_by(successor.person_id)?.stage {
+    none => :not_started
+    some(:learning) => :learning
+    some(:waiting) => :waiting
+    some(:confirmed) => :done
+  }
+}
+
+// Counts the Mondays to Fridays, from today through the last day, on which neither is away.
+pub fn days_together(leaver: Member, other: Member, today: Date) -> Size {
+  claim if leaver.last_day is some(last) and other.last_day is none {
+    result == today.through(last)
+      .count(day => day.weekday() <= 5 and is_free(leaver, day) and is_free(other, day))
+  }
+
+  last_day = leaver.last_day else panic("only someone with a last day has a handover")
+  today.through(last_day)
+    .count(day => day.weekday() <= 5 and leaver.is_here(day) and other.is_here(day))
+}
+
+spec fn is_free(member: Member, day: Date) -> Bool {
+  every span in member.time_off { day < span.first or span.last < day }
+}
+
+// `stage` is that of their claim, if they have one.
+pub data Choice { person: Member, stage: Stage?, days_together: Size }
+
+// Returns who could be named. Those with a waiting claim come first, then learners, then the rest.
+// Ties go to the most days together, and then keep the directory's order, which is by name.
+pub fn choices(team: Directory, leaver: Member, service: Service, today: Date) -> List<Choice> {
+  claim is_permutation(
+    result.map(choice => choice.person),
+    team.members.filter(member => member.last_day is none and not is_confirmed(member, service)),
+  )
+
+  eligible =
+    team.members.filter(member => member.last_day is none and not service.has_expert(member.id))
+  listed = eligible.map(person => Choice {
+    person,
+    stage: service.claim_by(person.id)?.stage,
+    days_together: days_together(leaver, person, today),
+  })
+
+  listed.sorted_by(it => (it.stage != :waiting, it.stage != :learning, -Int(it.days_together)))
+}
