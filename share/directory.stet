@@ -104,6 +104,8 @@ pub fn Member.time_off_from(self, day: Date) -> List<Span> {
 // Time off that ended before `known_from` is left out.
 pub data Directory { my_id: Text, known_from: Date, members: List<Member>, services: List<Service> }
 
+pub fn Directory.member(self, id: Str) -> Member? { @members.first_where(it => it.id == id) }
+
 pub fn Directory.experts_in(self, service: Service) -> List<Member> {
   @members.filter(member => service.has_expert(member.id))
 }

@@ -75,6 +75,10 @@ form.card { max-width: none }
   font-weight: 600;
 }
 
+.handover > li { flex-wrap: wrap }
+.handover > li > .titled { flex: 1 1 9rem }
+.handover > li > .row { flex: 0 0 10.5rem; justify-content: end; margin-inline-start: auto }
+
 /* The dashed edge says that none of this is real. */
 .preview { padding: 1rem; border: 1.5px dashed var(--ring); border-radius: 0.75rem; background: var(--selected) }
 .preview p { font-size: 0.875rem }

@@ -2,8 +2,10 @@
 import test_tabs { css, open_tab }
 import server/scenarios
 import ./account { signed_in }
+import ./leaving_team { leaving_team }
 import ./main { play }
 import ./sample_team { sample_team }
+import ./successors { name_successor }
 
 with scenarios, test_tabs
 
@@ -69,4 +71,22 @@ test "clicking and typing at random breaks nothing" {
       .open_tab(each("/services", "/claims", "/time-off", "/what-if"))
       .run_random_steps(40)
   )
+}
+
+test "the screens that show a departure fit a phone, and random clicks don't break a handover" {
+  set_time_limit(3m)
+  play(() => {
+    team = leaving_team()
+    name_successor(team.maya, team.fax, team.ann_id, team.di_id)
+    handover: Text = "/team/handovers/{team.ann_id}"
+    expect open_tab(handover).texts(css("h1")) == ["Welcome"]
+    tab = team.maya.open_tab("/")
+    tab.resize(390, 800)
+    for address in ["/", "/team", handover[..]] {
+      tab.visit(address)
+      expect not tab.overflows_horizontally(css("html"))
+    }
+
+    tab.run_random_steps(30)
+  })
 }

@@ -8,6 +8,7 @@ import ./account_screen
 import ./claims_screen
 import ./coverage_screen
 import ./day_dialog
+import ./handover_screen
 import ./people_screen
 import ./preview_screen
 import ./reset_screens
@@ -21,7 +22,7 @@ import ./welcome { Welcome }
 // A preview never changes anything that other people see. Only these views can ask the server to
 // save something, so never list the preview's screen, or a view that it draws.
 claim never uses Server.mutations except [
-  account_screen.AccountScreen, claims_screen.ClaimsScreen, people_screen.PeopleScreen,
+  account_screen.AccountScreen, claims_screen.ClaimsScreen, handover_screen.HandoverScreen, people_screen.PeopleScreen,
   reset_screens.ChoosePassword, reset_screens.ForgotPassword, service_screen.ServiceScreen,
   services_screen.ServicesScreen, sign_in.SignInForm, time_off_screen.TimeOffScreen,
 ]

@@ -1,5 +1,6 @@
 // Small labels that mean the same on every screen.
 import ../../share/directory { Importance, Stage }
+import ../../share/handover { Row }
 
 // Most services are standard, so those go unmarked.
 pub view ImportanceBadge(importance: Importance) {
@@ -14,4 +15,11 @@ pub view StageBadge(stage: Stage) {
     :waiting => <span class="badge warning">"Unconfirmed"</span>
     :learning => <span class="badge">"Learning"</span>
   }
+}
+
+pub view ProgressBadges(row: Row) {
+  <span class="badge" class.success={row.progress is :done} class.warning={row.progress is :waiting}>
+    {row.progress.label}
+  </span>
+  if row.is_overdue { " " <span class="badge danger">"Overdue"</span> }
 }

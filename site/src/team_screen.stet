@@ -90,6 +90,7 @@ view Leavers(overview: Directory, is_manager: Bool) {
           <div class="titled">
             <span>{leaver.name}</span><small>"Last day {words.single_day(day, @date)}"</small>
           </div>
+          <a class="button small" href="/team/handovers/{leaver.id}" aria-label="{leaver.name}'s handover">"Handover"</a>
         </li>
       }
     </ul>
