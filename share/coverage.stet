@@ -20,7 +20,12 @@ pub fn Cover.level(self) -> Level {
 
 // One row of the grid. `experts` are the people on the team whose claims are confirmed, and
 // `leavers` are all those who have a last day.
-pub data Outlook { service: Service, experts: List<Member>, leavers: List<Member>, covers: List<Cover> }
+pub data Outlook {
+  service: Service,
+  experts: List<Member>,
+  leavers: List<Member>,
+  covers: List<Cover>,
+}
 
 // This is the brief's rule, written without the code's helpers so that it can't share their
 // mistakes.
@@ -125,7 +130,8 @@ pub fn Outlook.lasting_experts(self) -> List<Member> {
 // Returns the claims that don't count yet, but for those of people who have gone by this day.
 pub fn Outlook.hopefuls_on(self, day: Date) -> List<Claim> {
   @service.claims.filter(made => {
-    made.stage is not :confirmed and not @leavers.any(it => it.id == made.person_id and it.is_gone(day))
+    made.stage is not :confirmed
+      and not @leavers.any(it => it.id == made.person_id and it.is_gone(day))
   })
 }
 

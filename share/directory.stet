@@ -51,7 +51,12 @@ pub data Claim {
 // Someone who has been named to take a service over from a leaver.
 pub data Successor { leaver_id: Text, person_id: Text, name: Text, revision: Text }
 
-pub data Service { key id: Text, details: ServiceDetails, claims: List<Claim>, successors: List<Successor> = [] }
+pub data Service {
+  key id: Text,
+  details: ServiceDetails,
+  claims: List<Claim>,
+  successors: List<Successor> = [],
+}
 
 pub fn Service.claim_by(self, person_id: Str) -> Claim? {
   @claims.first_where(it => it.person_id == person_id)
@@ -110,7 +115,9 @@ pub fn Directory.experts_in(self, service: Service) -> List<Member> {
   @members.filter(member => service.has_expert(member.id))
 }
 
-pub fn Directory.leavers(self) -> List<Member> { @members.filter(member => member.last_day is not none) }
+pub fn Directory.leavers(self) -> List<Member> {
+  @members.filter(member => member.last_day is not none)
+}
 
 pub fn Directory.all_experts(self) -> List<Member> {
   @members.filter(member => @services.any(service => service.has_expert(member.id)))
@@ -123,7 +130,9 @@ pub fn Directory.count_to_confirm(self) -> Int {
 // The people who are ticked in a preview, by id. One who has no date is gone throughout.
 pub type Ticks = Map<Text, Date?>
 
-fn is_gone_throughout(leaving: Ticks, person_id: Str) -> Bool { leaving.get(person_id) is some(none) }
+fn is_gone_throughout(leaving: Ticks, person_id: Str) -> Bool {
+  leaving.get(person_id) is some(none)
+}
 
 // If they have a real last day too, the earlier applies.
 pub fn Member.as_ticked(self, leaving: Ticks) -> Member {
@@ -153,7 +162,9 @@ pub fn Directory.without(self, leaving: Ticks) -> Directory {
     }
   }
 
-  members = @members.filter(member => not is_gone_throughout(leaving, member.id)).map(member => member.as_ticked(leaving))
+  members = @members
+    .filter(member => not is_gone_throughout(leaving, member.id))
+    .map(member => member.as_ticked(leaving))
   services = @services.map(service => Service {
     ..service,
     claims: service.claims.filter(it => not is_gone_throughout(leaving, it.person_id)),

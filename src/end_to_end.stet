@@ -22,7 +22,9 @@ spec fn has_gone(db: State, person_id: Str, day: Date) -> Bool {
 }
 
 spec fn covers(db: State, person_id: Str, service_id: Str, day: Date) -> Bool {
-  is_expert(db, person_id, service_id) and not is_away(db, person_id, day) and not has_gone(db, person_id, day)
+  is_expert(db, person_id, service_id)
+    and not is_away(db, person_id, day)
+    and not has_gone(db, person_id, day)
 }
 
 // Each cell counts exactly those who haven't left, have a confirmed claim, aren't away and aren't

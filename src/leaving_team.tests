@@ -35,8 +35,11 @@ pub fn leaving_team() -> LeavingTeam {
   _ = maya.send(Server.account.rename(Edit.of("Admin", "Maya")))
   ((di, di_id), (cy, cy_id), (bo, bo_id), (ann, ann_id)) =
     (invited("Di"), invited("Cy"), invited("Bo"), invited("Ann"))
-  (fax, search, payments) =
-    (add_service(maya, "Fax", :minor), add_service(maya, "Search"), add_service(maya, "Payments", :critical))
+  (fax, search, payments) = (
+    add_service(maya, "Fax", :minor),
+    add_service(maya, "Search"),
+    add_service(maya, "Payments", :critical),
+  )
   for expert in [ann, bo] { make_expert(expert, payments, maya) }
   for expert in [ann, bo, cy] { make_expert(expert, search, maya) }
   make_expert(ann, fax, maya)

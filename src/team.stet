@@ -3,7 +3,9 @@ import time
 import unicode
 import server/backend { Now, User }
 import ../share/days { Span }
-import ../share/directory { Claim, ClaimAction, ClaimVersion, Directory, Member, Service, Successor }
+import ../share/directory {
+  Claim, ClaimAction, ClaimVersion, Directory, Member, Service, Successor,
+}
 import ./access
 import ./account
 import ./roles { Role }
@@ -66,7 +68,12 @@ fn services(db: State, user: User) -> List<Service> {
 }
 
 pub fn shown_service(db: State, user: User, id: Str, saved: state.Service) -> Service {
-  Service { id, details: saved.details, claims: claims_on(db, user, id), successors: successors_on(db, id) }
+  Service {
+    id,
+    details: saved.details,
+    claims: claims_on(db, user, id),
+    successors: successors_on(db, id),
+  }
 }
 
 fn successors_on(db: State, service_id: Str) -> List<Successor> {

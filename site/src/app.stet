@@ -22,9 +22,16 @@ import ./welcome { Welcome }
 // A preview never changes anything that other people see. Only these views can ask the server to
 // save something, so never list the preview's screen, or a view that it draws.
 claim never uses Server.mutations except [
-  account_screen.AccountScreen, claims_screen.ClaimsScreen, handover_screen.HandoverScreen, people_screen.PeopleScreen,
-  reset_screens.ChoosePassword, reset_screens.ForgotPassword, service_screen.ServiceScreen,
-  services_screen.ServicesScreen, sign_in.SignInForm, time_off_screen.TimeOffScreen,
+  account_screen.AccountScreen,
+  claims_screen.ClaimsScreen,
+  handover_screen.HandoverScreen,
+  people_screen.PeopleScreen,
+  reset_screens.ChoosePassword,
+  reset_screens.ForgotPassword,
+  service_screen.ServiceScreen,
+  services_screen.ServicesScreen,
+  sign_in.SignInForm,
+  time_off_screen.TimeOffScreen,
 ]
 
 // Nor can a preview get round that by a request of its own, or by leaving its ticks on the device.

@@ -18,7 +18,11 @@ pub view StageBadge(stage: Stage) {
 }
 
 pub view ProgressBadges(row: Row) {
-  <span class="badge" class.success={row.progress is :done} class.warning={row.progress is :waiting}>
+  <span
+    class="badge"
+    class.success={row.progress is :done}
+    class.warning={row.progress is :waiting}
+  >
     {row.progress.label}
   </span>
   if row.is_overdue { " " <span class="badge danger">"Overdue"</span> }

@@ -24,7 +24,13 @@ view CoverageScreen(edit weeks: Weeks = 4, edit ahead: WeeksAhead = 0) at "/" in
     <Figures rows={@rows}/>
     <div class="stack weeks">
       <PeriodBar weeks={edit @weeks} ahead={edit @ahead} shown={@dates}/>
-      <Grid rows={@rows} dates={@dates} people={@overview.members} all_experts={@overview.all_experts()} today={@date}/>
+      <Grid
+        rows={@rows}
+        dates={@dates}
+        people={@overview.members}
+        all_experts={@overview.all_experts()}
+        today={@date}
+      />
     </div>
     <div class="halves"><Gaps rows={@rows} today={@date}/><Needs rows={@rows}/></div>
   }

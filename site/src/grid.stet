@@ -138,7 +138,8 @@ view CoverButton(row: Outlook, cover: Cover, shorts: Map<Text, Text>, ...button)
 
 // Explains each short name that isn't just someone's initials.
 view NameKey(people: List<Member>, shorts: Map<Text, Text>) {
-  live unusual = people.filter(person => shorts.get(person.id) is some(short) and short != initials(person.name))
+  live unusual =
+    people.filter(person => shorts.get(person.id) is some(short) and short != initials(person.name))
 
   if not @unusual.is_empty() {
     <ul class="legend name-key" aria-label="Who is who">
@@ -176,7 +177,9 @@ view LeaverRows(dates: List<Date>, people: List<Member>, today: Date) {
       for person in people {
         last_day = person.last_day else continue
         <tr>
-          <th scope="row">"{person.name} " <small>"Last day {words.single_day(last_day, today)}"</small></th>
+          <th scope="row">
+            "{person.name} " <small>"Last day {words.single_day(last_day, today)}"</small>
+          </th>
           for day in dates key day {
             <td class.monday={day.weekday() == 1} class.gone={person.is_gone(day)}>
               if person.is_gone(day) {

@@ -2,7 +2,6 @@
 import avatar { Avatar }
 import calls
 import locale
-import time { Date }
 import widgets/dialog
 import ../../share/directory { Directory, Member, Service }
 import ../../share/handover { Choice, Row }
@@ -20,8 +19,12 @@ view HandoverScreen(id: Text) at "/team/handovers/{id}" in Shell {
   if @overview.member(id) is some(leaver) and leaver.last_day is some(last_day) {
     rows = handover.rows(@overview, leaver, today.date(@overview))
     <title>"{leaver.name}'s handover"</title>
-    <hgroup><h1>"{leaver.name}'s handover"</h1><p>"Last day {locale.date(last_day, :full)}"</p></hgroup>
-    if rows.is_empty() { <p class="empty">"{leaver.name} isn't confirmed for any service."</p> }
+    <hgroup>
+      <h1>"{leaver.name}'s handover"</h1><p>"Last day {locale.date(last_day, :full)}"</p>
+    </hgroup>
+    if rows.is_empty() {
+      <p class="empty">"{leaver.name} isn't confirmed for any service."</p>
+    }
     <ul class="list handover" tabindex="-1">
       for row in rows key row.service.id {
         <HandoverRow row={row} leaver={leaver} overview={@overview} is_manager={@is_manager}/>
@@ -36,7 +39,12 @@ view HandoverScreen(id: Text) at "/team/handovers/{id}" in Shell {
 view HandoverRow(row: Row, leaver: Member, overview: Directory, is_manager: Bool) {
   live service = row.service
   live date = today.date(overview)
-  live successor = if @service.successor_to(leaver.id) is some(named) { overview.member(named.person_id) } else { none }
+  live successor = if @service.successor_to(leaver.id) is some(named) {
+    overview.member(named.person_id)
+  } else {
+    none
+  }
+
   live decision = calls.deciding_on(@service.naming_version(leaver.id))
   var is_choosing = false
 
@@ -60,11 +68,19 @@ view HandoverRow(row: Row, leaver: Member, overview: Directory, is_manager: Bool
     if is_manager {
       <div class="row">
         if @successor is none {
-          <button class="small" aria-label="Name a successor for {@service.details.name}" on.click={@is_choosing = true}>
+          <button
+            class="small"
+            aria-label="Name a successor for {@service.details.name}"
+            on.click={@is_choosing = true}
+          >
             "Name a successor"
           </button>
         } else {
-          <button class="small ghost" aria-label="Replace the successor for {@service.details.name}" on.click={@is_choosing = true}>
+          <button
+            class="small ghost"
+            aria-label="Replace the successor for {@service.details.name}"
+            on.click={@is_choosing = true}
+          >
             "Replace"
           </button>
           <button
@@ -92,12 +108,20 @@ view HandoverRow(row: Row, leaver: Member, overview: Directory, is_manager: Bool
   </li>
 }
 
-view ChoiceDialog(service: Service, current: Member?, choices: List<Choice>, on.choose: Text, on.close) {
+view ChoiceDialog(
+  service: Service,
+  current: Member?,
+  choices: List<Choice>,
+  on.choose: Text,
+  on.close,
+) {
   <dialog.AlertDialog aria-label="Name a successor" on.close={on.close()}>
     <div class="stack">
       <hgroup>
         <h2>"Who takes over {service.details.name}?"</h2>
-        <p>"{current?.name else "Nobody"} is named now. Whoever you name still has to make their own claim."</p>
+        <p>
+          "{current?.name else "Nobody"} is named now. Whoever you name still has to make their own claim."
+        </p>
       </hgroup>
       if choices.is_empty() {
         <p class="empty">"Everyone has a last day, or is already confirmed for it."</p>
@@ -107,10 +131,18 @@ view ChoiceDialog(service: Service, current: Member?, choices: List<Choice>, on.
           <li>
             <Avatar name={choice.person.name}/>
             <div class="titled">
-              <span>{choice.person.name} if choice.stage is some(stage) { " " <StageBadge stage={stage}/> }</span>
+              <span>
+                {choice.person.name} if choice.stage is some(stage) {
+                  " " <StageBadge stage={stage}/>
+                }
+              </span>
               <small>{together(choice.days_together)}</small>
             </div>
-            <button class="small" aria-label="Name {choice.person.name}" on.click={await on.choose(choice.person.id)}>
+            <button
+              class="small"
+              aria-label="Name {choice.person.name}"
+              on.click={await on.choose(choice.person.id)}
+            >
               "Name"
             </button>
           </li>

@@ -19,10 +19,21 @@ pub view LastDayDialog(person: Account, on.close) {
       <hgroup>
         <h2>"{person.name}'s last day"</h2>
         <p>
-          if person.last_day is some(day) { "It's set to {locale.date(day)}." } else { "None is set." }
+          if person.last_day is some(day) {
+            "It's set to {locale.date(day)}."
+          } else {
+            "None is set."
+          }
         </p>
       </hgroup>
-      <Field label="Last day" name="last_day" type="date" value={person.last_day} required autofocus/>
+      <Field
+        label="Last day"
+        name="last_day"
+        type="date"
+        value={person.last_day}
+        required
+        autofocus
+      />
       <p class="alert warning">
         "Everyone on the team will see this date, including {person.name}. This isn't a preview."
       </p>

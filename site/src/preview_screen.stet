@@ -38,7 +38,14 @@ view Preview(overview: Directory, edit weeks: Weeks, edit ahead: WeeksAhead) {
     <Figures rows={@rows} actual={@actual}/>
     <div class="stack weeks">
       <PeriodBar weeks={edit @weeks} ahead={edit @ahead} shown={@dates}/>
-      <Grid rows={@rows} dates={@dates} people={@imagined.members} all_experts={overview.all_experts()} today={@date} actual={@actual}/>
+      <Grid
+        rows={@rows}
+        dates={@dates}
+        people={@imagined.members}
+        all_experts={overview.all_experts()}
+        today={@date}
+        actual={@actual}
+      />
     </div>
     <div class="halves"><Needs rows={@rows}/><Gaps rows={@rows} today={@date}/></div>
   }
@@ -64,11 +71,7 @@ view NamePicker(members: List<Member>, today: Date, edit leaving: Ticks) {
             data-never-store=""
             checked={@leaving.has(member.id)}
             on.change={
-              if checked {
-                @leaving[member.id] = none
-              } else {
-                _ = @leaving.swap_remove(member.id)
-              }
+              if checked { @leaving[member.id] = none } else { _ = @leaving.swap_remove(member.id) }
             }
           />
           {member.name}
@@ -88,7 +91,9 @@ view NamePicker(members: List<Member>, today: Date, edit leaving: Ticks) {
             />
           </label>
         }
-        <small class="muted">"Left blank, they're gone throughout. An earlier real last day still applies."</small>
+        <small class="muted">
+          "Left blank, they're gone throughout. An earlier real last day still applies."
+        </small>
       </div>
     }
     <div class="row">

@@ -78,7 +78,13 @@ view ComingWeeks(overview: Directory, service: Service) {
 
   <section>
     <header><h2>"The next four weeks"</h2><Legend/></header>
-    <Grid rows={[@row]} dates={@dates} people={@row.experts} all_experts={overview.all_experts()} today={@date}/>
+    <Grid
+      rows={[@row]}
+      dates={@dates}
+      people={@row.experts}
+      all_experts={overview.all_experts()}
+      today={@date}
+    />
   </section>
 }
 

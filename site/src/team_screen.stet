@@ -76,7 +76,9 @@ view Leavers(overview: Directory, is_manager: Bool) {
   for (day, leaver) in @leavers if is_manager and leaver.is_gone(@date) key leaver.id {
     <div class="alert warning reminder">
       <div>
-        <span>"{leaver.name}'s last day was {words.single_day(day, @date)}, and they can still sign in."</span>
+        <span>
+          "{leaver.name}'s last day was {words.single_day(day, @date)}, and they can still sign in."
+        </span>
         " " <a href="/team/accounts">"Mark {leaver.name} as having left"</a>
       </div>
     </div>
@@ -90,7 +92,13 @@ view Leavers(overview: Directory, is_manager: Bool) {
           <div class="titled">
             <span>{leaver.name}</span><small>"Last day {words.single_day(day, @date)}"</small>
           </div>
-          <a class="button small" href="/team/handovers/{leaver.id}" aria-label="{leaver.name}'s handover">"Handover"</a>
+          <a
+            class="button small"
+            href="/team/handovers/{leaver.id}"
+            aria-label="{leaver.name}'s handover"
+          >
+            "Handover"
+          </a>
         </li>
       }
     </ul>
