@@ -162,12 +162,21 @@ pub fn Directory.without(self, leaving: Ticks) -> Directory {
     }
   }
 
+  // Nobody who is ticked is still a successor, whatever their date. Their own successors are.
+  claim every i, service in result.services {
+    every named: Successor {
+      service.successors.has(named)
+        == (@services[i].successors.has(named) and not leaving.has(named.person_id))
+    }
+  }
+
   members = @members
     .filter(member => not is_gone_throughout(leaving, member.id))
     .map(member => member.as_ticked(leaving))
   services = @services.map(service => Service {
     ..service,
     claims: service.claims.filter(it => not is_gone_throughout(leaving, it.person_id)),
+    successors: service.successors.filter(it => not leaving.has(it.person_id)),
   })
 
   Directory { ..self, members, services }

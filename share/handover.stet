@@ -76,6 +76,30 @@ pub fn progress_of(service: Service, leaver_id: Str) -> Progress {
   }
 }
 
+// Returns the names of its successors who aren't done. One person may follow several leavers.
+pub fn names_taking_over(service: Service) -> List<Text> {
+  unfinished =
+    service.successors.filter(named => progress_of(service, named.leaver_id) is not :done)
+  Map.of(unfinished, named => (named.person_id, named.name)).values()
+}
+
+pub data Takeover { leaver: Member, by: Date, row: Row }
+
+// Returns what this person has yet to take over, soonest first.
+pub fn takeovers(team: Directory, person_id: Str, today: Date) -> List<Takeover> {
+  var found = List<Takeover>()
+  for leaver in team.members {
+    by = leaver.last_day else continue
+    for service in team.services {
+      if service.successor_to(leaver.id)?.person_id != person_id { continue }
+      row = row_for(team, leaver, service, today)
+      if row.progress is not :done { found.push(Takeover { leaver, by, row }) }
+    }
+  }
+
+  found.sorted_by(takeover => takeover.by)
+}
+
 // Counts the Mondays to Fridays, from today through the last day, on which neither is away.
 pub fn days_together(leaver: Member, other: Member, today: Date) -> Size {
   claim if leaver.last_day is some(last) and other.last_day is none {

@@ -139,3 +139,47 @@ test "a manager who was choosing when someone else named a successor is stopped"
     expect rows_of(open_handover(team.bo))[0] == "Fax | 0 experts stay | Di Not started"
   })
 }
+
+fn takeovers_of(person: TestClient) -> List<Text> {
+  person.open_tab("/claims")
+    .texts(css("#to-take-over a, #to-take-over small, #to-take-over .badge"))
+}
+
+test "a successor's Claims screen has what they've yet to take over, soonest first" {
+  play(() => {
+    team = leaving_team()
+    give_last_day(team.maya, team.bo_id, 0)
+    name_successor(team.maya, team.fax, team.ann_id, team.di_id)
+    expect takeovers_of(team.di) == ["Fax", "From Ann, by Mar 12", "Not started"]
+    expect takeovers_of(team.cy).is_empty()
+
+    name_successor(team.maya, team.search, team.bo_id, team.di_id)
+    late: List<Text> = ["Search", "From Bo, by Feb 28", "Not started", "Overdue"]
+    expect takeovers_of(team.di) == late + ["Fax", "From Ann, by Mar 12", "Not started"]
+    make_expert(team.di, team.fax, team.ann)
+    expect takeovers_of(team.di) == late
+  })
+}
+
+test "the ranking names each successor who isn't done once, unless they're ticked" {
+  play(() => {
+    team = leaving_team()
+    give_last_day(team.maya, team.bo_id, 19)
+    name_successor(team.maya, team.fax, team.ann_id, team.di_id)
+    for id in [team.ann_id, team.bo_id] { name_successor(team.maya, team.payments, id, team.cy_id) }
+    both: List<Text> = ["Payments", "Taking over: Cy", "Fax", "Taking over: Di", "Search"]
+    expect team.bo.open_tab("/").texts(css("#needs a, .taking-over")) == both
+
+    tab = team.maya.open_tab("/what-if")
+    tab.click("Ann leaves")
+    expect tab.texts(css("#needs a, .taking-over")) == both
+    tab.click("Di leaves")
+    expect tab.texts(css(".taking-over")) == ["Taking over: Cy"]
+    tab.type("Di's last day", "2027-06-30")
+    expect tab.texts(css(".taking-over")) == ["Taking over: Cy"]
+
+    make_expert(team.cy, team.payments, team.ann)
+    expect team.bo.open_tab("/").texts(css("#needs a, .taking-over"))
+      == ["Fax", "Taking over: Di", "Payments", "Search"]
+  })
+}

@@ -1,9 +1,12 @@
 // Where someone confirms their colleagues' claims, and makes their own.
 import ../../share/directory { Directory, Service }
+import ../../share/handover
 import ../../src/team
-import ./badges { StageBadge }
+import ./badges { ProgressBadges, StageBadge }
 import ./claim_views { ClaimButtons, ClaimRow, VolunteerButtons }
 import ./layout { Shell }
+import ./today
+import ./words
 
 view ClaimsScreen() at "/claims" in Shell {
   live overview = await Server.team.overview()
@@ -13,6 +16,7 @@ view ClaimsScreen() at "/claims" in Shell {
     <h1>"Claims"</h1>
     <p>"Say what you could repair alone, and vouch for colleagues whose work you know."</p>
   </hgroup>
+  <ToTakeOver overview={@overview}/>
   <div class="halves">
     <ToConfirm overview={@overview}/>
     <section id="mine">
@@ -23,6 +27,28 @@ view ClaimsScreen() at "/claims" in Shell {
       </ul>
     </section>
   </div>
+}
+
+view ToTakeOver(overview: Directory) {
+  live date = today.date(overview)
+  live takeovers = handover.takeovers(overview, overview.my_id, @date)
+
+  if @takeovers.is_empty() { return }
+
+  <section id="to-take-over">
+    <h2>"Yours to take over"</h2>
+    <ul class="list">
+      for it in @takeovers key (it.leaver.id, it.row.service.id) {
+        <li>
+          <div class="titled">
+            <span><a href="/services/{it.row.service.id}">{it.row.service.details.name}</a></span>
+            <small>"From {it.leaver.name}, by {words.single_day(it.by, @date)}"</small>
+          </div>
+          <ProgressBadges row={it.row}/>
+        </li>
+      }
+    </ul>
+  </section>
 }
 
 view ToConfirm(overview: Directory) {

@@ -4,6 +4,7 @@ import time { Date }
 import ../../share/coverage { Outlook }
 import ../../share/days { Span }
 import ../../share/directory { Member, Service, Stage }
+import ../../share/handover
 import ../../share/needs { Figure }
 import ./badges { ImportanceBadge }
 import ./words
@@ -83,6 +84,10 @@ pub view Needs(rows: List<Outlook>) {
         <li>
           <div class="titled">
             <ServiceLink service={row.service}/><small>{next_step(row)}</small>
+            successors = handover.names_taking_over(row.service)
+            if not successors.is_empty() {
+              <small class="taking-over">"Taking over: {locale.list(successors)}"</small>
+            }
           </div>
           experts = row.lasting_experts()
           match experts {
