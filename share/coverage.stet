@@ -115,6 +115,18 @@ pub proof fn preview_counts_those_who_stay(
   prove count
     == imagined.members.count(member => could_repair(member, imagined.services[line], day))
   prove count == imagined.members.count(member => could_repair(member, service, day))
+
+  spec kept = team.members.filter(member => leaving.get(member.id) is not some(none))
+  prove imagined.members == kept.map(member => member.as_ticked(leaving))
+  prove count == kept.count(member => could_repair(member.as_ticked(leaving), service, day))
+  prove every member in kept {
+    could_repair(member.as_ticked(leaving), service, day)
+      == (stays_in_preview(leaving, member.id, day) and could_repair(member, service, day))
+  }
+
+  prove count == kept.count(
+    member => stays_in_preview(leaving, member.id, day) and could_repair(member, service, day)
+  )
 }
 
 // Returns the experts who are still here on the last date shown.

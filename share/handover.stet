@@ -27,7 +27,12 @@ pub fn rows(team: Directory, leaver: Member, today: Date) -> List<Row> {
   listed = team.services
     .filter(service => service.has_expert(leaver.id))
     .map(service => row_for(team, leaver, service, today))
-  listed.sorted_by(row => (row.staying, Int(row.service.details.importance)))
+  spec unsorted = listed
+  prove unsorted.map(row => row.service)
+    == team.services.filter(service => is_confirmed(leaver, service))
+  in_order = listed.sorted_by(row => (row.staying, Int(row.service.details.importance)))
+  proof permutation_map(in_order, unsorted, row => row.service)
+  in_order
 }
 
 spec fn is_true_row(row: Row, team: Directory, leaver: Member, today: Date) -> Bool {
@@ -44,6 +49,8 @@ spec fn may_come_before(above: Row, below: Row) -> Bool {
 }
 
 fn row_for(team: Directory, leaver: Member, service: Service, today: Date) -> Row {
+  claim identical(result.service, service) and is_true_row(result, team, leaver, today)
+
   progress = progress_of(service, leaver.id)
   Row {
     service,
@@ -127,6 +134,13 @@ pub fn choices(team: Directory, leaver: Member, service: Service, today: Date) -
     team.members.filter(member => member.last_day is none and not is_confirmed(member, service)),
   )
 
+  claim every choice in result {
+    choice.stage == service.claim_by(choice.person.id)?.stage
+      and choice.days_together == days_together(leaver, choice.person, today)
+  }
+
+  claim every i in 1..result.size { may_be_offered_before(result[i - 1], result[i]) }
+
   eligible =
     team.members.filter(member => member.last_day is none and not service.has_expert(member.id))
   listed = eligible.map(person => Choice {
@@ -136,4 +150,9 @@ pub fn choices(team: Directory, leaver: Member, service: Service, today: Date) -
   })
 
   listed.sorted_by(it => (it.stage != :waiting, it.stage != :learning, -Int(it.days_together)))
+}
+
+spec fn may_be_offered_before(above: Choice, below: Choice) -> Bool {
+  if above.stage == below.stage { return above.days_together >= below.days_together }
+  above.stage is some(:waiting) or below.stage is none
 }

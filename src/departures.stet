@@ -33,6 +33,20 @@ export mutation set_last_day(
     time.date(old tx.now - 12h) <= day <= time.date(old tx.now + 24h * 731)
   }
 
+  // Clearing it drops their own successors. Setting it keeps those, and drops them as a successor.
+  claim if succeeds {
+    every key: (Text, Text) {
+      was = (old db).namings.row(key)
+      is_dropped = if last_day is none {
+        key.1 == seen.value.person_id
+      } else {
+        was?.successor_id == seen.value.person_id
+      }
+
+      db.namings.row(key) == (if is_dropped { none } else { was })
+    }
+  }
+
   id = seen.value.person_id
   access.check_may_set_last_day(db, staff, id, tx.members.get(id))
   seen.check_unchanged(version_of(db, id))
@@ -67,12 +81,19 @@ fn check_in_reach(day: Date, now: Moment) {
 
 // For someone who is no longer on the team.
 pub fn forget(edit db: State, person_id: Str) {
+  claim db.departures.row(person_id) is none
+
   cancel(edit db, person_id)
   drop_as_successor(edit db, person_id)
 }
 
 // Clears their last day, and so their handover.
 fn cancel(edit db: State, person_id: Str) {
+  claim sets_just(old db, db, person_id, none)
+  claim every key: (Text, Text) {
+    db.namings.row(key) == (if key.1 == person_id { none } else { (old db).namings.row(key) })
+  }
+
   db.departures.remove(person_id)
   for (key, _) in db.namings.all().to_list() {
     if key.1 == person_id { db.namings.remove(key) }
@@ -80,6 +101,12 @@ fn cancel(edit db: State, person_id: Str) {
 }
 
 fn drop_as_successor(edit db: State, person_id: Str) {
+  claim identical(db.departures, (old db).departures)
+  claim every key: (Text, Text) {
+    was = (old db).namings.row(key)
+    db.namings.row(key) == (if was?.successor_id == person_id { none } else { was })
+  }
+
   for (key, naming) in db.namings.all().to_list() {
     if naming.successor_id == person_id { db.namings.remove(key) }
   }

@@ -4,6 +4,8 @@ import time { Date }
 import ../share/coverage
 import ../share/days { Span }
 import ../share/directory { Directory, Member, Service }
+import ../share/handover
+import ./departures
 import ./state { State }
 import ./team_spec { is_here, is_true_to }
 
@@ -91,6 +93,52 @@ pub proof fn warning_misses_no_saved_row(
   }
 
   prove coverage.rests_on(team, person_id, service, day)
+}
+
+// Giving a last day to someone who had none takes away their cover after it, and changes no other.
+// So no cell's count goes up. departures.set_last_day claims the `sets_just` that this requires.
+pub proof fn first_last_day_makes_no_day_safer(
+  before: State,
+  after: State,
+  person_id: Str,
+  last_day: Date,
+  service_id: Str,
+  day: Date,
+) {
+  require departures.sets_just(before, after, person_id, last_day)
+  require before.departures.row(person_id) is none
+
+  claim every id: Text {
+    covers(after, id, service_id, day)
+      == (covers(before, id, service_id, day) and (id != person_id or day <= last_day))
+  }
+
+  claim after.people.entries().count(((id, _)) => covers(after, id, service_id, day))
+    <= before.people.entries().count(((id, _)) => covers(before, id, service_id, day))
+}
+
+// A handover's row follows the saved claim of its saved successor, so it reads "Done" only while
+// that's confirmed.
+pub proof fn progress_follows_the_saved_claim(
+  db: State,
+  team: Directory,
+  service: Service,
+  leaver_id: Text,
+) {
+  require is_true_to(team, db), team.services.has(service)
+
+  spec progress = handover.progress_of(service, leaver_id)
+  spec named = db.namings.row((service.id, leaver_id))?.successor_id
+  claim (progress is :no_successor) == (named is none)
+  claim (progress is :done) == (named is some(id) and is_expert(db, id, service.id))
+  claim if named is some(id) and is_here(db, id) {
+    stage = db.claims.row((service.id, id))?.stage
+    (progress is :learning) == (stage is some(:learning))
+      and (progress is :waiting) == (stage is some(:waiting))
+  }
+
+  prove team_spec.are_the_claims(service.claims, db, service.id)
+  prove team_spec.are_the_successors(service.successors, db, service.id)
 }
 
 proof fn member_matches_rows(

@@ -264,7 +264,7 @@ fn namings_have_rows(before: State, after: State) -> Bool {
       not (is_lost and after.namings.has(key))
     })
     and after.departures.all_changes(before.departures, (id, _, departure) => {
-      departure is not none or after.namings.all().to_list().all(((key, _)) => key.1 != id)
+      departure is not none or not has_successors(after, id)
     })
 }
 
@@ -281,6 +281,14 @@ fn successors_stay(before: State, after: State) -> Bool {
       before.people,
       (id, _, _) => not (leaves(before, after, id) and is_successor(after, id)),
     )
+}
+
+fn has_successors(db: State, leaver_id: Str) -> Bool {
+  claim if result {
+    any key: (Text, Text) { key.1 == leaver_id and db.namings.row(key) is not none }
+  }
+
+  db.namings.all().to_list().any(((key, _)) => key.1 == leaver_id)
 }
 
 fn is_successor(db: State, person_id: Str) -> Bool {
