@@ -46,6 +46,7 @@ test "a manager moves a last day, and then clears it" {
     team = leaving_team()
     tab = open_form_for_ann(team.maya)
     expect tab.value(css("dialog input")) == "2027-03-12"
+    expect tab.has_text(css("dialog"), "Clearing it drops them for good.")
     tab.type(css("dialog input"), "2027-03-27")
     tab.click("Save")
     expect leavers_seen_by(team.ann) == ["Ann", "Last day Mar 27"]

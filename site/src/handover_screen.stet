@@ -119,9 +119,7 @@ view ChoiceDialog(
     <div class="stack">
       <hgroup>
         <h2>"Who takes over {service.details.name}?"</h2>
-        <p>
-          "{current?.name else "Nobody"} is named now. Whoever you name still has to make their own claim."
-        </p>
+        <p>"{current?.name else "Nobody"} is named now. Naming someone makes no claim for them."</p>
       </hgroup>
       if choices.is_empty() {
         <p class="empty">"Everyone has a last day, or is already confirmed for it."</p>

@@ -37,6 +37,11 @@ pub view LastDayDialog(person: Account, on.close) {
       <p class="alert warning">
         "Everyone on the team will see this date, including {person.name}. This isn't a preview."
       </p>
+      if person.last_day is not none {
+        <small class="muted">
+          "Moving the day keeps their successors. Clearing it drops them for good."
+        </small>
+      }
       <footer>
         if person.last_day is not none {
           <button
