@@ -69,7 +69,7 @@ The ticket on last days is silent on these. Each has the answer that the app giv
 - Saying that you'll learn a service is shown to the team, and counts for nothing in the grid.
 - To reword a claim, withdraw it and make it again. It then needs a new confirmation.
 - A last day is refused if it's over in every time zone, or more than two years ahead. As for time off, that's 731 days from the date in UTC.
-- A last day is set under Team, "Invite and manage", beside "Mark as having left". The form says that everyone will see it. It shows on the Team screen and under the grid, even if it's after the weeks shown.
+- A last day is set under Team, "Invite and manage", beside "Mark as having left". Neither is offered for someone who hasn't accepted their invitation, though they can be a successor. The form says that everyone will see it. It shows on the Team screen and under the grid, even if it's after the weeks shown.
 - Once a last day has passed, the Team screen reminds every manager to mark that person as having left. They then no longer count under "Who can repair it", or against a colleague's "Nobody else knows".
 - Someone's own time-off warning stops at their last day.
 - The ranking and the "Known by" totals count only experts who are still here on the last date shown.

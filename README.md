@@ -2,7 +2,9 @@
 
 An ownership directory that shows which services would have nobody able to fix them on the days when people are away.
 
-A manager lists the services. Engineers say which they could repair alone, or would like to learn, and a colleague confirms each claim. Everyone enters their time off, and sees what it would leave uncovered before they save it. The app draws the coming weeks as a grid, and ranks the services that most need another expert. Under "What if", a manager ticks names to see all that without them. NOTES.md has the rules.
+A manager lists the services. Engineers say which they could repair alone, or would like to learn, and a colleague confirms each claim. Everyone enters their time off, and sees what it would leave uncovered before they save it. The app draws the coming weeks as a grid, and ranks the services that most need another expert. Under "What if", a manager ticks names to see all that without them, from today or after a chosen day.
+
+When someone gives notice, a manager sets their last day under Team, "Invite and manage". They stop counting after it, and the Team screen links to their handover, where a manager names a successor for each of their services. NOTES.md has the rules.
 
 ## Starting it
 
@@ -15,7 +17,7 @@ Sign in at http://127.0.0.1:8081, set your name by clicking your initials, and i
     stet prove --thorough
     stet test --thorough --scripts
 
-Start reading at share/coverage.stet, which has the rule for coverage. src/state.stet has the saved data and its rules, src/access.stet says who may do what, and the screens are in site/src/.
+Start reading at share/coverage.stet, which has the rule for coverage, and share/handover.stet. src/state.stet has the saved data and its rules, src/access.stet says who may do what, and the screens are in site/src/.
 
 ## What's proved and what's tested
 
@@ -28,22 +30,34 @@ The proofs are about calls that return, and take Stet's word for its store, its 
 - Only a manager adds, changes or removes a service, and no claim is left without its service.
 - Nobody enters, changes or removes someone else's time off, and one person's entries never overlap.
 - Only a manager says that someone has left or is back.
+- Only a manager sets, changes or clears a last day, and only someone on the team has one.
+- Only a manager names, replaces or removes a successor, except that a naming goes when the leaver's claim stops being confirmed. No change both names someone and changes a claim.
+- No naming is kept once its row has gone, or its successor has a last day or is off the team.
 - Nobody is given a name that someone else has. Which spellings count as the same name is only tested.
 
 **Proved of coverage:**
-- The directory that the server gathers has just the people who haven't left, all of their time off that isn't over, every service, and just those people's claims to it. It gives each person, claim and confirmation the right name (src/team_spec.stet).
-- The grid has a row for each service, and a column for each day of the chosen weeks. Each cell counts exactly those who, by the saved rows, haven't left, have a confirmed claim and aren't away (src/end_to_end.stet). Its mark is nobody for 0, one person for 1, and several for more.
+- The directory that the server gathers has just the people who haven't left, their last days, all of their time off that isn't over, every service, its successors, and just those people's claims to it. It gives each person, claim, confirmation and successor the right name (src/team_spec.stet).
+- The grid has a row for each service, and a column for each day of the chosen weeks. Each cell counts exactly those who, by the saved rows, haven't left, have a confirmed claim, aren't away and aren't past their last day (src/end_to_end.stet). Its mark is nobody for 0, one person for 1, and several for more.
 - Those counts are right for days that aren't over everywhere, and the page's today is never an earlier one, even if the device's clock is behind.
+- Giving someone a last day who had none takes away their cover after it, and changes no other, so no count goes up.
 - A service's gaps have exactly its uncovered days. Given days in order, they're in order too, and none is split.
-- The warning about time off has exactly the person's confirmed services that no colleague covers, each with exactly those days. It looks at every day that's still to come, or gives no answer if the time off is over or ends more than 732 days ahead.
-- A preview counts exactly those who stay, has just their claims, and never makes a day look safer. Every manager can open it, and no engineer.
-- The ranking has exactly the services with under two experts or with a gap, in the order that NOTES.md gives.
+- The warning about time off has exactly the person's confirmed services that no colleague covers, each with exactly those days. It looks at every day that's still to come, up to their own last day, or gives no answer if the time off is over or ends more than 732 days ahead.
+- A preview counts exactly those who are still here on each day, by the earlier of a real and a typed last day, and never makes a day look safer. It leaves out just the claims of those who are ticked with no date, and just the successors who are ticked. Every manager can open it, and no engineer.
+- The ranking has exactly the services with under two experts or with a gap, in the order that NOTES.md gives. It counts only experts who are still here on the last date shown.
+- No two people are given the same short name for the grid, even if case is ignored. Look-alike letters still count as different.
+
+**Proved of handovers:**
+- A handover has just the leaver's confirmed services, each with the number of its experts who have no last day. They go by that number and then by importance.
+- By the saved rows, a row reads "No successor" just when nobody is named. It reads "Learning", "Waiting to be confirmed" or "Done" just while the successor's claim is at that stage. It's overdue just when the last day has passed and its successor isn't done.
+- The choices are just those who have no last day and aren't confirmed for the service. They go by their claims and then by days together, which are counted as NOTES.md says.
 
 Those proofs stop at the functions that the screens call. Sending the directory to the page, passing those functions the right arguments and drawing their answers are only tested. For the grid and the preview, src/model.tests compares what's drawn with a plain model.
 
 **Proved of single requests:**
 - Any colleague can confirm the waiting claim of someone who hasn't left, and only in the version that they read. After an unconfirm or a withdrawal, the claim isn't confirmed.
 - Time off is saved with the days and the note that were entered, and changes no other entry's days. The step that saves it refuses only an overlap, a last day over two years ahead, or a new first day of time off that's over or began over two years ago. The check for a stale screen is only tested.
+- A last day is saved as it was entered, and never if it's over everywhere, is over 731 days ahead, or would replace one that the manager hadn't seen. It changes no claim, no time off and nobody else's last day. Moving it keeps that person's successors.
+- Any manager can name anyone who is eligible for a row, or remove its successor, unless that would replace a naming that they hadn't seen. That changes no other row of the app's tables, and so no claim and no day's cover.
 - Removing time off removes its days and its note, and no other entry's days.
 - A note on someone else's time off makes no difference to the directory, the preview's data, or your own time off and name, even in a refusal (src/privacy.stet). A new query has to be added there.
 
@@ -54,7 +68,10 @@ Those proofs stop at the functions that the screens call. Sending the directory 
 **Checked on every change, at run time:** service names are unique, and time off runs forward.
 
 **Only tested:**
-- Ticking names in a preview sends no request at all, and the ticks are gone on leaving it.
+- Ticking names and typing dates in a preview sends no request at all, and both are gone on leaving it.
+- A manager can give a last day to just those whom they could mark as having left, and its passing locks nobody out.
+- No screen calls someone away once they've gone, and managers are reminded to mark them.
+- Whom the ranking suggests or names as taking over, what a successor's Claims screen lists, and that a handover's ties go by name.
 - Who can see what, apart from the above. That includes email addresses, and that no other route gives away a note or past time off.
 - The furthest time off that the server accepts still gets its warning.
 - How dates are put into words, and that a dialog keeps what's typed in it.
@@ -63,8 +80,9 @@ Those proofs stop at the functions that the screens call. Sending the directory 
 
 ## Page parts
 
-It uses the starter's look, data_table, dialog, menus, toasts, tooltips, avatar and icons. Two parts that might have fitted were left:
+It uses the starter's look, data_table, dialog, menus, toasts, tooltips, avatar and icons. These parts that might have fitted were left:
 - The coverage grid is a plain table, with the key rules from data_table/cells. It needs up to 42 columns of about 22 pixels with dates stacked in their headings, and a second group of rows for absences, and it has nothing to sort or page.
+- A handover and its choices are plain lists, and not a data_table and a combobox, since their order is a rule and each row has its own buttons.
 - The preview has checkboxes and not combobox's MultiSelect, so that every name is in view and one click away.
 
 ## Putting it online
@@ -76,3 +94,5 @@ For a hosting service, run `stet release --verify --target x86_64-linux-gnu` and
 - DATA is the folder that it saves in, which has to be on a disk that lasts. After the first start, set DATA_THERE=1, so that it won't start empty if that disk is missing. Back it up with `out/backup --from FOLDER --to NEW_FOLDER`, and never with cp.
 - ADMIN_EMAIL and ADMIN_PASSWORD add an admin. Use an address that's yours, since its mail can reset the password. If no admin can sign in, a new address adds another.
 - SMTP is the mail relay's HOST:PORT, and SMTP_LOGIN is user:password@HOST if it needs a login. MAIL_FROM is the sender's address, and SITE_URL is where a mail's links lead.
+
+Once a last day has been saved, a release from before last days refuses that data. `stet doc STORE-MIGRATIONS.back` says how to go back.
