@@ -81,7 +81,12 @@ fn check_in_reach(day: Date, now: Moment) {
 
 // For someone who is no longer on the team.
 pub fn forget(edit db: State, person_id: Str) {
-  claim db.departures.row(person_id) is none
+  claim sets_just(old db, db, person_id, none)
+  claim every key: (Text, Text) {
+    was = (old db).namings.row(key)
+    is_dropped = key.1 == person_id or was?.successor_id == person_id
+    db.namings.row(key) == (if is_dropped { none } else { was })
+  }
 
   cancel(edit db, person_id)
   drop_as_successor(edit db, person_id)

@@ -292,6 +292,10 @@ fn has_successors(db: State, leaver_id: Str) -> Bool {
 }
 
 fn is_successor(db: State, person_id: Str) -> Bool {
+  claim if result {
+    any key: (Text, Text) { db.namings.row(key)?.successor_id == person_id }
+  }
+
   db.namings.all().to_list().any(((_, naming)) => naming.successor_id == person_id)
 }
 
