@@ -82,7 +82,7 @@ Those proofs stop at the functions that the screens call. Sending the directory 
 
 It uses the starter's look, data_table, dialog, menus, toasts, tooltips, avatar and icons. These parts that might have fitted were left:
 - The coverage grid is a plain table, with the key rules from data_table/cells. It needs up to 42 columns of about 22 pixels with dates stacked in their headings, and a second group of rows for absences, and it has nothing to sort or page.
-- A handover and its choices are plain lists, and not a data_table and a combobox, since their order is a rule and each row has its own buttons.
+- A handover and its choices are plain lists, and not a data_table and a combobox, since their order is a rule that nobody should re-sort, and every choice's days together should be in view to compare.
 - The preview has checkboxes and not combobox's MultiSelect, so that every name is in view and one click away.
 
 ## Putting it online
