@@ -43,27 +43,31 @@ test "only managers can tell what someone's email address is" with scenarios {
 test "not even an admin can tell what the note on someone's time off says" with scenarios {
   set_time_limit(5m)
   two_worlds.run(play, worlds => {
-    ann = joined("ann")
+    (ann, admin, bo) = (joined("ann"), signed_in("admin"), joined("bo"))
+    wiki = add_service(admin, "Wiki")
     _ = worlds.secretly_either(
       owner: ann,
-      outsiders: [signed_in("admin"), joined("bo"), anonymous()],
+      outsiders: [admin, bo, anonymous()],
       () => ann.post_call(Server.time_off.add(Plan { span: march(8, 12), note: "Surgery" })),
       () => ann.post_call(Server.time_off.add(Plan { span: march(8, 12), note: "Surfing" })),
     )
+    for outsider in [admin, bo] { learn_and_withdraw(outsider, wiki) }
   })
 }
 
 test "not even an admin can tell when someone was away, once it's over" with scenarios {
   set_time_limit(5m)
   two_worlds.run(play, worlds => {
-    ann = joined("ann")
+    (ann, admin, bo) = (joined("ann"), signed_in("admin"), joined("bo"))
+    wiki = add_service(admin, "Wiki")
     _ = worlds.secretly_either(
       owner: ann,
-      outsiders: [signed_in("admin"), joined("bo"), anonymous()],
+      outsiders: [admin, bo, anonymous()],
       () => ann.post_call(Server.time_off.add(Plan { span: march(-9, 0) })),
       () => ann.post_call(Server.time_off.add(Plan { span: march(-2, 0) })),
     )
     wait(4h)
+    for outsider in [admin, bo] { learn_and_withdraw(outsider, wiki) }
   })
 }
 
@@ -100,18 +104,25 @@ fn make_claims(name: Str, user: TestClient, admin: TestClient) {
   wiki = add_service(admin, "The wiki of {name}")
   make_expert(admin, wiki, user)
   user.send(Server.claims.unconfirm(own_claim(admin, wiki)))
-  user.send(Server.claims.start_learning(wiki))
-  user.send(Server.claims.withdraw(own_claim(user, wiki)))
+  learn_and_withdraw(user, wiki)
   user.send(Server.claims.make(wiki, ""))
   admin.send(Server.claims.send_back(own_claim(user, wiki)))
 }
 
-// A call that sets nothing leaves its version as it was, so the test can send it again.
+// Clearing no last day changes no version, and the withdrawal drops the naming, so the test can
+// send both of those calls again.
 fn plan_departure(name: Str, user: TestClient, admin: TestClient) {
   (fax, user_id) =
     (add_service(admin, "The fax of {name}"), user.send(Server.team.overview()).my_id)
   make_expert(user, fax, admin)
   give_last_day(admin, user_id, 26)
   give_last_day(admin, id_of(admin, "old-{name}"), none)
-  name_successor(admin, fax, user_id, none)
+  name_successor(admin, fax, user_id, id_of(admin, "old-{name}"))
+  user.send(Server.claims.withdraw(own_claim(user, fax)))
+  make_expert(user, fax, admin)
+}
+
+fn learn_and_withdraw(person: TestClient, service_id: Str) {
+  person.send(Server.claims.start_learning(service_id))
+  person.send(Server.claims.withdraw(own_claim(person, service_id)))
 }
