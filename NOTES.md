@@ -2,11 +2,9 @@
 
 ## Open questions
 
-The ticket on last days is silent on these. Each has the answer that the app gives today.
+The ticket on signing off is silent on this. It has the answer that the app gives today.
 
-- **Do colleagues see time off that falls after someone's last day?** No. Their screens cut it at that day. Its owner still sees all of it, and it counts again if the last day is moved or cleared.
-- **Does the ranking suggest a learner who is leaving?** Only if they're still here on the last date shown, as with experts.
-- **Is marking someone as having left refused if their last day has just been changed?** No. It says that they've gone, whatever was planned, and clears the day.
+- **What if the manager who signs off is one of the successors?** Nobody can confirm their own claim, so theirs is left off their list, which says so, and stays waiting. If no other is waiting, they have no button. The leaver or another manager can sign it off.
 
 ## Rules that must always hold
 
@@ -15,8 +13,8 @@ The ticket on last days is silent on these. Each has the answer that the app giv
 | Person | Sees | Does |
 |-|-|-|
 | A visitor, or someone who has left | Nothing | Nothing |
-| An engineer | The services, all claims, the grid, last days, handovers, and the dates of everyone's current and coming time off | Makes and withdraws their own claims, confirms colleagues' claims, and enters their own time off |
-| A manager | That, email addresses, and the departure preview | That, and lists the services, sends claims back, names successors, invites engineers, sets their last days and marks them as having left |
+| An engineer | The services, all claims, the grid, last days, handovers, and the dates of everyone's current and coming time off | Makes and withdraws their own claims, confirms colleagues' claims, enters their own time off, and signs off their own handover |
+| A manager | That, email addresses, and the departure preview | That, and lists the services, sends claims back, names successors, signs off any handover, invites engineers, sets their last days and marks them as having left |
 | An admin | The same as a manager | That, and gives out roles |
 
 - One server is one team.
@@ -50,6 +48,9 @@ The ticket on last days is silent on these. Each has the answer that the app giv
 - A successor is on the team, has no last day, and wasn't confirmed for the service when they were named.
 - A naming is dropped for good when its row goes, or its successor gets a last day or is no longer on the team.
 - An out-of-date screen can't overwrite a newer last day or successor.
+- Only a manager or the leaver can sign off a handover.
+- A sign-off confirms all of the claims that it listed or none, and changes no other claim, naming or last day. It marks nobody as having left.
+- If a listed claim or its naming has changed since it was shown, a sign-off confirms nothing, and asks them to look again.
 
 ### Services, time off and people
 
@@ -66,22 +67,29 @@ The ticket on last days is silent on these. Each has the answer that the app giv
 - Time off is never refused for leaving a gap. The person is shown the gap, and decides. For days that are over, or too far off to be booked, the form says nothing either way.
 - New time off is refused if it's over in every time zone, or reaches more than two years from today. An entry that keeps its first day can be changed however old that is, and its last day can be moved into the past.
 - Colleagues stop seeing time off once it's over. Its owner still can, and can remove it.
+- Colleagues' screens cut someone's time off at their last day. Its owner still sees all of it, and it counts again if the last day is moved or cleared.
 - Saying that you'll learn a service is shown to the team, and counts for nothing in the grid.
 - To reword a claim, withdraw it and make it again. It then needs a new confirmation.
 - A last day is refused if it's over in every time zone, or more than two years ahead. As for time off, that's 731 days from the date in UTC.
 - A last day is set under Team, "Invite and manage", beside "Mark as having left". Neither is offered for someone who hasn't accepted their invitation, though they can be a successor. The form says that everyone will see it. It shows on the Team screen and under the grid, even if it's after the weeks shown.
 - Once a last day has passed, the Team screen reminds every manager to mark that person as having left. They then no longer count under "Who can repair it", or against a colleague's "Nobody else knows".
+- Marking someone as having left isn't refused if their last day has just been changed. It clears the day, whatever was planned.
 - Someone's own time-off warning stops at their last day.
-- The ranking and the "Known by" totals count only experts who are still here on the last date shown.
+- The ranking and the "Known by" totals count only experts who are still here on the last date shown. The ranking suggests a learner only if they are too.
 - A service needs another expert if it has under two, or has a gap in the weeks that are shown. Those with the fewest experts rank first, then the most important, then those with the most uncovered days.
 - The totals and the gaps cover only the weeks that are shown, so a gap may go on past its listed end.
 - In a preview, a ticked name with no date is gone throughout. With a date, that or their real last day applies, whichever is earlier.
+- Whenever "Known by one person" falls in a preview, it says why: "Down from 1, as more are known by nobody".
 - A preview's ticks and dates are forgotten at a reload, or on leaving that screen.
 - A handover's rows go by how many experts stay, meaning that they have no last day, then by importance, then by name.
+- "0 experts stay" has the red of the ranking's "No expert", and "1 expert stays" the amber of its "Only Bo".
 - A row reads "No successor", or follows the successor's claim: "Not started", "Learning", "Waiting to be confirmed" or "Done". After the last day, a successor who isn't done is also "Overdue".
 - Days together are the Mondays to Fridays, from today through the last day, on which neither person is away.
 - Choices of successor with a waiting claim come first, then learners, then the rest. Ties go to the most days together, then by name.
 - Moving a last day keeps its successors. Clearing it drops them.
+- "Sign off" shows only when there's something to sign off, and still works after the last day. It first lists the successors' waiting claims in the handover's order, each with its service, successor and words. Accepting says how many were confirmed.
+- That list stays as it was when it opened, so a claim that's made meanwhile stays waiting. Moving the last day meanwhile doesn't stop the sign-off.
+- Whoever signs off is each claim's confirmer, and can take each back singly.
 - A successor who isn't done sees that at the top of their Claims screen, soonest first. The ranking names them too, unless they're ticked in a preview.
 - Someone who is marked as back gets their claims and time off back too, but no last day or naming.
 - The grid shows a lone expert's initials. Experts who share theirs, even in different services, get another letter, as in "AnL" and "AlL", or failing that a number, and a key under the grid says who is who.
