@@ -84,6 +84,12 @@ pub fn Service.naming_version(self, leaver_id: Str) -> NamingVersion {
   NamingVersion { service_id: @id, leaver_id, revision: @successor_to(leaver_id)?.revision }
 }
 
+// What someone saw of a successor's claim, and of the naming that put it in a handover.
+pub data ListedClaim { version: ClaimVersion, naming_revision: Text }
+
+// The page passes this back to sign off a handover, and is refused if any of it has changed since.
+pub data SignOff { leaver_id: Text, claims: List<ListedClaim> }
+
 pub data Member { key id: Text, name: Text, time_off: List<Span>, last_day: Date? = none }
 
 pub fn Member.is_gone(self, day: Date) -> Bool { @last_day is some(last) and last < day }

@@ -29,6 +29,14 @@ pub fn check_may_set_last_day(db: State, staff: Staff, id: Str, account: members
   }
 }
 
+pub fn may_sign_off(user: User, leaver_id: Str) -> Bool { is_manager(user) or user.id == leaver_id }
+
+pub fn check_may_sign_off(user: User, leaver_id: Str) {
+  if not may_sign_off(user, leaver_id) {
+    fail calls.forbidden("Only a manager or the person who is leaving can sign off a handover.")
+  }
+}
+
 pub fn service_to_change(db: State, user: User, id: Str) -> Service {
   check_manager(user, "change a service")
   db.services.get(id) else fail calls.not_found("That service has been removed.")

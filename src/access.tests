@@ -1,13 +1,16 @@
+import calls { Seen }
 import server/access_test { Customer }
 import server/scenarios { TestClient, anonymous, wait }
 import server/two_worlds
 import ../share/days { march }
+import ../share/directory { SignOff }
 import ./account { joined, signed_in }
 import ./claims { make_expert, own_claim }
 import ./departures { give_last_day }
 import ./main { play }
 import ./people { id_of, invited }
 import ./services { add_service }
+import ./sign_off { listing }
 import ./time_off { Plan, book }
 import ./successors { name_successor }
 import ./team
@@ -37,6 +40,7 @@ test "only managers can tell what someone's email address is" with scenarios {
       () => admin.post_call(Server.people.invite("Ann", "ann@example.com", :engineer)),
       () => admin.post_call(Server.people.invite("Ann", "amy@example.com", :engineer)),
     )
+    try_signing_off(bo, id_of(admin, "bo"))
   })
 }
 
@@ -51,7 +55,10 @@ test "not even an admin can tell what the note on someone's time off says" with 
       () => ann.post_call(Server.time_off.add(Plan { span: march(8, 12), note: "Surgery" })),
       () => ann.post_call(Server.time_off.add(Plan { span: march(8, 12), note: "Surfing" })),
     )
-    for outsider in [admin, bo] { learn_and_withdraw(outsider, wiki) }
+    for outsider in [admin, bo] {
+      learn_and_withdraw(outsider, wiki)
+      try_signing_off(outsider, id_of(admin, "ann"))
+    }
   })
 }
 
@@ -67,7 +74,10 @@ test "not even an admin can tell when someone was away, once it's over" with sce
       () => ann.post_call(Server.time_off.add(Plan { span: march(-2, 0) })),
     )
     wait(4h)
-    for outsider in [admin, bo] { learn_and_withdraw(outsider, wiki) }
+    for outsider in [admin, bo] {
+      learn_and_withdraw(outsider, wiki)
+      try_signing_off(outsider, id_of(admin, "ann"))
+    }
   })
 }
 
@@ -85,6 +95,7 @@ fn set_up_users(name: Str) -> Customer {
   ((manager, _), (leaver, leaver_id)) =
     (invited("manager-{name}", :manager), invited("left-{name}", :manager))
   plan_departure(name, user, admin)
+  hand_over(name, user, manager, admin)
   make_claims(name, user, admin)
   book(user, march(8, 12), "A trip for {name}")
   Customer {
@@ -120,6 +131,20 @@ fn plan_departure(name: Str, user: TestClient, admin: TestClient) {
   name_successor(admin, fax, user_id, id_of(admin, "old-{name}"))
   user.send(Server.claims.withdraw(own_claim(user, fax)))
   make_expert(user, fax, admin)
+}
+
+fn hand_over(name: Str, user: TestClient, successor: TestClient, admin: TestClient) {
+  pager = add_service(admin, "The pager of {name}")
+  (user_id, successor_id) = (id_of(admin, name), successor.send(Server.team.overview()).my_id)
+  make_expert(user, pager, admin)
+  name_successor(admin, pager, user_id, successor_id)
+  successor.send(Server.claims.make(pager, ""))
+  listed = SignOff { leaver_id: user_id, claims: [listing(user, pager, successor_id)] }
+  user.send(Server.sign_off.accept(Seen.of(listed)))
+}
+
+fn try_signing_off(person: TestClient, leaver_id: Str) {
+  _ = person.post_call(Server.sign_off.accept(Seen.of(SignOff { leaver_id, claims: [] })))
 }
 
 fn learn_and_withdraw(person: TestClient, service_id: Str) {

@@ -80,6 +80,6 @@ fn key_of(seen: Seen<ClaimVersion>) -> (Text, Text) {
   (seen.value.service_id, seen.value.person_id)
 }
 
-fn new_version(edit tx: Tx, evidence: Evidence, stage: Stage) -> Claim {
+pub fn new_version(edit tx: Tx, evidence: Evidence, stage: Stage) -> Claim {
   Claim { evidence, stage, since: tx.now, revision: tx.new_id() }
 }

@@ -9,10 +9,11 @@ import calls { Edit }
 import server/scenarios { TestClient }
 import ../share/days { march }
 import ./account { signed_in }
-import ./claims { make_expert }
+import ./claims { make_expert, own_claim }
 import ./departures { give_last_day }
 import ./people { invited }
 import ./services { add_service }
+import ./successors { name_successor }
 import ./time_off { book }
 
 pub data LeavingTeam {
@@ -49,4 +50,21 @@ pub fn leaving_team() -> LeavingTeam {
   book(bo, march(15, 17))
   give_last_day(maya, ann_id, 12)
   LeavingTeam { maya, ann, bo, cy, di, ann_id, bo_id, cy_id, di_id, payments, search, fax }
+}
+
+// The same team, with Ann's handover under way. Cy is no longer learning Fax.
+//
+//   Service    Successor   Their claim
+//   Fax        Di          Waiting: "Replaced the modem"
+//   Payments   Cy          Waiting: "Ran the failover"
+//   Search     Di          Learning
+pub fn team_in_handover() -> LeavingTeam {
+  team = leaving_team()
+  team.cy.send(Server.claims.withdraw(own_claim(team.cy, team.fax)))
+  for id in [team.fax, team.search] { name_successor(team.maya, id, team.ann_id, team.di_id) }
+  name_successor(team.maya, team.payments, team.ann_id, team.cy_id)
+  team.cy.send(Server.claims.make(team.payments, "Ran the failover"))
+  team.di.send(Server.claims.make(team.fax, "Replaced the modem"))
+  team.di.send(Server.claims.start_learning(team.search))
+  team
 }

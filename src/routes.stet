@@ -4,6 +4,7 @@ import server/http
 import ./account
 import ./account_mail
 import ./services
+import ./sign_off
 import ./successors
 import ./team
 import ./time_off
@@ -28,6 +29,7 @@ pub fn add(edit router: backend.Router) {
   people.add_routes(edit router)
   reset.add_routes(edit router)
   services.add_routes(edit router)
+  sign_off.add_routes(edit router)
   successors.add_routes(edit router)
   team.add_routes(edit router)
   time_off.add_routes(edit router)

@@ -13,7 +13,7 @@ import ./team
 
 with scenarios
 
-fn service_seen_by(viewer: TestClient, id: Str) -> Service {
+pub fn service_seen_by(viewer: TestClient, id: Str) -> Service {
   viewer.send(Server.team.overview()).services.first_where(it => it.id == id)
     else panic("not listed")
 }
