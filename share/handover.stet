@@ -1,7 +1,7 @@
 // What someone who is leaving has to hand over, who could take it, and how far they've got.
 import time { Date }
 import ./coverage { is_confirmed }
-import ./directory { Directory, Member, Service, Stage }
+import ./directory { Claim, Directory, ListedClaim, Member, Service, Stage }
 
 pub table Progress | label: Str {
   no_successor     | "No successor"
@@ -81,6 +81,28 @@ pub fn progress_of(service: Service, leaver_id: Str) -> Progress {
     some(:waiting) => :waiting
     some(:confirmed) => :done
   }
+}
+
+// A successor's claim that's waiting to be confirmed.
+pub data WaitingClaim { service_name: Text, made: Claim, naming_revision: Text }
+
+pub fn WaitingClaim.listed(self) -> ListedClaim {
+  ListedClaim { version: @made.version, naming_revision: @naming_revision }
+}
+
+// Returns what the viewer would sign off, in the order of these rows. A manager may be a successor
+// too, and their own claim is left for a colleague.
+pub fn to_sign_off(shown: [Row], leaver_id: Str, my_id: Str) -> List<WaitingClaim> {
+  shown
+    .filter_map(row => waiting_claim(row.service, leaver_id))
+    .filter(it => it.made.person_id != my_id)
+}
+
+pub fn waiting_claim(service: Service, leaver_id: Str) -> WaitingClaim? {
+  named = try service.successor_to(leaver_id)
+  made = try service.claim_by(named.person_id)
+  if made.stage is not :waiting { return none }
+  WaitingClaim { service_name: service.details.name, made, naming_revision: named.revision }
 }
 
 // Returns the names of its successors who aren't done. One person may follow several leavers.

@@ -12,14 +12,14 @@ import ./successors { name_successor }
 
 with scenarios, test_tabs
 
-fn open_handover(viewer: TestClient) -> BrowserTab {
+pub fn open_handover(viewer: TestClient) -> BrowserTab {
   tab = viewer.open_tab("/team")
   tab.click("Ann's handover")
   tab
 }
 
 // Waits for any live update first.
-fn rows_of(tab: BrowserTab) -> List<Text> {
+pub fn rows_of(tab: BrowserTab) -> List<Text> {
   wait(3s)
   cells = tab.texts(css(".handover a, .handover > li > :first-child small, .successor > span"))
   cells.chunks(3).map(row => row.join(" | "))

@@ -6,6 +6,10 @@ import ./access
 import ./claims
 import ./state { State }
 
+export query is_allowed(user: User, leaver_id: Text) -> Bool {
+  access.may_sign_off(user, leaver_id)
+}
+
 export mutation accept(user: User, edit db: State, edit tx: Tx, seen: Seen<SignOff>) {
   SignOff { leaver_id, claims: listed } = seen.value
   access.check_may_sign_off(user, leaver_id)

@@ -1,27 +1,40 @@
-// What one person has to hand over before they go, where a manager names their successors.
+// What one person has to hand over before they go, where a manager names their successors
+// and where it's signed off.
 import avatar { Avatar }
 import calls
 import locale
 import widgets/dialog
 import ../../share/directory { Directory, Member, Service }
-import ../../share/handover { Choice, Row }
+import ../../share/handover { Choice, Row, WaitingClaim }
 import ../../src/account
+import ../../src/sign_off
 import ../../src/successors
 import ../../src/team
 import ./badges { ImportanceBadge, ProgressBadges, StageBadge }
 import ./layout { Shell }
+import ./sign_off_dialog { SignOffDialog }
 import ./today
 
 view HandoverScreen(id: Text) at "/team/handovers/{id}" in Shell {
   live overview = await Server.team.overview()
   live is_manager = await Server.account.is_manager()
+  live may_sign_off = await Server.sign_off.is_allowed(id)
+
+  // This is a copy, so that no claim joins the list or is reworded while it's being read.
+  var signing_off: List<WaitingClaim>? = none
 
   if @overview.member(id) is some(leaver) and leaver.last_day is some(last_day) {
     rows = handover.rows(@overview, leaver, today.date(@overview))
     <title>"{leaver.name}'s handover"</title>
-    <hgroup>
-      <h1>"{leaver.name}'s handover"</h1><p>"Last day {locale.date(last_day, :full)}"</p>
-    </hgroup>
+    <header>
+      <hgroup>
+        <h1>"{leaver.name}'s handover"</h1><p>"Last day {locale.date(last_day, :full)}"</p>
+      </hgroup>
+      waiting = handover.to_sign_off(rows, id, @overview.my_id)
+      if @may_sign_off and not waiting.is_empty() {
+        <button class="primary" on.click={@signing_off = waiting}>"Sign off"</button>
+      }
+    </header>
     if rows.is_empty() {
       <p class="empty">"{leaver.name} isn't confirmed for any service."</p>
     }
@@ -33,6 +46,14 @@ view HandoverScreen(id: Text) at "/team/handovers/{id}" in Shell {
   } else {
     <h1>"There's no such handover"</h1>
     <p>"They may have left, or no longer have a last day. " <a href="/team">"See the team"</a></p>
+  }
+  if @signing_off is some(listed) {
+    <SignOffDialog
+      overview={@overview}
+      leaver_id={id}
+      waiting={listed}
+      on.close={@signing_off = none}
+    />
   }
 }
 
