@@ -77,6 +77,7 @@ form.card { max-width: none }
 
 .handover > li { flex-wrap: wrap }
 .handover > li > .titled { flex: 1 1 9rem }
+.handover small > .badge { margin: 0.15rem 0 0 }
 .handover > li > .row { flex: 0 0 10.5rem; justify-content: end; margin-inline-start: auto }
 
 /* The dashed edge says that none of this is real. */

@@ -4,7 +4,7 @@ import server/scenarios { TestClient, becomes_true, wait }
 import ./account { signed_in }
 import ./claims { make_expert, own_claim }
 import ./departures { give_last_day }
-import ./leaving_team { leaving_team }
+import ./leaving_team { leaving_team, team_in_handover }
 import ./main { play }
 import ./people
 import ./sample_team { gaps_of, grid_of }
@@ -39,6 +39,17 @@ test "everyone sees a handover, and only a manager has its buttons" {
     expect tab.is_visible("There's no such handover")
     give_last_day(team.maya, team.di_id, 5)
     expect becomes_true(5s, () => tab.is_visible("Di isn't confirmed for any service."))
+  })
+}
+
+test "no expert staying has the ranking's red, and one its amber" {
+  play(() => {
+    team = team_in_handover()
+    (tab, grid) = (open_handover(team.maya), team.maya.open_tab("/"))
+    (red, amber) = (css(".badge.danger"), css(".badge.warning"))
+    expect tab.texts(red) == ["0 experts stay"] and grid.texts(red).has("No expert")
+    expect tab.texts(amber).has("1 expert stays") and grid.texts(amber).has("Only Bo")
+    expect tab.texts(css(".handover small .badge")) == ["0 experts stay", "1 expert stays"]
   })
 }
 

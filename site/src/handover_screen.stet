@@ -75,7 +75,7 @@ view HandoverRow(row: Row, leaver: Member, overview: Directory, is_manager: Bool
         <a href="/services/{@service.id}">{@service.details.name}</a> " "
         <ImportanceBadge importance={@service.details.importance}/>
       </span>
-      <small>{row.staying.with_noun("expert stays", "experts stay")}</small>
+      <small><Staying count={row.staying}/></small>
     </div>
     <div class="titled successor">
       <span>
@@ -127,6 +127,17 @@ view HandoverRow(row: Row, leaver: Member, overview: Directory, is_manager: Bool
       />
     }
   </li>
+}
+
+// None and one are marked as the ranking marks "No expert" and "Only Bo".
+view Staying(count: Size) {
+  live words = count.with_noun("expert stays", "experts stay")
+
+  match count {
+    0 => <span class="badge danger">{@words}</span>
+    1 => <span class="badge warning">{@words}</span>
+    else => "{@words}"
+  }
 }
 
 view ChoiceDialog(
