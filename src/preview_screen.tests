@@ -2,7 +2,7 @@
 import test_tabs { BrowserTab, TabStorageArea, css }
 import server/scenarios { StoredRow, TestClient, checkpoint, stored_rows, wait }
 import ./every_screen { addresses }
-import ./leaving_team { leaving_team }
+import ./leaving_team { leaving_team, team_in_handover }
 import ./main { play }
 import ./people { invited }
 import ./sample_team { gaps_of, grid_of, ranking_of, sample_team }
@@ -31,8 +31,25 @@ test "a preview redraws the grid, the figures and the ranking without the ticked
     tab.click("Clear")
     expect not tab.is_checked("Ann leaves") and tab.count(css(".cover.worse")) == 0
     tab.click("Cy leaves")
-    expect tab.texts(css(".stats dd"))
-      == ["4", "Up from 3", "30", "Up from 17", "0", "Down from 1", "2", "Up from 1"]
+    expect tab.texts(css(".stats dd")) == [
+      "4",
+      "Up from 3",
+      "30",
+      "Up from 17",
+      "0",
+      "Down from 1, as more are known by nobody",
+      "2",
+      "Up from 1",
+    ]
+  })
+}
+
+test "a preview says why fewer services are known by one person" {
+  play(() => {
+    tab = team_in_handover().maya.open_tab("/what-if")
+    for name in ["Bo", "Cy"] { tab.click("{name} leaves") }
+    expect tab.texts(css(".stats dd"))[4..]
+      == ["0", "Down from 1, as more are known by nobody", "3", "Up from 1"]
   })
 }
 

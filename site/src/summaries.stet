@@ -19,6 +19,10 @@ pub view Figures(rows: List<Outlook>, actual: List<Outlook>? = none) {
         <dd>"{amount}"</dd>
         match actual.map(real_rows => figure.in_grid(real_rows)) {
           some(real) if amount > real => <dd class="danger">"Up from {real}"</dd>
+          // A preview only takes experts away, so a service leaves this total by losing its last.
+          some(real) if amount < real and figure is :known_by_one => <dd>
+            "Down from {real}, as more are known by nobody"
+          </dd>
           some(real) if amount < real => <dd>"Down from {real}"</dd>
           some(_) => <dd>"No change"</dd>
           none => {}
