@@ -210,3 +210,16 @@ test "someone who closes the list too late to stop a slow sign-off is still told
     expect still_waiting(team.bo).is_empty() and not tab.is_visible(look_again)
   })
 }
+
+test "a list that's too long for a phone opens at its start, and fits its width" {
+  set_time_limit(3m)
+  play(() => {
+    team = team_in_handover()
+    team.di.send(Server.claims.make(team.search, "W".repeat(300)))
+    tab = open_handover(team.maya)
+    tab.resize(390, 500)
+    tab.click("Sign off")
+    expect tab.bounding_box(css("dialog h2")).y > 0.0
+    expect not tab.overflows_horizontally(css("dialog"))
+  })
+}

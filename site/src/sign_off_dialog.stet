@@ -43,7 +43,8 @@ pub view SignOffDialog(
         </footer>
       } else {
         <hgroup>
-          <h2>"Sign off this handover?"</h2>
+          // With the focus on Cancel, a long list would open at its end.
+          <h2 tabindex="-1" autofocus>"Sign off this handover?"</h2>
           <p>
             "You'll be shown as having confirmed each claim below. Nobody is marked as having left."
           </p>
