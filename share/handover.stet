@@ -93,12 +93,26 @@ pub fn WaitingClaim.listed(self) -> ListedClaim {
 // Returns what the viewer would sign off, in the order of these rows. A manager may be a successor
 // too, and their own claim is left for a colleague.
 pub fn to_sign_off(shown: [Row], leaver_id: Str, my_id: Str) -> List<WaitingClaim> {
+  // It has just the rows that read "Waiting to be confirmed" and aren't theirs to take over.
+  claim result.map(it => it.service_name)
+    == shown
+      .filter(row => {
+        progress_of(row.service, leaver_id) is :waiting
+          and row.service.successor_to(leaver_id)?.person_id != my_id
+      })
+      .map(row => row.service.details.name)
+  claim every it in result {
+    any row in shown { waiting_claim(row.service, leaver_id) == it }
+  }
+
   shown
     .filter_map(row => waiting_claim(row.service, leaver_id))
     .filter(it => it.made.person_id != my_id)
 }
 
 pub fn waiting_claim(service: Service, leaver_id: Str) -> WaitingClaim? {
+  claim (result is not none) == (progress_of(service, leaver_id) is :waiting)
+
   named = try service.successor_to(leaver_id)
   made = try service.claim_by(named.person_id)
   if made.stage is not :waiting { return none }

@@ -6,6 +6,7 @@ import ../share/days { Span }
 import ../share/directory { Directory, Member, Service }
 import ../share/handover
 import ./departures
+import ./sign_off
 import ./state { State }
 import ./team_spec { is_here, is_true_to }
 
@@ -135,6 +136,27 @@ pub proof fn progress_follows_the_saved_claim(
     stage = db.claims.row((service.id, id))?.stage
     (progress is :learning) == (stage is some(:learning))
       and (progress is :waiting) == (stage is some(:waiting))
+  }
+
+  prove team_spec.are_the_claims(service.claims, db, service.id)
+  prove team_spec.are_the_successors(service.successors, db, service.id)
+}
+
+// A sign-off's list shows the saved name and words of the very claim that it asks to confirm.
+pub proof fn sign_off_lists_the_saved_claim(
+  db: State,
+  team: Directory,
+  service: Service,
+  leaver_id: Text,
+) {
+  require is_true_to(team, db), team.services.has(service)
+
+  claim if handover.waiting_claim(service, leaver_id) is some(shown) {
+    sent = shown.listed().version
+    sign_off.waits_as_shown(db, leaver_id, shown.listed())
+      and db.services.row(sent.service_id)?.details.name == shown.service_name
+      and db.claims.row((sent.service_id, sent.person_id))?.evidence == shown.made.evidence
+      and team_spec.is_called(db, sent.person_id, shown.made.name)
   }
 
   prove team_spec.are_the_claims(service.claims, db, service.id)
