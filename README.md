@@ -4,7 +4,7 @@ An ownership directory that shows which services would have nobody able to fix t
 
 A manager lists the services. Engineers say which they could repair alone, or would like to learn, and a colleague confirms each claim. Everyone enters their time off, and sees what it would leave uncovered before they save it. The app draws the coming weeks as a grid, and ranks the services that most need another expert. Under "What if", a manager ticks names to see all that without them, from today or after a chosen day.
 
-When someone gives notice, a manager sets their last day under Team, "Invite and manage". They stop counting after it, and the Team screen links to their handover, where a manager names a successor for each of their services. NOTES.md has the rules.
+When someone gives notice, a manager sets their last day under Team, "Invite and manage". They stop counting after it, and the Team screen links to their handover, where a manager names a successor for each of their services. There, a manager or the leaver presses "Sign off" to read the successors' waiting claims and confirm them in one go. NOTES.md has the rules.
 
 ## Starting it
 
@@ -43,6 +43,7 @@ The proofs are about calls that return, and take Stet's word for its store, its 
 - A service's gaps have exactly its uncovered days. Given days in order, they're in order too, and none is split.
 - The warning about time off has exactly the person's confirmed services that no colleague covers, each with exactly those days. It looks at every day that's still to come, up to their own last day, or gives no answer if the time off is over or ends more than 732 days ahead.
 - A preview counts exactly those who are still here on each day, by the earlier of a real and a typed last day, and never makes a day look safer. It leaves out just the claims of those who are ticked with no date, and just the successors who are ticked. Every manager can open it, and no engineer.
+- Whenever a preview has fewer services known by one person, it has more known by nobody.
 - The ranking has exactly the services with under two experts or with a gap, in the order that NOTES.md gives. It counts only experts who are still here on the last date shown.
 - No two people are given the same short name for the grid, even if case is ignored. Look-alike letters still count as different.
 
@@ -50,6 +51,7 @@ The proofs are about calls that return, and take Stet's word for its store, its 
 - A handover has just the leaver's confirmed services, each with the number of its experts who have no last day. They go by that number and then by importance.
 - By the saved rows, a row reads "No successor" just when nobody is named. It reads "Learning", "Waiting to be confirmed" or "Done" just while the successor's claim is at that stage. It's overdue just when the last day has passed and its successor isn't done.
 - The choices are just those who have no last day and aren't confirmed for the service. They go by their claims and then by days together, which are counted as NOTES.md says.
+- A sign-off lists just the rows that read "Waiting to be confirmed", in the handover's order, apart from the reader's own claims. Each has the saved service, name and words of the claim that it would confirm.
 
 Those proofs stop at the functions that the screens call. Sending the directory to the page, passing those functions the right arguments and drawing their answers are only tested. For the grid and the preview, src/model.tests compares what's drawn with a plain model.
 
@@ -58,6 +60,8 @@ Those proofs stop at the functions that the screens call. Sending the directory 
 - Time off is saved with the days and the note that were entered, and changes no other entry's days. The step that saves it refuses only an overlap, a last day over two years ahead, or a new first day of time off that's over or began over two years ago. The check for a stale screen is only tested.
 - A last day is saved as it was entered, and never if it's over everywhere, is over 731 days ahead, or would replace one that the manager hadn't seen. It changes no claim, no time off and nobody else's last day. Moving it keeps that person's successors.
 - Any manager can name anyone who is eligible for a row, or remove its successor, unless that would replace a naming that they hadn't seen. That changes no other row of the app's tables, and so no claim and no day's cover.
+- Only a manager or the leaver can sign off a handover. It succeeds just when each listed claim is the waiting claim of one of its successors, isn't the signer's own, and is still as it was shown, as is its naming.
+- A sign-off confirms all of the listed claims, in the signer's name, or none. It changes no other claim, and no other row of the app's tables, such as a naming, a last day or who has left.
 - Removing time off removes its days and its note, and no other entry's days.
 - A note on someone else's time off makes no difference to the directory, the preview's data, or your own time off and name, even in a refusal (src/privacy.stet). A new query has to be added there.
 
@@ -72,6 +76,8 @@ Those proofs stop at the functions that the screens call. Sending the directory 
 - A manager can give a last day to just those whom they could mark as having left, and its passing locks nobody out.
 - No screen calls someone away once they've gone, and managers are reminded to mark them.
 - Whom the ranking suggests or names as taking over, what a successor's Claims screen lists, and that a handover's ties go by name.
+- Who is offered "Sign off" and when, that its list stays as it opened, that cancelling changes nothing, and the count that it reports.
+- The colors of a handover's counts, and the words under a preview's totals.
 - Who can see what, apart from the above. That includes email addresses, and that no other route gives away a note or past time off.
 - The furthest time off that the server accepts still gets its warning.
 - How dates are put into words, and that a dialog keeps what's typed in it.
@@ -82,7 +88,7 @@ Those proofs stop at the functions that the screens call. Sending the directory 
 
 It uses the starter's look, data_table, dialog, menus, toasts, tooltips, avatar and icons. These parts that might have fitted were left:
 - The coverage grid is a plain table, with the key rules from data_table/cells. It needs up to 42 columns of about 22 pixels with dates stacked in their headings, and a second group of rows for absences, and it has nothing to sort or page.
-- A handover and its choices are plain lists, and not a data_table and a combobox, since their order is a rule that nobody should re-sort, and every choice's days together should be in view to compare.
+- A handover, its choices and its sign-off are plain lists, and not a data_table and a combobox, since their order is a rule that nobody should re-sort, and every choice's days together should be in view to compare.
 - The preview has checkboxes and not combobox's MultiSelect, so that every name is in view and one click away.
 
 ## Putting it online
