@@ -21,7 +21,7 @@ Start reading at share/coverage.stet, which has the rule for coverage, and share
 
 ## What's proved and what's tested
 
-The proofs are about calls that return, and take Stet's word for its store, its sign-in and how a page runs.
+The proofs are about calls that return, and take Stet's word for its store, its sign-in and how a page runs. They take each person's role as given: that only an admin gives out roles is only tested.
 
 **Proved for every change that the server can make:**
 - No account confirms its own claim, but a manager could have two (see NOTES.md). People confirm in their own name, and only the words that were claimed.
@@ -36,37 +36,40 @@ The proofs are about calls that return, and take Stet's word for its store, its 
 - Nobody is given a name that someone else has. Which spellings count as the same name is only tested.
 
 **Proved of coverage:**
-- The directory that the server gathers has just the people who haven't left, their last days, all of their time off that isn't over, every service, its successors, and just those people's claims to it. It gives each person, claim, confirmation and successor the right name (src/team_spec.stet).
-- The grid has a row for each service, and a column for each day of the chosen weeks. Each cell counts exactly those who, by the saved rows, haven't left, have a confirmed claim, aren't away and aren't past their last day (src/end_to_end.stet). Its mark is nobody for 0, one person for 1, and several for more.
-- Those counts are right for days that aren't over everywhere, and the page's today is never an earlier one, even if the device's clock is behind.
-- Giving someone a last day who had none takes away their cover after it, and changes no other, so no count goes up.
-- A service's gaps have exactly its uncovered days. Given days in order, they're in order too, and none is split.
-- The warning about time off has exactly the person's confirmed services that no colleague covers, each with exactly those days. It looks at every day that's still to come, up to their own last day, or gives no answer if the time off is over or ends more than 732 days ahead.
-- A preview counts exactly those who are still here on each day, by the earlier of a real and a typed last day, and never makes a day look safer. It leaves out just the claims of those who are ticked with no date, and just the successors who are ticked. Every manager can open it, and no engineer.
+- The screens draw from a directory that the server gathers. It has every service and its successors. It has just the people who haven't left, with their claims, their last days and all of their time off that isn't over. Each person, claim, confirmation and successor in it has the right name (src/team_spec.stet).
+- The grid has a row for each service, and a column for each day of the chosen weeks. Each cell counts exactly those who, by the saved data, haven't left, have a confirmed claim, aren't away and aren't past their last day (src/end_to_end.stet). Its mark is nobody for 0, one person for 1, and several for more.
+- Those counts are right for any day that wasn't over in every time zone when the directory was gathered. The grid never starts before that, even if the device's clock is behind.
+- Giving a last day to someone who had none takes away their cover after it, and changes no other cover, so no count goes up.
+- A service's gaps have exactly its uncovered days in the weeks shown. They're in order, and none is split.
+- The warning about time off lists exactly the person's confirmed services that no colleague would cover, and on which days. It looks at each day of that time off from today, up to any last day of theirs. There's no warning for time off that's over, or that ends more than 732 days ahead.
+- A preview counts exactly those who are still here on each day, by the earlier of a real and a typed last day, and never makes a day look safer. It keeps every claim but those of people who are ticked with no date, and every successor who isn't ticked. Every manager can open it, and no engineer.
 - Whenever a preview has fewer services known by one person, it has more known by nobody.
 - The ranking has exactly the services with under two experts or with a gap, in the order that NOTES.md gives. It counts only experts who are still here on the last date shown.
 - No two people are given the same short name for the grid, even if case is ignored. Look-alike letters still count as different.
 
 **Proved of handovers:**
 - A handover has just the leaver's confirmed services, each with the number of its experts who have no last day. They go by that number and then by importance.
-- By the saved rows, a row reads "No successor" just when nobody is named. It reads "Learning", "Waiting to be confirmed" or "Done" just while the successor's claim is at that stage. It's overdue just when the last day has passed and its successor isn't done.
-- The choices are just those who have no last day and aren't confirmed for the service. They go by their claims and then by days together, which are counted as NOTES.md says.
+- A row reads "No successor" just when nobody is named. It reads "Learning", "Waiting to be confirmed" or "Done" just while the successor's saved claim is at that stage.
+- A row is overdue just when the last day has passed, and it has a successor who isn't done. A row with no successor never is.
+- The choices of successor are just those who have no last day and aren't confirmed for the service. They go by their claims and then by days together, which are counted as NOTES.md says.
 - A sign-off lists just the rows that read "Waiting to be confirmed", in the handover's order, apart from the reader's own claims. Each has the saved service, name and words of the claim that it would confirm.
 
 Those proofs stop at the functions that the screens call. Sending the directory to the page, passing those functions the right arguments and drawing their answers are only tested. For the grid and the preview, src/model.tests compares what's drawn with a plain model.
 
 **Proved of single requests:**
-- Any colleague can confirm the waiting claim of someone who hasn't left, and only in the version that they read. After an unconfirm or a withdrawal, the claim isn't confirmed.
-- Time off is saved with the days and the note that were entered, and changes no other entry's days. The step that saves it refuses only an overlap, a last day over two years ahead, or a new first day of time off that's over or began over two years ago. The check for a stale screen is only tested.
-- A last day is saved as it was entered, and never if it's over everywhere, is over 731 days ahead, or would replace one that the manager hadn't seen. It changes no claim, no time off and nobody else's last day. Moving it keeps that person's successors.
-- Any manager can name anyone who is eligible for a row, or remove its successor, unless that would replace a naming that they hadn't seen. That changes no other row of the app's tables, and so no claim and no day's cover.
-- Only a manager or the leaver can sign off a handover. It succeeds just when each listed claim is the waiting claim of one of its successors, isn't the signer's own, and is still as it was shown, as is its naming.
-- A sign-off confirms all of the listed claims, in the signer's name, or none. It changes no other claim, and no other row of the app's tables, such as a naming, a last day or who has left.
+- Any colleague can confirm the waiting claim of someone who hasn't left, unless their screen is out of date. After an unconfirm or a withdrawal, the claim isn't confirmed.
+- Time off is saved with the days and the note that were entered, and changes no other entry's days. Its days are refused only if they overlap another of that person's entries, or end over two years ahead. If its first day is new, they're also refused if they're over, or began over two years ago.
+- A last day is saved as it was entered. It's refused if it's over in every time zone, is more than 731 days ahead, or comes from a screen that's out of date. It changes no claim, no time off and nobody else's last day. Moving it keeps that person's successors.
+- Any manager can name anyone who is eligible for a row, or remove its successor, unless their screen is out of date. That changes none of the app's other data, and so no claim and no day's cover.
+- Only a manager or the leaver can sign off a handover. It succeeds just when the list isn't out of date, and each claim on it is a successor's waiting claim and isn't the signer's own.
+- A sign-off confirms all of the listed claims, in the signer's name, or none. It changes no other claim, and none of the app's other data, such as a naming, a last day or who has left.
 - Removing time off removes its days and its note, and no other entry's days.
 - A note on someone else's time off makes no difference to the directory, the preview's data, or your own time off and name, even in a refusal (src/privacy.stet). A new query has to be added there.
 
+"Out of date" is only partly proved. Each claim, last day and naming has a version. Confirming, signing off, setting a last day and naming a successor are proved to refuse any version but the saved one. That every change makes a new version is only tested.
+
 **Checked by the compiler:**
-- A preview can't save anything. Only the views that site/src/app.stet lists can send a change to the server, and the preview's screen isn't one. The page's code makes no requests but its calls to the server, and puts nothing in the browser's storage.
+- A preview can't save anything. Only the views that site/src/app.stet lists can send a change to the server, and the preview's screen isn't one. The page's code makes no requests but its calls to the server, and doesn't use the browser's storage. Stet itself does keep unsaved typing there, including a time-off note.
 - Only one function can look inside a time-off note. It's proved to read as the person who is asking.
 
 **Checked on every change, at run time:** service names are unique, and time off runs forward.
@@ -82,7 +85,7 @@ Those proofs stop at the functions that the screens call. Sending the directory 
 - The furthest time off that the server accepts still gets its warning.
 - How dates are put into words, and that a dialog keeps what's typed in it.
 - The totals, the order of other lists, and that other valid requests are accepted and saved.
-- What happens with stale screens, races, lost replies and crashes.
+- What else happens with out-of-date screens, and with races, lost replies and crashes.
 
 ## Page parts
 
