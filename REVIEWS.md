@@ -29,3 +29,34 @@ Each of these was seen, and none breaks a rule in NOTES.md. The likeliest to hur
 8. **A private note that's typed and not saved stays in the browser's storage, as plain text.** It came back for Ann after she closed the tab. Bo wasn't shown it when he signed in on her browser.
 9. **Renaming a service doesn't stop a sign-off.** Ann's open list read "Di on Fax" after Fax had become Billing, and accepting it confirmed Di for Billing.
 10. **A name that starts with a digit reads as a count.** A lone expert called "2pac" is shown as "2", and only the amber says that it's one person.
+
+## 2027-01-08, at 69158cd
+
+One more cosmetic bug was found. Nothing that was tried made this release give a wrong count, lose data or let someone do what they may not. This review looked where the one above didn't, and ran the built server and page in Chromium. In the examples today is January 8, Ann and Bo are confirmed for Payments, and Ann alone for Fax.
+
+### What was tried
+- **Mouse and keyboard:** double clicks, a row that moves under the pointer, dates typed and corrected a key at a time, and the grid's keys. Also forms that were canceled or reloaded, Back with a question open or after signing out, ten tabs, and a lost connection.
+- **Counts:** 18 six-week previews with random ticks and dates, up to two years ahead and in three time zones, across clock changes and a leap day. Their marks, totals and rankings matched a separate model. So did the days together in a 14-month handover.
+- **Accounts and mail:** odd addresses, old links, changed passwords, two admins demoting each other at once, and restarts with ADMIN_EMAIL set to an existing member. A local relay refused some mail and deferred some. A deferred invitation outlasted a kill, and came five minutes later.
+- **Releases:** data from bcdd568, before last days, came through an upgrade. Going back worked until a last day was saved, and was then refused, as README.md says.
+- **Text and display:** HTML in names and notes, long words, five browser languages, sorting the services, dark mode, high contrast and printing.
+- **Size:** 120 services, 12 people away every weekend for two years, and 3 away throughout. Coverage, Services, Claims, Time off and Team each opened in about a second or less.
+- **Not tried:** backups, as this copy of Stet can't make out/backup. Nor Docker, or a relay with TLS or a login.
+
+### Bugs
+1. **A link in a service's description makes its screen too wide for a phone (cosmetic).**
+   - Input: set "What it does" to `See https://docs.google.com/document/d/1BxiMVs0XRA5nFMdKvBdBZjgmUUqptlbs74OgvE2upms/edit`, and open that service on a phone that's 390 pixels wide.
+   - Right answer: the link wraps and the screen fits, as happens on the Services screen and in a claim's words.
+   - What it did: the page is 631 pixels wide, and the Edit dialog opens partly off the screen. A person's name of 67 characters likewise widens Coverage, "What if" and their handover.
+
+### For the owner to decide
+Each of these was seen, and none breaks a rule in NOTES.md. The likeliest to hurt come first.
+1. **Previewing a month's notice says "No change".** Tick Ann and Bo, each with a last day of February 8. The grid ends on February 4, so all four totals read "No change", and Payments isn't ranked, though it would lose both of its experts. Nothing points out that the dates are past the weeks shown.
+2. **Marking a leaver as having left ends their unfinished handover, with no word of it in the dialog.** Di was to take over Fax, and hadn't started. Once Ann was marked, it went from Di's "Yours to take over", and the ranking named nobody for Fax, which now had no expert. The Team screen reminds managers to take this step.
+3. **A tab that's left open through an upgrade goes on using the old rules.** Bo's grid was from bcdd568. After the upgrade, Ann was given a last day of January 13. Four minutes later his tab had picked up new time off, but still showed no gap, and no notice. A reload showed 22 uncovered days. Until that's changed, ask everyone to reload after a release that changes what counts.
+4. **An admin's invitations outlast them.** Ada invited another address as an admin, and was then marked as having left. The link still worked, and gave an admin's account. The invitation is listed under Accounts, but not who sent it.
+5. **An invitation that the relay refuses looks like any other.** After a 550, the invitation had succeeded and the person was listed as invited. Only the server's log says that no mail went.
+6. **Inviting someone again replaces their name and role without asking.** There's no "Send again", so Maya retyped the address of Pat, an invited manager. The form's role starts as "engineer", and Pat became one.
+7. **A printed grid loses its last week.** In portrait, on Letter paper, it's headed "Jan 8 – Feb 4" and stops at January 28, so Fax's red days in February are missing. The totals and the list of gaps are still printed.
+8. **Someone with three names has two sets of initials.** Mary Ann Smith is "MA" in the grid, and "MS" in her avatar on the same screen. There, "MA" is also the avatar of Max Adler, who is no expert, and the grid has no key.
+9. **In a high-contrast mode, the bars under "Who's away" vanish,** and so do the grid's colors. Its numbers and initials can still be read.
