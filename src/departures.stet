@@ -59,7 +59,7 @@ export mutation set_last_day(
   }
 }
 
-// Whether they now have this last day, and all else that the grid is drawn from is as it was.
+// Whether they now have this last day, and all else but the namings and notes is as it was.
 pub spec fn sets_just(before: State, after: State, person_id: Str, last_day: Date?) -> Bool {
   after.departures.row(person_id)?.last_day == last_day
     and after.departures.differs_only_at(before.departures, person_id)
@@ -67,6 +67,7 @@ pub spec fn sets_just(before: State, after: State, person_id: Str, last_day: Dat
     and identical(after.claims, before.claims)
     and identical(after.time_off, before.time_off)
     and identical(after.services, before.services)
+    and identical(after.invitations, before.invitations)
 }
 
 fn check_in_reach(day: Date, now: Moment) {

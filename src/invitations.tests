@@ -1,10 +1,11 @@
 // An invitation is only as good as its sender.
-import server/scenarios { TestClient, anonymous, checkpoint, wait }
+import server/scenarios { TestClient, anonymous, checkpoint, kill, start, wait }
 import ./account { mailed_code, signed_in }
 import ./main { play }
 import ./people { id_of, invited }
 import ./roles { Role }
 import ./reset
+import ./team
 
 with scenarios
 
@@ -46,5 +47,98 @@ test "an admin who has left, or been made an engineer, can't get back in by thei
     }
 
     expect not accepts(code) and not gets_new_link("Pat")
+  })
+}
+
+const senders: [Str] = ["Ada", "Max"]
+const invitees: [Str] = ["Pat", "Quin"]
+
+// A position in one of those lists.
+type Who = Int where 0 <= it < 2
+
+type Step =
+  | invite(sender: Who, invitee: Who)
+  | accept(invitee: Who)
+  | withdraw(invitee: Who)
+  | leave_or_return(sender: Who)
+  | give_role(sender: Who, role: Role)
+  | crash
+
+type Steps = List<Step> where it.size <= 8
+type Standing = unlisted | invited_by(sender: Who) | accepted
+
+data Model {
+  roles: List<Role> = [:admin, :manager],
+  have_left: List<Bool> = [false, false],
+  standings: List<Standing> = [:unlisted, :unlisted],
+  codes: List<Text> = ["", ""],  // the last that each was mailed
+}
+
+fn Model.withdraw_sent_by(edit self, sender: Who) {
+  for edit standing in @standings {
+    if standing == :invited_by(sender) { standing = :unlisted }
+  }
+}
+
+fn take_step(edit model: Model, maya: TestClient, step: Step) {
+  match step {
+    :invite(sender, invitee) => {
+      if model.have_left[sender] or model.roles[sender] is :engineer { return }
+      if model.standings[invitee] is :accepted { return }
+      model.codes[invitee] = send_invitation(signed_in(senders[sender]), invitees[invitee])
+      model.standings[invitee] = :invited_by(sender)
+    }
+    :accept(invitee) => {
+      is_good = model.standings[invitee] is :invited_by(_)
+      if model.standings[invitee] is :accepted { return }
+      expect accepts(model.codes[invitee]) == is_good
+      if is_good { model.standings[invitee] = :accepted }
+    }
+    :withdraw(invitee) => {
+      if model.standings[invitee] is not :invited_by(_) { return }
+      maya.send(Server.people.withdraw(id_of(maya, invitees[invitee])))
+      model.standings[invitee] = :unlisted
+    }
+    :leave_or_return(sender) => {
+      model.have_left[sender] = not model.have_left[sender]
+      maya.send(Server.people.set_has_left(id_of(maya, senders[sender]), model.have_left[sender]))
+      if model.have_left[sender] { model.withdraw_sent_by(sender) }
+    }
+    :give_role(sender, role) => {
+      maya.send(Server.people.set_role(id_of(maya, senders[sender]), role))
+      if (model.roles[sender], role) is (:admin, :manager | :engineer) | (:manager, :engineer) {
+        model.withdraw_sent_by(sender)
+      }
+
+      model.roles[sender] = role
+    }
+    :crash => {
+      kill()
+      start([])
+    }
+  }
+}
+
+test "whatever happens, a link works just if its last sender has since neither left nor been demoted" (
+  steps: Steps,
+) {
+  set_time_limit(3m)
+  play(() => {
+    (maya, _, _) = (signed_in("admin"), invited("Ada", :admin), invited("Max", :manager))
+    var model = Model {}
+    first: List<Step> = [:invite(0, 0), :invite(1, 1)]
+    for step in first + steps + [:accept(0), :accept(1)] {
+      take_step(edit model, maya, step)
+      (accounts, team) = (maya.send(Server.people.list()), maya.send(Server.team.overview()))
+      for i, name in invitees {
+        is_listed = model.standings[i] is not :unlisted
+        expect accounts.any(it => it.name == name) == is_listed
+        expect team.members.any(it => it.name == name) == is_listed
+      }
+    }
+
+    for i, name in invitees {
+      expect gets_new_link(name) == (model.standings[i] is :accepted)
+    }
   })
 }

@@ -76,17 +76,26 @@ Invitation is backend.Change {
     members.set_role(edit tx, member.id, @role.rank(), members.as_staff(staff), database)
     names.check_free(db, member.id, @name)
     db.people.put(member.id, state.Person { name: @name })
+    if not db.is_on_team(tx.user_id) { panic("someone who has left can't save a change") }
+    db.invitations.put(member.id, state.Invitation { sender_id: tx.user_id })
   }
 }
 
 // Removes someone who hasn't accepted, which ends their link and frees their address.
 export mutation withdraw(staff: Staff, edit db: State, edit tx: Tx, id: Text) {
   members.withdraw_invitation(edit tx, id, members.as_staff(staff), database)
+  if not db.invitees_of(id).is_empty() { panic("an invitee can't sign in to invite anyone") }
   db.people.remove(id)
+  db.invitations.remove(id)
   departures.forget(edit db, id)
 }
 
-export mutation set_role(staff: Staff, edit _db: State, edit tx: Tx, id: Text, role: Role) {
+export mutation set_role(staff: Staff, edit db: State, edit tx: Tx, id: Text, role: Role) {
+  // Nobody's invitations outlast a demotion.
+  claim if succeeds and (old tx).members.get(id) is some(member) and role.rank() < member.role {
+    every invitee_id: Text { db.invitations.row(invitee_id)?.sender_id != id }
+  }
+
   roles.check_may_give_roles(staff.role)
   members.set_role(edit tx, id, role.rank(), members.as_staff(staff), database)
 }

@@ -46,6 +46,9 @@ pub data Note { text: NoteText }
 pub data Departure { last_day: Date, revision: Text }
 pub data Naming { successor_id: Text, revision: Text }
 
+// The sender is whoever sent it last.
+pub data Invitation { sender_id: Text }
+
 pub type State {
   // By user id. Show these to others, and not email addresses.
   pub people: store.Table<Text, Person> = store.Table(),
@@ -63,6 +66,9 @@ pub type State {
   pub departures: store.Table<Text, Departure> = store.Table(),
   // By the key of the leaver's claim.
   pub namings: store.Table<(Text, Text), Naming> = store.Table(),
+
+  // By the invitee's id, until they accept. Those that an earlier release sent have no row.
+  pub invitations: store.Table<Text, Invitation> = store.Table(),
 }
 
 pub State is store.Tables
@@ -78,6 +84,16 @@ pub fn State.is_confirmed(self, service_id: Str, person_id: Str) -> Bool {
 // Whether this person's handover has a row for the service.
 pub fn State.is_handing_over(self, service_id: Str, person_id: Str) -> Bool {
   @departures.has(person_id) and @is_confirmed(service_id, person_id)
+}
+
+// Returns the ids of those who have yet to accept this person's invitation.
+pub fn State.invitees_of(self, sender_id: Str) -> List<Text> {
+  claim every id: Text {
+    result.has(id) == (@invitations.row(id)?.sender_id == sender_id)
+  }
+
+  rows = @invitations.all().to_list()
+  rows.filter(((_, sent)) => sent.sender_id == sender_id).map(((id, _)) => id)
 }
 
 // Whether anyone else has this name. That includes those who have left, since their confirmations
@@ -121,7 +137,7 @@ pub State is saved_state.Stored {
   // nothing is saved. state.tests breaks each one on purpose.
   fn rules(before: State, after: State, edit tx: saved_state.Tx) {
     // A new table won't compile until it's listed here. Give it a rule, or write `name: _`.
-    State { people, services, claims, time_off, notes, departures, namings } = after
+    State { people, services, claims, time_off, notes, departures, namings, invitations } = after
     is_manager = tx.role >= Role.manager.rank()
 
     only_own_name = people.all_changes(before.people, (id, old_person, new_person) => {
@@ -194,6 +210,18 @@ pub State is saved_state.Stored {
         or claims.all_changes(before.claims, (_, _, _) => false),
     )
     proved require kept_claims
+
+    // An invitation whose sender was forgotten, or put down as someone else, could outlast them.
+    senders_are_true = invitations.all_changes(before.invitations, (id, _, invitation) => {
+      if invitation is some(sent) { return is_manager and sent.sender_id == tx.user_id }
+      id == tx.user_id or not people.has(id)
+    })
+
+    kept_senders = tx.keeps_rule(
+      "an invitation is in its sender's name, until it's accepted or withdrawn",
+      senders_are_true,
+    )
+    proved require kept_senders
   }
 
   // These are true of all the rows, so a release also tests them on those that it starts with.
@@ -247,6 +275,10 @@ pub State is saved_state.Stored {
       successors_stay(before, after),
     )
     proved require kept_successors
+
+    kept_invitations =
+      checks.keeps_rule("an invitation's sender is on the team", senders_are_here(before, after))
+    proved require kept_invitations
   }
 }
 
@@ -280,6 +312,17 @@ fn successors_stay(before: State, after: State) -> Bool {
     and after.people.all_changes(
       before.people,
       (id, _, _) => not (leaves(before, after, id) and is_successor(after, id)),
+    )
+}
+
+fn senders_are_here(before: State, after: State) -> Bool {
+  after.invitations.all_changes(
+    before.invitations,
+    (_, _, invitation) => after.is_on_team(invitation?.sender_id else return true),
+  )
+    and after.people.all_changes(
+      before.people,
+      (id, _, _) => not (leaves(before, after, id) and after.invitees_of(id).size > 0),
     )
 }
 

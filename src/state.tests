@@ -3,7 +3,7 @@
 import ../share/days { day_of_march, march }
 
 // On the wiki, Bo has confirmed Ann, Cy is waiting and Di is learning. Ann is leaving, and Di is to
-// take over.
+// take over. Maya has invited Pat.
 fn sample_state() -> State {
   var sample = State {}
   sample.people.insert("ann", Person { name: "Ann" })
@@ -17,6 +17,9 @@ fn sample_state() -> State {
   sample.time_off.insert(("ann", "trip"), TimeOff { span: march(8, 12) })
   sample.departures.insert("ann", leaving_on(19))
   sample.namings.insert(("wiki", "ann"), naming("di"))
+  sample.people.insert("maya", Person { name: "Maya" })
+  sample.people.insert("pat", Person { name: "Pat" })
+  sample.invitations.insert("pat", Invitation { sender_id: "maya" })
   sample
 }
 
@@ -179,4 +182,28 @@ test "a successor is on the team, and has no last day" {
   expect not is_allowed("maya", db => db.departures.put("di", leaving_on(26)))
   expect not is_allowed("maya", db => mark_as_left(edit db, "di"))
   expect not is_allowed("maya", db => db.people.remove("di"))
+}
+
+test "an invitation is in its sender's name, until it's accepted or withdrawn" {
+  (user_id, sender_id) = (each("maya", "cy", "pat"), each("maya", "cy"))
+  expect is_allowed(user_id, db => db.invitations.put("di", Invitation { sender_id }))
+    == (user_id == "maya" and sender_id == "maya")
+  expect is_allowed(user_id, db => db.invitations.remove("pat")) == (user_id == "pat")
+}
+
+test "an invitation's sender is on the team" {
+  expect not is_allowed("maya", db => mark_as_left(edit db, "maya"))
+  expect not is_allowed("maya", db => db.people.remove("maya"))
+  expect is_allowed("maya", db => {
+    mark_as_left(edit db, "maya")
+    db.people.remove("pat")
+    db.invitations.remove("pat")
+  })
+
+  expect not is_allowed("maya", db => {
+    db.people.remove("pat")
+    db.invitations.remove("pat")
+    db.people.remove("maya")
+    db.invitations.put("di", Invitation { sender_id: "maya" })
+  })
 }
