@@ -52,6 +52,11 @@ The ticket on signing off is silent on this. It has the answer that the app give
 - A sign-off confirms all of the claims that it listed or none, and changes no other claim, naming or last day. It marks nobody as having left.
 - If a listed claim or its naming has changed since it was shown, a sign-off confirms nothing, and asks them to look again.
 
+### Invitations
+
+- An invitation can't be accepted once its sender has been marked as having left, or given a lower role. It's withdrawn for good, and the invitee is no longer listed.
+- The sender is whoever sent it last. Accounts that have been accepted stay.
+
 ### Services, time off and people
 
 - Only a manager can add, change or remove a service, and no two services have the same name.

@@ -104,4 +104,6 @@ For a hosting service, run `stet release --verify --target x86_64-linux-gnu` and
 - ADMIN_EMAIL and ADMIN_PASSWORD add an admin. Use an address that's yours, since its mail can reset the password. If no admin can sign in, a new address adds another.
 - SMTP is the mail relay's HOST:PORT, and SMTP_LOGIN is user:password@HOST if it needs a login. MAIL_FROM is the sender's address, and SITE_URL is where a mail's links lead.
 
-Once a last day has been saved, a release from before last days refuses that data. `stet doc STORE-MIGRATIONS.back` says how to go back.
+Marking someone as having left, or lowering their role, withdraws the invitations that they sent and that nobody has accepted yet. **Invitations from before the app recorded senders aren't withdrawn,** since their sender is unknown. After upgrading, withdraw or resend any that Accounts still lists as "Invited".
+
+Once a last day has been saved, a release from before last days refuses that data. Likewise, one from before senders were recorded refuses data that has a sender in it. `stet doc STORE-MIGRATIONS.back` says how to go back.

@@ -1,4 +1,5 @@
 // An invitation is only as good as its sender.
+import tasks
 import server/scenarios { TestClient, anonymous, checkpoint, kill, start, wait }
 import ./account { mailed_code, signed_in }
 import ./main { play }
@@ -47,6 +48,52 @@ test "an admin who has left, or been made an engineer, can't get back in by thei
     }
 
     expect not accepts(code) and not gets_new_link("Pat")
+  })
+}
+
+test "an invitee who is marked as having left goes with their sender too" {
+  play(() => {
+    (maya, (ada, ada_id)) = (signed_in("admin"), invited("Ada", :admin))
+    code = send_invitation(ada, "Pat", :admin)
+    for id in [id_of(maya, "Pat"), ada_id] { maya.send(Server.people.set_has_left(id, true)) }
+    expect maya.send(Server.people.list()).map(it => it.name) == ["Admin", "Ada"]
+    expect not accepts(code)
+  })
+}
+
+test "no invitation is left if it's sent just as its sender leaves or is demoted" {
+  has_left = each(true, false)
+  play(() => {
+    (maya, (ada, ada_id)) = (signed_in("admin"), invited("Ada", :admin))
+    racing = [
+      ada.new_call(Server.people.invite("Pat", "pat@example.com", :admin)),
+      if has_left {
+        maya.new_call(Server.people.set_has_left(ada_id, true))
+      } else {
+        maya.new_call(Server.people.set_role(ada_id, :manager))
+      },
+    ]
+    simulate(only: [], () => {
+      statuses = tasks.map_index(2, i => racing[i].send().status())
+      expect statuses[0] < 500 and statuses[1] == 200
+      expect maya.send(Server.people.list()).map(it => it.name) == ["Admin", "Ada"]
+    })
+  })
+}
+
+test "someone who accepts just as their sender leaves either keeps their account, or is refused" {
+  play(() => {
+    (maya, (ada, ada_id)) = (signed_in("admin"), invited("Ada", :admin))
+    racing = [
+      anonymous().new_call(Server.reset.set_password(send_invitation(ada, "Pat"), "a-password")),
+      maya.new_call(Server.people.set_has_left(ada_id, true)),
+    ]
+    simulate(only: [], () => {
+      statuses = tasks.map_index(2, i => racing[i].send().status())
+      expect statuses[0] < 500 and statuses[1] == 200
+      expect maya.send(Server.people.list()).filter(it => it.name == "Pat").map(it => it.is_invited)
+        == (if statuses[0] == 200 { [false] } else { [] })
+    })
   })
 }
 

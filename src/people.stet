@@ -83,11 +83,50 @@ Invitation is backend.Change {
 
 // Removes someone who hasn't accepted, which ends their link and frees their address.
 export mutation withdraw(staff: Staff, edit db: State, edit tx: Tx, id: Text) {
+  claim if succeeds { removes_just(old db, db, [id]) }
+  claim if succeeds { members.withdraw_invitation(id: id) returned _ }
+
   members.withdraw_invitation(edit tx, id, members.as_staff(staff), database)
   if not db.invitees_of(id).is_empty() { panic("an invitee can't sign in to invite anyone") }
   db.people.remove(id)
   db.invitations.remove(id)
   departures.forget(edit db, id)
+}
+
+// An invitee's address may be the sender's own, and so a way back to what they've just lost.
+fn withdraw_sent_by(staff: Staff, edit db: State, edit tx: Tx, sender_id: Str) {
+  claim if succeeds { removes_just(old db, db, (old db).invitees_of(sender_id)) }
+
+  ids = db.invitees_of(sender_id)
+  for done, id in ids {
+    invariant removes_just(old db, db, ids[..done])
+
+    withdraw(staff, edit db, edit tx, id)
+  }
+}
+
+// Whether these invitees have gone, with every row that names them, and all else is as it was.
+spec fn removes_just(before: State, after: State, ids: [Text]) -> Bool {
+  (every id: Text {
+    if ids.has(id) {
+      after.people.row(id) is none
+        and after.departures.row(id) is none
+        and after.invitations.row(id) is none
+    } else {
+      after.people.row(id) == before.people.row(id)
+        and after.departures.row(id) == before.departures.row(id)
+        and after.invitations.row(id) == before.invitations.row(id)
+        and (if after.invitations.row(id) is some(sent) { not ids.has(sent.sender_id) })
+    }
+  })
+    and (every key: (Text, Text) {
+      was = before.namings.row(key)
+      is_dropped = ids.has(key.1) or (was is some(naming) and ids.has(naming.successor_id))
+      after.namings.row(key) == (if is_dropped { none } else { was })
+    })
+    and identical(after.claims, before.claims)
+    and identical(after.time_off, before.time_off)
+    and identical(after.services, before.services)
 }
 
 export mutation set_role(staff: Staff, edit db: State, edit tx: Tx, id: Text, role: Role) {
@@ -97,7 +136,9 @@ export mutation set_role(staff: Staff, edit db: State, edit tx: Tx, id: Text, ro
   }
 
   roles.check_may_give_roles(staff.role)
+  is_lowered = tx.members.get(id) is some(member) and role.rank() < member.role
   members.set_role(edit tx, id, role.rank(), members.as_staff(staff), database)
+  if is_lowered { withdraw_sent_by(staff, edit db, edit tx, id) }
 }
 
 // Someone who has left is signed out, can't sign in, and covers nothing.
@@ -107,6 +148,7 @@ export mutation set_has_left(staff: Staff, edit db: State, edit tx: Tx, id: Text
 
   if has_left {
     members.disable(edit tx, id, members.as_staff(staff), database)
+    withdraw_sent_by(staff, edit db, edit tx, id)
     departures.forget(edit db, id)
   } else {
     members.enable(edit tx, id, members.as_staff(staff), database)

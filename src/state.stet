@@ -322,8 +322,16 @@ fn senders_are_here(before: State, after: State) -> Bool {
   )
     and after.people.all_changes(
       before.people,
-      (id, _, _) => not (leaves(before, after, id) and after.invitees_of(id).size > 0),
+      (id, _, _) => not (leaves(before, after, id) and is_sender(after, id)),
     )
+}
+
+fn is_sender(db: State, person_id: Str) -> Bool {
+  claim if result {
+    any id: Text { db.invitations.row(id)?.sender_id == person_id }
+  }
+
+  db.invitations.all().to_list().any(((_, sent)) => sent.sender_id == person_id)
 }
 
 fn has_successors(db: State, leaver_id: Str) -> Bool {
