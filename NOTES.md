@@ -57,6 +57,12 @@ The ticket on signing off is silent on this. It has the answer that the app give
 - An invitation can't be accepted once its sender has been marked as having left, or given a lower role. It's withdrawn for good, and the invitee is no longer listed.
 - The sender is whoever sent it last. Accounts that have been accepted stay.
 
+### Warnings
+
+- Before a step withdraws a sender's invitations, the manager is told whose will go, and can cancel.
+- Cancelling a warning changes nothing.
+- With nothing to lose, there's no warning and no extra question. No step is refused for what it would take away.
+
 ### Services, time off and people
 
 - Only a manager can add, change or remove a service, and no two services have the same name.
@@ -102,5 +108,6 @@ The ticket on signing off is silent on this. It has the answer that the app give
 - People choose their own names, and their earlier confirmations then show the new one. A look-alike letter, such as a Cyrillic "А" in "Ann", makes a different name, and different initials.
 - People's names count as the same if they differ only in case, spacing or characters that aren't drawn. One with a hidden character, such as a direction mark, is refused. Namesakes that are already saved stay until one changes their name.
 - An admin that ADMIN_EMAIL adds is called "Admin", or "Admin 2" and so on if that's taken.
+- A warning comes from the server, and not from the screen. If more is at stake by the time that it's accepted, the question is asked again with the longer list.
 - A dialog that has a form is closed by Cancel or Escape, and not by a click beside it.
 - A runbook link is refused unless it's an http or https address with a valid host, and no user name or backslash.

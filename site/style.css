@@ -113,3 +113,7 @@ form.card { max-width: none }
   .list > li:has(q) { flex-wrap: wrap; justify-content: end }
   .list > li:has(q) > .titled { flex-basis: 80% }
 }
+
+/* A question's detail may list what a step would take away, a line each. A long list scrolls, so
+   that the question and its buttons both stay in view. */
+dialog p { max-block-size: 50dvh; overflow-y: auto; white-space: pre-line }

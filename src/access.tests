@@ -104,6 +104,7 @@ fn set_up_users(name: Str) -> Customer {
     staff_only: [
       "/_calls/people/*", "/_calls/services/*", "/_calls/claims/send_back",
       "/_calls/team/for_preview", "/_calls/departures/*", "/_calls/successors/*",
+      "/_calls/losses/*",
     ],
     refused: [(signed_out, "/_calls/account/my_name"), (manager, only_for_admins)],
     leavers: [(leaver, admin.new_call(Server.people.set_has_left(leaver_id, true)))],

@@ -52,17 +52,24 @@ pub fn leaving_team() -> LeavingTeam {
   LeavingTeam { maya, ann, bo, cy, di, ann_id, bo_id, cy_id, di_id, payments, search, fax }
 }
 
-// The same team, with Ann's handover under way. Cy is no longer learning Fax.
+// The same team, with Di named for Fax and Search, and Cy for Payments. Neither has started, and Cy
+// is no longer learning Fax.
+pub fn team_with_successors() -> LeavingTeam {
+  team = leaving_team()
+  team.cy.send(Server.claims.withdraw(own_claim(team.cy, team.fax)))
+  for id in [team.fax, team.search] { name_successor(team.maya, id, team.ann_id, team.di_id) }
+  name_successor(team.maya, team.payments, team.ann_id, team.cy_id)
+  team
+}
+
+// That team, with Ann's handover under way.
 //
 //   Service    Successor   Their claim
 //   Fax        Di          Waiting: "Replaced the modem"
 //   Payments   Cy          Waiting: "Ran the failover"
 //   Search     Di          Learning
 pub fn team_in_handover() -> LeavingTeam {
-  team = leaving_team()
-  team.cy.send(Server.claims.withdraw(own_claim(team.cy, team.fax)))
-  for id in [team.fax, team.search] { name_successor(team.maya, id, team.ann_id, team.di_id) }
-  name_successor(team.maya, team.payments, team.ann_id, team.cy_id)
+  team = team_with_successors()
   team.cy.send(Server.claims.make(team.payments, "Ran the failover"))
   team.di.send(Server.claims.make(team.fax, "Replaced the modem"))
   team.di.send(Server.claims.start_learning(team.search))

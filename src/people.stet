@@ -136,9 +136,13 @@ export mutation set_role(staff: Staff, edit db: State, edit tx: Tx, id: Text, ro
   }
 
   roles.check_may_give_roles(staff.role)
-  is_lowered = tx.members.get(id) is some(member) and role.rank() < member.role
+  is_lowered = is_demotion(tx.members.get(id), role)
   members.set_role(edit tx, id, role.rank(), members.as_staff(staff), database)
   if is_lowered { withdraw_sent_by(staff, edit db, edit tx, id) }
+}
+
+pub fn is_demotion(member: members.Member?, role: Role) -> Bool {
+  member is some(found) and role.rank() < found.role
 }
 
 // Someone who has left is signed out, can't sign in, and covers nothing.

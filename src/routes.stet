@@ -10,6 +10,7 @@ import ./team
 import ./time_off
 import ./claims
 import ./departures
+import ./losses
 import ./people
 import ./reset
 import ./state { database }
@@ -26,6 +27,7 @@ pub fn add(edit router: backend.Router) {
   account.add_routes(edit router)
   claims.add_routes(edit router)
   departures.add_routes(edit router)
+  losses.add_routes(edit router)
   people.add_routes(edit router)
   reset.add_routes(edit router)
   services.add_routes(edit router)

@@ -2,14 +2,15 @@
 import fields
 import icons { Icon }
 import extra/data_table { DataTable }
-import widgets/dialog
 import widgets/menus { Menu, MenuItem }
 import widgets/toasts
 import ../../src/account
+import ../../src/losses { Losses }
 import ../../src/people { Account }
 import ../../src/roles { Role }
 import ./last_day_form { LastDayDialog }
 import ./layout { Field, Shell }
+import ./warnings
 
 data Listing { id: Text, name: Text, email: Text, role: Text, status: Text }
 
@@ -97,20 +98,25 @@ view AccountMenu(person: Account, is_admin: Bool, on.last_day) {
     skip if running
 
     detail = "They'll be signed out, and their claims will stop counting for everyone. This isn't a preview."
-    if await dialog.confirm(
-      "Has {person.name} left?",
-      detail,
-      accept: "Yes, they've left",
-      is_destructive: true,
-    ) {
+    question = "Has {person.name} left?"
+    if await warnings.confirm(:mark_as_left(person.id), question, detail, "Yes, they've left", none) {
       await Server.people.set_has_left(person.id, true)
+    }
+  }
+
+  action give_role(role: Role) {
+    queue if running
+
+    (question, accept) = ("Change {person.name}'s role to {role.name}?", "Change their role")
+    if await warnings.confirm(:give_role(person.id, role), question, "", accept, Losses {}) {
+      await Server.people.set_role(person.id, role)
     }
   }
 
   <Menu class="ghost icon" aria-label="Manage {person.email}">
     view label() { <Icon name={icons.ellipsis}/> }
     for role in Role.all.filter(it => is_admin and it != person.role) key role {
-      <MenuItem on.click={Server.people.set_role(person.id, role)}>"Make {role.name}"</MenuItem>
+      <MenuItem on.click={give_role(role)}>"Make {role.name}"</MenuItem>
     }
     if person.has_left {
       <MenuItem on.click={Server.people.set_has_left(person.id, false)}>"Mark as back"</MenuItem>

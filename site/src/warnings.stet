@@ -1,0 +1,28 @@
+// Tells someone what a step would take away for good, and lets them cancel it.
+import widgets/dialog
+import ../../src/losses { Losses, Step }
+
+// Returns whether to go ahead. `told` is what they've already been shown. If that's none, they're
+// asked even with nothing to lose.
+//
+// A screen may be out of date, and more may be at stake by the time that they answer. So this asks
+// the server each time, until they've accepted all of it.
+pub fn confirm(step: Step, question: Str, detail: Str, accept: Str, told: Losses?) -> Bool {
+  var accepted = told
+  loop {
+    lost = await Server.losses.of(step)
+    if accepted is some(known) and is_within(lost, known) { return true }
+    text = [Text(detail), in_words(lost)].filter(part => not part.is_empty()).join("\n\n")
+    if not await dialog.confirm(question, text, accept: accept, is_destructive: true) { return false }
+    accepted = lost
+  }
+}
+
+fn is_within(lost: Losses, known: Losses) -> Bool {
+  lost.invitees.all(name => known.invitees.has(name))
+}
+
+fn in_words(lost: Losses) -> Text {
+  if lost.invitees.is_empty() { return "" }
+  "Invitations that will be withdrawn for good:" + lost.invitees.map(name => "\n• {name}").join("")
+}
