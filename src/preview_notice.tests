@@ -1,6 +1,7 @@
 // A preview of last days that come after the weeks shown. The team is in leaving_team.tests.
 import test_tabs { BrowserTab, css }
 import server/scenarios { wait }
+import ../share/days { day_of_march }
 import ./leaving_team { team_with_successors }
 import ./main { play }
 import ./team
@@ -69,5 +70,47 @@ test "the button stops at the furthest weeks, where the notice stays without it"
     tab.click(button)
     expect period_of(tab) == "Feb 26 – Mar 25, 2029" and not tab.is_visible(button)
     expect notice_of(tab) == "Bo is still here throughout these weeks."
+  })
+}
+
+type Weeks = Int where 1 <= it <= 6
+type WeeksAhead = Int where 0 <= it <= 104
+
+// How many days after the last date shown a typed last day is.
+type Offset = Int where -9 <= it <= 40
+type Tick = unticked | undated | dated(Offset)
+
+test "each ticked person goes within the weeks shown, or is named beside the totals" (
+  weeks: Weeks,
+  ahead: WeeksAhead,
+  ticks: (Tick, Tick, Tick),
+) {
+  set_time_limit(3m)
+  play(() => {
+    tab = team_with_successors().maya.open_tab("/what-if?weeks={weeks}&ahead={ahead}")
+    last_shown = (ahead + weeks) * 7  // All of these days count from the start of March.
+    var still_here = List<(Str, Int)>()
+    for (name, chosen) in [("Ann", ticks.0), ("Bo", ticks.1), ("Cy", ticks.2)] {
+      if chosen is :undated { tick(tab, name, "") }
+      :dated(offset) = chosen else continue
+      tick(tab, name, "{day_of_march(last_shown + offset)}")
+      last_day = if name == "Ann" { min(12, last_shown + offset) } else { last_shown + offset }
+      if last_day >= last_shown { still_here.push((name, last_day)) }
+    }
+
+    for name in ["Ann", "Bo", "Cy"] {
+      expect notice_of(tab).contains(name) == still_here.any(it => it.0 == name)
+    }
+
+    expect tab.is_visible(button) == (not still_here.is_empty() and ahead < 104)
+    if not tab.is_visible(button) { return }
+
+    latest = still_here.map(it => it.1).max() else panic("someone is named")
+    var expected = ahead
+    while expected < 104 and (expected + 1) * 7 < latest + 1 { expected += 1 }
+    described = tab.texts(css(".preview b"))
+    tab.click(button)
+    expect tab.address().ends_with("ahead={expected}") and tab.texts(css(".preview b")) == described
+    expect tab.count(css(".cover-grid thead th")) == weeks * 7
   })
 }
