@@ -91,6 +91,8 @@ The ticket on signing off is silent on this. It has the answer that the app give
 - The totals and the gaps cover only the weeks that are shown, so a gap may go on past its listed end.
 - In a preview, a ticked name with no date is gone throughout. With a date, that or their real last day applies, whichever is earlier.
 - Whenever "Known by one person" falls in a preview, it says why: "Down from 1, as more are known by nobody".
+- If a ticked person is still here on the last date shown, a preview names them beside the totals: "Bo is still here throughout these weeks." Someone who is only away on that date is still here.
+- "Show the weeks after" then moves the grid on by whole weeks, until its first week has the day after the latest of those people's last days. It stops 104 weeks ahead, and isn't offered there. Ticks, dates and the number of weeks are kept.
 - A preview's ticks and dates are forgotten at a reload, or on leaving that screen.
 - A handover's rows go by how many experts stay, meaning that they have no last day, then by importance, then by name.
 - "0 experts stay" has the red of the ranking's "No expert", and "1 expert stays" the amber of its "Only Bo".

@@ -146,6 +146,23 @@ pub fn Member.as_ticked(self, leaving: Ticks) -> Member {
   Member { ..self, last_day: min(day, @last_day else day) }
 }
 
+// Returns those who are ticked and wouldn't have gone by this day, with the last days that apply.
+pub fn Directory.yet_to_go(self, leaving: Ticks, day: Date) -> List<Member> {
+  claim every member: Member {
+    result.has(member) == (any real in @members {
+      member == real.as_ticked(leaving)
+        and leaving.get(real.id) is some(some(typed))
+        and day <= typed
+        and day <= (real.last_day else day)
+    })
+  }
+
+  @members
+    .filter(member => leaving.get(member.id) is some(some(_)))
+    .map(member => member.as_ticked(leaving))
+    .filter(member => not member.is_gone(day))
+}
+
 // Returns the team as it would be if these people left.
 pub fn Directory.without(self, leaving: Ticks) -> Directory {
   // The preview's rows line up with the real grid's, which they're compared with.

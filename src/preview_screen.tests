@@ -90,6 +90,8 @@ fn preview_everyone(tab: BrowserTab) {
   expect tab.is_visible("Without Admin, Ann, Bo, Cy, and Maya.")
   tab.type("Bo's last day", "2027-03-03")
   expect tab.is_visible("Without Admin, Ann, Bo (after Mar 3), Cy, and Maya.")
+  tab.type("Cy's last day", "2027-04-01")
+  for control in ["Show the weeks after", "Today"] { tab.click(control) }
 }
 
 fn screens_of(person: TestClient, service_id: Str) -> List<Text> {

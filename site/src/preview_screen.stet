@@ -36,6 +36,9 @@ view Preview(overview: Directory, edit weeks: Weeks, edit ahead: WeeksAhead) {
     <p class="empty">"No services have been listed yet."</p>
   } else {
     <Figures rows={@rows} actual={@actual}/>
+    if @dates.last() is some(last) {
+      <StillHere people={overview.yet_to_go(@leaving, last)} today={@date} ahead={edit @ahead}/>
+    }
     <div class="stack weeks">
       <PeriodBar weeks={edit @weeks} ahead={edit @ahead} shown={@dates}/>
       <Grid
@@ -48,6 +51,24 @@ view Preview(overview: Directory, edit weeks: Weeks, edit ahead: WeeksAhead) {
       />
     </div>
     <div class="halves"><Needs rows={@rows}/><Gaps rows={@rows} today={@date}/></div>
+  }
+}
+
+// The totals can't show what these people's going would do, so "No change" could mislead.
+view StillHere(people: List<Member>, today: Date, edit ahead: WeeksAhead) {
+  live verb = if people.size == 1 { "is" } else { "are" }
+
+  if people.filter_map(person => person.last_day).max() is some(latest) {
+    <div class="alert warning still-here" role="status">
+      <div class="row">
+        <span>"{words.names(people)} {@verb} still here throughout these weeks."</span>
+        if @ahead < period.max_weeks_ahead {
+          <button class="small" on.click={@ahead = period.ahead_after(latest, today)}>
+            "Show the weeks after"
+          </button>
+        }
+      </div>
+    </div>
   }
 }
 
