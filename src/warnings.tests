@@ -3,10 +3,13 @@
 import test_tabs { BrowserTab, css }
 import server/scenarios { TestClient, wait }
 import ./account { signed_in }
+import ./claims { make_expert }
+import ./handover_screen { open_handover, rows_of }
 import ./invitations { accepts, gets_new_link, send_invitation }
 import ./leaving_team { team_with_successors }
 import ./main { play }
-import ./people { invited }
+import ./people { id_of, invited }
+import ./successors { name_successor }
 
 with scenarios, test_tabs
 
@@ -55,17 +58,19 @@ test "a change of role asks first only if it's a demotion that withdraws an invi
   play(() => {
     (team, (max, _)) = (team_with_successors(), invited("Max", :manager))
     code = send_invitation(max, "Pat")
+    name_successor(team.maya, team.fax, team.ann_id, id_of(team.maya, "Pat"))
     tab = team.maya.open_tab("/team/accounts")
     manage(tab, "Max", "Make admin")
     expect tab.count(css("dialog")) == 0 and still_invited(team.maya) == ["Pat"]
 
     manage(tab, "Max", "Make manager")
-    expect warned_of(tab) == ["Pat"]
+    expect warned_of(tab) == ["Pat", "Pat for Fax, from Ann"]
     tab.click("Cancel")
     expect max.send(Server.account.is_admin()) and still_invited(team.maya) == ["Pat"]
     manage(tab, "Max", "Make manager")
     tab.click("Change their role")
     expect not max.send(Server.account.is_admin()) and not accepts(code)
+    expect rows_of(open_handover(team.bo))[0] == "Fax | 0 experts stay | No successor"
 
     manage(tab, "Max", "Make engineer")
     expect tab.count(css("dialog")) == 0 and not max.send(Server.account.is_manager())
@@ -83,5 +88,69 @@ test "an invitation that's sent while the question is open gets a question too" 
     expect warned_of(tab) == ["Pat"] and still_invited(maya) == ["Pat"]
     tab.click("Yes, they've left")
     expect tab.count(css("dialog")) == 0 and still_invited(maya).is_empty()
+  })
+}
+
+const di_for_both: List<Text> = ["Di for Fax, from Ann", "Di for Search, from Ann"]
+
+test "marking a leaver as having left first lists their successors who aren't done" {
+  play(() => {
+    team = team_with_successors()
+    make_expert(team.cy, team.payments, team.maya)
+    wait(24h * 14)
+    (tab, handover) =
+      (signed_in("admin").open_tab("/team/accounts"), open_handover(signed_in("Bo")))
+    rows = rows_of(handover)
+    manage(tab, "Ann", "Mark as having left")
+    expect warned_of(tab) == di_for_both
+    tab.click("Cancel")
+    expect rows_of(handover) == rows
+    manage(tab, "Ann", "Mark as having left")
+    tab.click("Yes, they've left")
+    expect not signed_in("Di").open_tab("/claims").is_visible("Yours to take over")
+
+    manage(tab, "Bo", "Mark as having left")
+    expect tab.texts(css("dialog h2, dialog p")) == [
+      "Has Bo left?",
+      "They'll be signed out, and their claims will stop counting for everyone. This isn't a preview.",
+    ]
+  })
+}
+
+test "a last day, its clearing and a successor's leaving each list whom they'd drop" {
+  play(() => {
+    tab = team_with_successors().maya.open_tab("/team/accounts")
+    manage(tab, "Cy", "Set a last day")
+    expect warned_of(tab) == ["Cy for Payments, from Ann"]
+    tab.click("Cancel")
+    manage(tab, "Bo", "Set a last day")
+    expect not tab.has_text(css("dialog"), "for good")
+    tab.click("Cancel")
+    manage(tab, "Di", "Mark as having left")
+    expect warned_of(tab) == di_for_both
+    tab.click("Cancel")
+    manage(tab, "Ann", "Change the last day")
+    expect warned_of(tab).is_empty()
+    tab.click("Clear the last day")
+    expect warned_of(tab) == ["Cy for Payments, from Ann"] + di_for_both
+  })
+}
+
+test "ending a leaver's claim lists that row's successor, and ending anyone else's lists nobody" {
+  play(() => {
+    team = team_with_successors()
+    for (person, button) in [
+      (team.maya, "Unconfirm Ann on Fax"),
+      (team.ann, "Withdraw Ann on Fax"),
+    ] {
+      tab = person.open_tab("/services/{team.fax}")
+      tab.click(button)
+      expect warned_of(tab) == ["Di for Fax, from Ann"]
+    }
+
+    tab = team.maya.open_tab("/services/{team.search}")
+    tab.click("Unconfirm Bo on Search")
+    expect tab.texts(css("dialog h2, dialog p"))
+      == ["Unconfirm this claim?", "Bo will stop counting as cover for Search."]
   })
 }
