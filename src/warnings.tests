@@ -1,15 +1,18 @@
 // What someone is told before a step takes something away for good. The team is in
 // leaving_team.tests.
-import test_tabs { BrowserTab, css }
+import test_tabs { BrowserTab, css, role }
 import server/scenarios { TestClient, wait }
+import ../share/directory { Directory }
 import ./account { signed_in }
 import ./claims { make_expert }
+import ./departures { give_last_day }
 import ./handover_screen { open_handover, rows_of }
 import ./invitations { accepts, gets_new_link, send_invitation }
-import ./leaving_team { team_with_successors }
+import ./leaving_team { LeavingTeam, team_with_successors }
 import ./main { play }
 import ./people { id_of, invited }
 import ./successors { name_successor }
+import ./team
 
 with scenarios, test_tabs
 
@@ -152,5 +155,95 @@ test "ending a leaver's claim lists that row's successor, and ending anyone else
     tab.click("Unconfirm Bo on Search")
     expect tab.texts(css("dialog h2, dialog p"))
       == ["Unconfirm this claim?", "Bo will stop counting as cover for Search."]
+  })
+}
+
+// Ann and Bo are both leaving, and their successors are at every stage. Max has invited Pat.
+//
+//   Service    From Ann           From Bo
+//   Fax        Pat, not started
+//   Payments   Cy, done           Di, waiting
+//   Search     Di, learning       Di, learning
+fn team_with_much_to_lose() -> LeavingTeam {
+  team = team_with_successors()
+  _ = send_invitation(invited("Max", :manager).0, "Pat")
+  give_last_day(team.maya, team.bo_id, 19)
+  name_successor(team.maya, team.fax, team.ann_id, id_of(team.maya, "Pat"))
+  for id in [team.payments, team.search] { name_successor(team.maya, id, team.bo_id, team.di_id) }
+  make_expert(team.cy, team.payments, team.maya)
+  team.di.send(Server.claims.make(team.payments, ""))
+  team.di.send(Server.claims.start_learning(team.search))
+  team
+}
+
+// Returns the successors who weren't done, and are no longer named.
+fn dropped_between(before: Directory, after: Directory) -> List<Text> {
+  var dropped = List<Text>()
+  for i, service in before.services {
+    for named in service.successors {
+      if after.services[i].successors.has(named) or service.has_expert(named.person_id) { continue }
+      leaver = before.member(named.leaver_id) else panic("not listed")
+      dropped.push("{named.name} for {service.details.name}, from {leaver.name}")
+    }
+  }
+
+  dropped.sorted()
+}
+
+// Takes a step, first cancelling it if that's offered. The successors that it lists have to be just
+// those that it then drops.
+fn check_warning(tab: BrowserTab, manager: TestClient, begin: fn()) {
+  (before, accounts) = (manager.send(Server.team.overview()), manager.send(Server.people.list()))
+  begin()
+  var warned = List<Text>()
+  if tab.count(css("dialog")) > 0 {
+    while tab.count(css("dialog")) > 0 { tab.press("escape") }
+    expect manager.send(Server.team.overview()) == before
+    expect manager.send(Server.people.list()) == accounts
+    begin()
+    warned = warned_of(tab).filter(line => line.contains(" for "))
+    tab.click(css("dialog .danger, dialog:not(:has(~ dialog)) .primary"))
+    expect tab.count(css("dialog")) == 0
+  }
+
+  after = manager.send(Server.team.overview())
+  expect after != before or manager.send(Server.people.list()) != accounts
+  expect warned == dropped_between(before, after)
+}
+
+// These two find the controls for themselves, so they'd try one that's added later.
+test "each choice under Accounts warns of just the successors that it drops" {
+  set_time_limit(5m)
+  (name, position) = (each("Ann", "Bo", "Cy", "Di", "Max", "Pat"), each(0..6))
+  play(() => {
+    maya = team_with_much_to_lose().maya
+    tab = maya.open_tab("/team/accounts")
+    tab.click("Manage {name.lower_ascii()}@example.com")
+    var choices = tab.texts(role(:menuitem))
+    tab.press("escape")
+    if choices.has("Change the last day") { choices.push("Clear the last day") }
+    expect choices.size <= 6
+    choice = choices.get(position) else return
+    check_warning(tab, maya, () => {
+      if choice == "Clear the last day" {
+        manage(tab, name, "Change the last day")
+        tab.click(choice)
+      } else {
+        manage(tab, name, choice)
+        if tab.count(css("dialog input")) > 0 { tab.type(css("dialog input"), "2027-03-26") }
+      }
+    })
+  })
+}
+
+test "each button on a claim warns of just the successors that it drops" {
+  set_time_limit(5m)
+  (is_manager, which, row, position) = (each(true, false), each(0..3), each(1..=4), each(1..=2))
+  play(() => {
+    team = team_with_much_to_lose()
+    service_id = [team.fax, team.payments, team.search][which]
+    tab = (if is_manager { team.maya } else { team.ann }).open_tab("/services/{service_id}")
+    button = css("#claims li:nth-of-type({row}) > button:nth-of-type({position})")
+    if tab.count(button) == 1 { check_warning(tab, team.maya, () => tab.click(button)) }
   })
 }
