@@ -60,6 +60,7 @@ The ticket on signing off is silent on this. It has the answer that the app give
 ### Warnings
 
 - Before a step withdraws a sender's invitations, the manager is told whose will go, and can cancel.
+- Before a step drops successors who aren't done, each is listed with their service as going for good, and the person can cancel. Those steps are marking the leaver or a successor as having left, giving a successor a last day, clearing the leaver's, unconfirming or withdrawing the leaver's claim, and withdrawing a successor's invitation, by itself or with its sender.
 - Cancelling a warning changes nothing.
 - With nothing to lose, there's no warning and no extra question. No step is refused for what it would take away.
 
@@ -111,5 +112,6 @@ The ticket on signing off is silent on this. It has the answer that the app give
 - People's names count as the same if they differ only in case, spacing or characters that aren't drawn. One with a hidden character, such as a direction mark, is refused. Namesakes that are already saved stay until one changes their name.
 - An admin that ADMIN_EMAIL adds is called "Admin", or "Admin 2" and so on if that's taken.
 - A warning comes from the server, and not from the screen. If more is at stake by the time that it's accepted, the question is asked again with the longer list.
+- A warning names the leaver too, as in "Di for Fax, from Ann", since someone may follow two. A last day's form has its warning in it, and clearing the day asks a question.
 - A dialog that has a form is closed by Cancel or Escape, and not by a click beside it.
 - A runbook link is refused unless it's an http or https address with a valid host, and no user name or backslash.

@@ -14,6 +14,7 @@ import ./sign_off { listing }
 import ./time_off { Plan, book }
 import ./successors { name_successor }
 import ./team
+import ./losses
 
 // This finds each export by itself, and fails if a user can see or change what's another's, or use
 // what's only for managers. What the team is meant to share is listed here.
@@ -24,6 +25,7 @@ test "each route keeps users apart" with scenarios {
     :shared("/_calls/reset/*"),
     :shared("/_calls/team/overview"),
     :shared("/_calls/claims/confirm"),
+    :shared("/_calls/losses/of"),
     :shared_input("POST /_calls/claims/make /_calls/claims/start_learning", "service_id"),
   ])
 }
@@ -41,6 +43,24 @@ test "only managers can tell what someone's email address is" with scenarios {
       () => admin.post_call(Server.people.invite("Ann", "amy@example.com", :engineer)),
     )
     try_signing_off(bo, id_of(admin, "bo"))
+  })
+}
+
+test "only managers can tell who sent an invitation" with scenarios {
+  set_time_limit(5m)
+  two_worlds.run(play, worlds => {
+    (admin, (max, max_id), (bo, bo_id)) =
+      (signed_in("admin"), invited("max", :manager), invited("bo"))
+    inviting = Server.people.invite("Ann", "ann@example.com", :engineer)
+    _ = worlds.secretly_either(
+      owner: admin,
+      outsiders: [bo, anonymous()],
+      () => admin.post_call(inviting),
+      () => max.post_call(inviting),
+    )
+    _ = bo.post_call(Server.losses.of(:mark_as_left(max_id)))
+    _ = bo.post_call(Server.losses.of(:give_role(max_id, :engineer)))
+    try_signing_off(bo, bo_id)
   })
 }
 
@@ -104,7 +124,6 @@ fn set_up_users(name: Str) -> Customer {
     staff_only: [
       "/_calls/people/*", "/_calls/services/*", "/_calls/claims/send_back",
       "/_calls/team/for_preview", "/_calls/departures/*", "/_calls/successors/*",
-      "/_calls/losses/*",
     ],
     refused: [(signed_out, "/_calls/account/my_name"), (manager, only_for_admins)],
     leavers: [(leaver, admin.new_call(Server.people.set_has_left(leaver_id, true)))],

@@ -4,6 +4,7 @@ import time { Date }
 import server/backend { Staff, Tx }
 import ../share/days
 import ./access
+import ./losses
 import ./state { Departure, State }
 import ./team_spec
 
@@ -45,6 +46,11 @@ export mutation set_last_day(
 
       db.namings.row(key) == (if is_dropped { none } else { was })
     }
+  }
+
+  claim if succeeds {
+    id = seen.value.person_id
+    losses.are_as_warned(old db, db, if last_day is none { :clear_last_day(id) } else { :set_last_day(id) })
   }
 
   id = seen.value.person_id

@@ -13,6 +13,7 @@ import ./account
 import ./account { UserName }
 import ./account_mail
 import ./departures { DepartureVersion }
+import ./losses
 import ./names
 import ./roles
 import ./roles { Role }
@@ -85,6 +86,7 @@ Invitation is backend.Change {
 export mutation withdraw(staff: Staff, edit db: State, edit tx: Tx, id: Text) {
   claim if succeeds { removes_just(old db, db, [id]) }
   claim if succeeds { members.withdraw_invitation(id: id) returned _ }
+  claim if succeeds { losses.are_as_warned(old db, db, :withdraw_invitation(id)) }
 
   members.withdraw_invitation(edit tx, id, members.as_staff(staff), database)
   if not db.invitees_of(id).is_empty() { panic("an invitee can't sign in to invite anyone") }
@@ -135,6 +137,14 @@ export mutation set_role(staff: Staff, edit db: State, edit tx: Tx, id: Text, ro
     every invitee_id: Text { db.invitations.row(invitee_id)?.sender_id != id }
   }
 
+  claim if succeeds {
+    if is_demotion((old tx).members.get(id), role) {
+      losses.are_as_warned(old db, db, :give_role(id, role))
+    } else {
+      identical(db, old db)
+    }
+  }
+
   roles.check_may_give_roles(staff.role)
   is_lowered = is_demotion(tx.members.get(id), role)
   members.set_role(edit tx, id, role.rank(), members.as_staff(staff), database)
@@ -149,6 +159,7 @@ pub fn is_demotion(member: members.Member?, role: Role) -> Bool {
 export mutation set_has_left(staff: Staff, edit db: State, edit tx: Tx, id: Text, has_left: Bool) {
   claim if succeeds { db.people.row(id)?.has_left == has_left }
   claim if succeeds and has_left { db.departures.row(id) is none }
+  claim if succeeds and has_left { losses.are_as_warned(old db, db, :mark_as_left(id)) }
 
   if has_left {
     members.disable(edit tx, id, members.as_staff(staff), database)

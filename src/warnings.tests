@@ -24,10 +24,9 @@ fn manage(tab: BrowserTab, name: Str, choice: Str) {
 
 // Returns what the open dialog lists as going for good.
 fn warned_of(tab: BrowserTab) -> List<Text> {
-  lines = tab.texts(css("dialog p"))
-    .flat_map(text => text.split_text("• ").list()[1..].map(it => Text(it.trim())))
-  expect lines.is_empty() or tab.texts(css("dialog p")).any(text => text.contains("for good"))
-  lines
+  text = tab.texts(css("dialog p")).filter(it => it.contains("for good:")).join(" ")
+  parts = text.replace("Successors who will be dropped for good:", "").split_text("• ").list()
+  parts[1..].map(it => Text(it.trim()))
 }
 
 fn still_invited(manager: TestClient) -> List<Text> {
@@ -149,12 +148,40 @@ test "ending a leaver's claim lists that row's successor, and ending anyone else
       tab = person.open_tab("/services/{team.fax}")
       tab.click(button)
       expect warned_of(tab) == ["Di for Fax, from Ann"]
+      tab.click("Cancel")
+      tab.close()
     }
 
     tab = team.maya.open_tab("/services/{team.search}")
     tab.click("Unconfirm Bo on Search")
     expect tab.texts(css("dialog h2, dialog p"))
       == ["Unconfirm this claim?", "Bo will stop counting as cover for Search."]
+  })
+}
+
+test "a screen that's out of date still warns, and is then allowed to go ahead" {
+  is_last_day = each(true, false)
+  play(() => {
+    team = team_with_successors()
+    _ = send_invitation(team.maya, "Pat")
+    name = if is_last_day { "Bo" } else { "Pat" }
+    tab = team.maya.open_tab("/team/accounts")
+    if is_last_day {
+      manage(tab, name, "Set a last day")
+      tab.type(css("dialog input"), "2027-03-26")
+    }
+
+    tab.set_network(:offline)
+    name_successor(team.maya, team.fax, team.ann_id, id_of(team.maya, name))
+    if is_last_day { tab.click("Save") } else { manage(tab, name, "Withdraw the invitation") }
+    tab.set_network(:ok)
+    wait(20s)
+    expect warned_of(tab).has("{name} for Fax, from Ann")
+    handover = open_handover(team.di)
+    expect rows_of(handover)[0] == "Fax | 0 experts stay | {name} Not started"
+    tab.click(if is_last_day { "Set the day" } else { "Withdraw" })
+    expect rows_of(handover).has("Fax | 0 experts stay | No successor")
+    expect tab.count(css("dialog")) == 0
   })
 }
 
@@ -202,7 +229,8 @@ fn check_warning(tab: BrowserTab, manager: TestClient, begin: fn()) {
     expect manager.send(Server.people.list()) == accounts
     begin()
     warned = warned_of(tab).filter(line => line.contains(" for "))
-    tab.click(css("dialog .danger, dialog:not(:has(~ dialog)) .primary"))
+    is_question = tab.count(css("dialog button.danger")) > 0
+    tab.click(css(if is_question { "dialog button.danger" } else { "dialog button.primary" }))
     expect tab.count(css("dialog")) == 0
   }
 

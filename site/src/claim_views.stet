@@ -5,6 +5,8 @@ import locale
 import widgets/dialog
 import ../../share/directory { Claim, ClaimAction, Service }
 import ../../src/claims
+import ../../src/losses { Step }
+import ./warnings
 
 // `title` begins the row, and `children` follow it.
 pub view ClaimRow(service: Service, shown: Claim, title: Str, children: view()) {
@@ -44,9 +46,8 @@ pub view ClaimButtons(service: Service, shown: Claim) {
     if shown.stage is :confirmed {
       detail = "{shown.name} will stop counting as cover for {service.details.name}."
       question = "{verb(deed)} this claim?"
-      if not await dialog.confirm(question, detail, accept: verb(deed), is_destructive: true) {
-        return
-      }
+      step = Step.end_claim(service.id, shown.person_id)
+      if not await warnings.confirm(step, question, detail, verb(deed), none) { return }
     }
 
     match deed {

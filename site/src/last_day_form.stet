@@ -1,21 +1,36 @@
 // The dialog in which a manager sets, moves or clears someone's last day.
-import calls
+import calls { Seen }
 import locale
+import time { Date }
 import widgets/dialog
-import ../../src/departures
+import ../../src/departures { DepartureVersion }
+import ../../src/losses { Losses }
 import ../../src/people { Account }
 import ./layout { Field }
+import ./warnings
 
 pub view LastDayDialog(person: Account, on.close) {
   live decision = calls.deciding_on(person.departure)
+  live lost = Server.losses.of(:set_last_day(person.id))
+
+  fn save(seen: Seen<DepartureVersion>, last_day: Date) {
+    (question, told) = ("Give {person.name} a last day?", @lost else Losses {})
+    if await warnings.confirm(:set_last_day(person.id), question, "", "Set the day", told) {
+      await Server.departures.set_last_day(seen, last_day)
+      await on.close()
+    }
+  }
+
+  fn clear() {
+    question = "Clear {person.name}'s last day?"
+    if await warnings.confirm(:clear_last_day(person.id), question, "", "Clear it", Losses {}) {
+      await Server.departures.set_last_day(@decision.seen, none)
+      await on.close()
+    }
+  }
 
   <dialog.AlertDialog aria-label="{person.name}'s last day" on.close={on.close()}>
-    <form
-      on.submit={
-        await Server.departures.set_last_day(@decision.seen, form)
-        on.close()
-      }
-    >
+    <form on.submit={await save(@decision.seen, form)}>
       <hgroup>
         <h2>"{person.name}'s last day"</h2>
         <p>
@@ -37,6 +52,7 @@ pub view LastDayDialog(person: Account, on.close) {
       <p class="alert warning">
         "Everyone on the team will see this date, including {person.name}. This isn't a preview."
       </p>
+      for text in warnings.in_words(@lost else Losses {}) { <p class="alert danger">{text}</p> }
       if person.last_day is not none {
         <small class="muted">
           "Moving the day keeps their successors. Clearing it drops them for good."
@@ -44,16 +60,7 @@ pub view LastDayDialog(person: Account, on.close) {
       }
       <footer>
         if person.last_day is not none {
-          <button
-            type="button"
-            class="ghost"
-            on.click={
-              await Server.departures.set_last_day(@decision.seen, none)
-              on.close()
-            }
-          >
-            "Clear the last day"
-          </button>
+          <button type="button" class="ghost" on.click={await clear()}>"Clear the last day"</button>
         }
         <button type="button" on.click={on.close()}>"Cancel"</button>
         <button class="primary">"Save"</button>

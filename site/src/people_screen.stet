@@ -5,7 +5,7 @@ import extra/data_table { DataTable }
 import widgets/menus { Menu, MenuItem }
 import widgets/toasts
 import ../../src/account
-import ../../src/losses { Losses }
+import ../../src/losses { Losses, Step }
 import ../../src/people { Account }
 import ../../src/roles { Role }
 import ./last_day_form { LastDayDialog }
@@ -113,6 +113,15 @@ view AccountMenu(person: Account, is_admin: Bool, on.last_day) {
     }
   }
 
+  action withdraw() {
+    skip if running
+
+    (step, question) = (Step.withdraw_invitation(person.id), "Withdraw {person.name}'s invitation?")
+    if await warnings.confirm(step, question, "", "Withdraw", Losses {}) {
+      await Server.people.withdraw(person.id)
+    }
+  }
+
   <Menu class="ghost icon" aria-label="Manage {person.email}">
     view label() { <Icon name={icons.ellipsis}/> }
     for role in Role.all.filter(it => is_admin and it != person.role) key role {
@@ -121,7 +130,7 @@ view AccountMenu(person: Account, is_admin: Bool, on.last_day) {
     if person.has_left {
       <MenuItem on.click={Server.people.set_has_left(person.id, false)}>"Mark as back"</MenuItem>
     } else if person.is_invited {
-      <MenuItem on.click={Server.people.withdraw(person.id)}>"Withdraw the invitation"</MenuItem>
+      <MenuItem on.click={withdraw()}>"Withdraw the invitation"</MenuItem>
     } else {
       <MenuItem on.click={on.last_day()}>
         if person.last_day is none { "Set a last day" } else { "Change the last day" }

@@ -12,7 +12,7 @@ pub fn confirm(step: Step, question: Str, detail: Str, accept: Str, told: Losses
   loop {
     lost = await Server.losses.of(step)
     if accepted is some(known) and is_within(lost, known) { return true }
-    text = [Text(detail), in_words(lost)].filter(part => not part.is_empty()).join("\n\n")
+    text = ([Text(detail)] + in_words(lost)).filter(part => not part.is_empty()).join("\n\n")
     if not await dialog.confirm(question, text, accept: accept, is_destructive: true) { return false }
     accepted = lost
   }
@@ -20,9 +20,16 @@ pub fn confirm(step: Step, question: Str, detail: Str, accept: Str, told: Losses
 
 fn is_within(lost: Losses, known: Losses) -> Bool {
   lost.invitees.all(name => known.invitees.has(name))
+    and lost.successors.all(it => known.successors.has(it))
 }
 
-fn in_words(lost: Losses) -> Text {
-  if lost.invitees.is_empty() { return "" }
-  "Invitations that will be withdrawn for good:" + lost.invitees.map(name => "\n• {name}").join("")
+// Returns a paragraph for each kind of loss that there is.
+pub fn in_words(lost: Losses) -> List<Text> {
+  successors = lost.successors.map(it => "{it.name} for {it.service_name}, from {it.leaver_name}")
+  listing("Invitations that will be withdrawn for good:", lost.invitees)
+    + listing("Successors who will be dropped for good:", successors)
+}
+
+fn listing(heading: Str, lines: [Text]) -> List<Text> {
+  if lines.is_empty() { [] } else { ["{heading}\n• {lines.join("\n• ")}"] }
 }
