@@ -106,6 +106,7 @@ The ticket on signing off is silent on this. It has the answer that the app give
 - Whoever signs off is each claim's confirmer, and can take each back singly.
 - A successor who isn't done sees that at the top of their Claims screen, soonest first. The ranking names them too, unless they're ticked in a preview.
 - Someone who is marked as back gets their claims and time off back too, but no last day or naming.
+- Initials are the first letters of a name's first and last words, in the grid and in an avatar alike. One word gives one letter, and any kind of space separates words.
 - The grid shows a lone expert's initials. Experts who share theirs, even in different services, get another letter, as in "AnL" and "AlL", or failing that a number, and a key under the grid says who is who.
 - Service names that differ only in case or in spaces at their ends count as the same.
 - People choose their own names, and their earlier confirmations then show the new one. A look-alike letter, such as a Cyrillic "А" in "Ann", makes a different name, and different initials.

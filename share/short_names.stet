@@ -2,6 +2,12 @@
 import unicode
 import ./directory { Member }
 
+// Any kind of space separates words. An earlier release may have saved a name with a zero-width
+// one.
+pub fn words_in(name: Str) -> List<Text> {
+  unicode.words(name.replace("\u{200b}", " ")).map(word => Text(word))
+}
+
 pub fn initials(name: Str) -> Text { shortened(name, [1, 1]) }
 
 // Returns a short name for each person's id. It's their initials, unless someone else has those.
@@ -51,10 +57,11 @@ fn longer_forms(name: Str) -> List<Text> {
   Set.of(all).into_list()
 }
 
-// `counts` says how many letters to keep of each word.
+// `counts` says how many letters to keep of the first word, and of the last.
 fn shortened(name: Str, counts: [Int]) -> Text {
-  var letters = ""
-  for i, word in name.words().list() {
+  var words = words_in(name), letters = ""
+  if words.size > 2 { words.remove_range(1, words.size - 1) }
+  for i, word in words {
     count = counts.get(i) else break
     for at, letter in word.chars.list() {
       if at == count { break }

@@ -4,7 +4,8 @@ fn shorts(names: [Str]) -> List<Text> {
 }
 
 expect shorts([]).is_empty()
-expect shorts(["Ann Lee", "bo", "Alex", "Cy de Vries"]) == ["AL", "B", "A", "CD"]
+expect shorts(["Ann Lee", "bo", "Alex", "Cy de Vries"]) == ["AL", "B", "A", "CV"]
+expect shorts(["\u{200b}Ann\u{200b}Lee"]) == ["AL"]
 expect shorts(["Alex Liu", "Ann Lee", "Bo"]) == ["AlL", "AnL", "B"]
 expect shorts(["Ann Lee", "Ann Liu"]) == ["ALe", "ALi"]
 expect shorts(["Andy", "Ann", "Bea", "Bo"]) == ["And", "Ann", "Be", "Bo"]

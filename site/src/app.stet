@@ -1,5 +1,6 @@
 // The page. Each screen is a view with an address. To add one, write it in a file of its own and
 // import that file here.
+import avatar
 import calls { CallError }
 import site
 import widgets/dialog
@@ -10,6 +11,7 @@ import ./coverage_screen
 import ./day_dialog
 import ./handover_screen
 import ./people_screen
+import ./person_avatar
 import ./preview_screen
 import ./reset_screens
 import ./service_screen
@@ -40,6 +42,9 @@ claim never uses Storage
 
 // A click beside a Dialog closes it, which would lose what was typed. Put a form in an AlertDialog.
 claim never uses dialog.Dialog except [day_dialog.DayDialog]
+
+// Drawn directly, an avatar could have other initials than the grid has.
+claim never uses avatar.Avatar except [person_avatar.Avatar]
 
 // The page's settings, which an ordinary app leaves as they are.
 const config = site.Config {}

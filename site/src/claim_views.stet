@@ -1,11 +1,11 @@
 // A claim in a list, and the buttons that make one or act on it.
-import avatar { Avatar }
 import calls
 import locale
 import widgets/dialog
 import ../../share/directory { Claim, ClaimAction, Service }
 import ../../src/claims
 import ../../src/losses { Step }
+import ./person_avatar { Avatar }
 import ./warnings
 
 // `title` begins the row, and `children` follow it.

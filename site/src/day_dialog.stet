@@ -1,10 +1,10 @@
 // Explains one cell of the grid.
-import avatar { Avatar }
 import locale
 import time { Date }
 import widgets/dialog
 import ../../share/coverage { Outlook }
 import ./badges { StageBadge }
+import ./person_avatar { Avatar }
 import ./words
 
 pub view DayDialog(row: Outlook, day: Date, today: Date, on.close) {

@@ -1,6 +1,5 @@
 // What one person has to hand over before they go, where a manager names their successors
 // and where it's signed off.
-import avatar { Avatar }
 import calls
 import locale
 import widgets/dialog
@@ -12,6 +11,7 @@ import ../../src/successors
 import ../../src/team
 import ./badges { ImportanceBadge, ProgressBadges, StageBadge }
 import ./layout { Shell }
+import ./person_avatar { Avatar }
 import ./sign_off_dialog { SignOffDialog }
 import ./today
 

@@ -1,5 +1,4 @@
 // What the screens share.
-import avatar { Avatar }
 import icons { Icon }
 import router
 import widgets/dialog
@@ -7,6 +6,7 @@ import widgets/toasts
 import widgets/tooltips
 import ../../src/account
 import ../../src/team
+import ./person_avatar { Avatar }
 import ./sign_in { SignInAgain }
 
 // Goes around every screen.

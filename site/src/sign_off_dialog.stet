@@ -1,11 +1,11 @@
 // Lists the claims that signing off a handover would confirm, and confirms them.
-import avatar { Avatar }
 import calls { Seen }
 import widgets/dialog
 import widgets/toasts
 import ../../share/directory { Directory, SignOff }
 import ../../share/handover { WaitingClaim }
 import ../../src/sign_off
+import ./person_avatar { Avatar }
 
 pub view SignOffDialog(
   overview: Directory,

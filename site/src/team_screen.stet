@@ -1,5 +1,4 @@
 // The directory of people, with what rests on each of them.
-import avatar { Avatar }
 import fields
 import icons { Icon }
 import extra/data_table { DataTable }
@@ -7,6 +6,7 @@ import ../../share/directory { Directory, Member }
 import ../../src/account
 import ../../src/team
 import ./layout { Shell }
+import ./person_avatar { Avatar }
 import ./today
 import ./words
 

@@ -1,5 +1,4 @@
 // A person's own time off, beside their colleagues'.
-import avatar { Avatar }
 import calls
 import locale
 import widgets/dialog
@@ -9,6 +8,7 @@ import ../../share/directory { Directory }
 import ../../src/team
 import ../../src/time_off { Entry }
 import ./layout { Shell }
+import ./person_avatar { Avatar }
 import ./time_off_forms { EditTimeOffDialog, NewTimeOffForm }
 import ./today
 import ./words
