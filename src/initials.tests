@@ -9,7 +9,7 @@ import ./main { play }
 
 with scenarios, test_tabs
 
-fn rename(person: TestClient, name: UserName) {
+pub fn rename(person: TestClient, name: UserName) {
   _ = person.send(Server.account.rename(Edit.of(person.send(Server.account.my_name()), name)))
 }
 
