@@ -1,14 +1,19 @@
 // No word is long enough to make a screen too wide for a phone. The team is in leaving_team.tests.
 import calls { Edit }
 import test_tabs { BrowserTab, css }
-import server/scenarios { TestClient }
+import server/scenarios { TestClient, wait }
+import ../share/days { march }
 import ../share/directory { ServiceDetails }
+import ./account { signed_in }
 import ./every_screen { addresses }
 import ./initials { rename }
-import ./leaving_team { team_with_successors }
+import ./leaving_team { LeavingTeam, team_with_successors }
 import ./main { play }
 import ./successors { service_seen_by }
+import ./time_off { book }
 import ./services
+import ./claims
+import ./people
 
 with scenarios, test_tabs
 
@@ -26,6 +31,7 @@ fn check_fits(tab: BrowserTab) {
   expect not tab.overflows_horizontally(css("html"))
   for box in tab.bounding_boxes(css("dialog")) {
     expect box.x >= 0.0 and box.x + box.width <= F64(phone_width)
+    expect not tab.overflows_horizontally(css("dialog"))
   }
 }
 
@@ -50,5 +56,101 @@ test "a long link and a long name fit a phone" {
       if address == "/what-if" { tab.click("{name} leaves") }
       check_fits(tab)
     }
+  })
+}
+
+fn one_word(start: Str, length: Int) -> Text { start.pad_end(length, fill: 'w') }
+
+// Each text that anyone can enter is one word, of the greatest length that's allowed.
+fn team_of_long_words() -> LeavingTeam {
+  team = team_with_successors()
+  for (person, name) in [
+    (team.maya, "Maya"),
+    (team.ann, "Ann"),
+    (team.bo, "Bo"),
+    (team.cy, "Al"),
+    (team.di, "Di"),
+  ] {
+    rename(person, one_word(name, 100))
+  }
+
+  for id in [team.payments, team.search, team.fax] {
+    describe(team.maya, id, details => {
+      details.name = one_word(details.name, 60)
+      details.summary = one_word("See", 300)
+    })
+  }
+
+  team.di.send(Server.claims.make(team.fax, one_word("Modem", 300)))
+  team.cy.send(Server.claims.start_learning(team.payments))
+  team.maya.send(
+    Server.people.invite(one_word("Pat", 100), "{one_word("pat", 60)}@example.com", :engineer)
+  )
+  book(team.ann, march(8, 9), one_word("Lisbon", 100))
+  team
+}
+
+// Also presses each of these in turn, and checks the dialog that it opens.
+fn check_screen(tab: BrowserTab, address: Str, openers: [Text] = []) {
+  tab.visit(address)
+  check_fits(tab)
+  for opener in openers {
+    tab.click(opener)
+    expect tab.count(css("dialog")) == 1
+    check_fits(tab)
+    tab.press("escape")
+  }
+}
+
+test "every screen and dialog fits a phone, however long its words are" {
+  set_time_limit(5m)
+  play(() => {
+    team = team_of_long_words()
+    (ann, fax) = (one_word("Ann", 100), one_word("Fax", 60))
+    tab = team.maya.open_tab("/")
+    tab.resize(phone_width, 800)
+    for address in addresses { check_screen(tab, address) }
+    check_screen(tab, "/", [css("#cell-2-0")])
+    check_screen(tab, "/services/{team.fax}", [
+      "Edit",
+      "Remove",
+      "I can repair {fax}",
+      "Unconfirm {ann} on {fax}",
+    ])
+    check_screen(tab, "/team/handovers/{team.ann_id}", [
+      "Sign off",
+      "Replace the successor for {fax}",
+    ])
+
+    tab.visit("/team/accounts")
+    for choice in ["Set a last day", "Mark as having left"] {
+      tab.click("Manage di@example.com")
+      tab.click(choice)
+      check_fits(tab)
+      tab.click("Cancel")
+    }
+
+    tab.visit("/what-if")
+    for name in [ann, one_word("Bo", 100)] { tab.click("{name} leaves") }
+    tab.type("{one_word("Bo", 100)}'s last day", "2027-04-01")
+    check_fits(tab)
+
+    // The grid and the tables keep their columns, and scroll by themselves.
+    expect tab.overflows_horizontally(css(".grid-scroller"))
+    tab.visit("/team/accounts")
+    expect tab.bounding_box(css("table")).width > F64(phone_width)
+
+    own_tab = team.ann.open_tab("/")
+    own_tab.resize(phone_width, 800)
+    check_screen(own_tab, "/time-off", ["Change Mar 8 – Mar 9", "Remove Mar 8 – Mar 9"])
+    successor_tab = team.di.open_tab("/")
+    successor_tab.resize(phone_width, 800)
+    check_screen(successor_tab, "/claims")
+    for it in [tab, own_tab, successor_tab] { it.close() }
+
+    wait(24h * 14)  // so that the Team screen has its reminder
+    later_tab = signed_in("admin").open_tab("/")
+    later_tab.resize(phone_width, 800)
+    check_screen(later_tab, "/team")
   })
 }
