@@ -114,5 +114,6 @@ The ticket on signing off is silent on this. It has the answer that the app give
 - An admin that ADMIN_EMAIL adds is called "Admin", or "Admin 2" and so on if that's taken.
 - A warning comes from the server, and not from the screen. If more is at stake by the time that it's accepted, the question is asked again with the longer list.
 - A warning names the leaver too, as in "Di for Fax, from Ann", since someone may follow two. A last day's form has its warning in it, and clearing the day asks a question.
+- No screen or dialog is wider than a phone. Long words wrap, and grids and tables scroll by themselves.
 - A dialog that has a form is closed by Cancel or Escape, and not by a click beside it.
 - A runbook link is refused unless it's an http or https address with a valid host, and no user name or backslash.

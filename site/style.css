@@ -9,6 +9,11 @@
   --cover-several: var(--success-soft);
 }
 
+/* Anything that people type may be one long word, which then wraps. A table scrolls by itself
+   instead, and counts and initials stay whole. */
+body { overflow-wrap: anywhere }
+table, nav, .avatar, .name-key b, .ranking > li::before { overflow-wrap: normal }
+
 .sign-in { width: 100%; max-width: 24rem; margin-inline: auto }
 .signed-out { visibility: hidden }
 .sign-in-again { width: 26rem; border: 0; background: none; box-shadow: none }
@@ -67,6 +72,7 @@ form.card { max-width: none }
 .weeks { padding-block: 0.75rem 1.5rem }
 
 .ranking { counter-reset: rank }
+.ranking > li > .badge { max-width: 50%; white-space: normal }
 .ranking > li::before {
   counter-increment: rank;
   content: counter(rank);
@@ -85,7 +91,7 @@ form.card { max-width: none }
 .preview p { font-size: 0.875rem }
 .preview p svg { display: inline; vertical-align: -0.2em }
 .last-days { align-items: end }
-.last-days label { width: 11rem; overflow-wrap: anywhere }
+.last-days label { width: 11rem }
 .last-days > small { flex-basis: 100% }
 .name-chip {
   display: flex;
@@ -108,6 +114,9 @@ form.card { max-width: none }
 @media (max-width: 47.99rem) {
   nav a { position: relative }
   nav .count { position: absolute; inset-block-start: 0.15rem; inset-inline-start: calc(50% + 0.3rem) }
+
+  /* A badge may have a name in it. */
+  td .badge { white-space: normal; overflow-wrap: anywhere }
 
   /* A claim's words need the row's whole width, so its buttons go underneath. */
   .list > li:has(q) { flex-wrap: wrap; justify-content: end }

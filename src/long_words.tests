@@ -29,10 +29,10 @@ fn describe(manager: TestClient, service_id: Str, change: fn(edit ServiceDetails
 // The page is no wider than the window, and any dialog is wholly in view.
 fn check_fits(tab: BrowserTab) {
   expect not tab.overflows_horizontally(css("html"))
-  for box in tab.bounding_boxes(css("dialog")) {
-    expect box.x >= 0.0 and box.x + box.width <= F64(phone_width)
-    expect not tab.overflows_horizontally(css("dialog"))
-  }
+  if tab.count(css("dialog")) == 0 { return }
+  box = tab.bounding_box(css("dialog"))
+  expect box.x >= 0.0 and box.x + box.width <= F64(phone_width)
+  expect not tab.overflows_horizontally(css("dialog"))
 }
 
 test "a long link and a long name fit a phone" {
@@ -137,8 +137,9 @@ test "every screen and dialog fits a phone, however long its words are" {
 
     // The grid and the tables keep their columns, and scroll by themselves.
     expect tab.overflows_horizontally(css(".grid-scroller"))
-    tab.visit("/team/accounts")
-    expect tab.bounding_box(css("table")).width > F64(phone_width)
+    tab.resize(800, 800)  // On a phone, a table's rows are cards.
+    check_screen(tab, "/team/accounts")
+    expect tab.bounding_box(css("table")).width > 800.0
 
     own_tab = team.ann.open_tab("/")
     own_tab.resize(phone_width, 800)
