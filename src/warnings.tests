@@ -11,6 +11,7 @@ import ./invitations { accepts, gets_new_link, send_invitation }
 import ./leaving_team { LeavingTeam, team_with_successors }
 import ./main { play }
 import ./people { id_of, invited }
+import ./services { add_service }
 import ./successors { name_successor }
 import ./team
 
@@ -24,7 +25,7 @@ fn manage(tab: BrowserTab, name: Str, choice: Str) {
 
 // Returns what the open dialog lists as going for good.
 fn warned_of(tab: BrowserTab) -> List<Text> {
-  text = tab.texts(css("dialog p")).filter(it => it.contains("for good:")).join(" ")
+  text = tab.texts(css("dialog p")).filter(it => it.contains("for good")).join(" ")
   parts = text.replace("Successors who will be dropped for good:", "").split_text("• ").list()
   parts[1..].map(it => Text(it.trim()))
 }
@@ -182,6 +183,26 @@ test "a screen that's out of date still warns, and is then allowed to go ahead" 
     tab.click(if is_last_day { "Set the day" } else { "Withdraw" })
     expect rows_of(handover).has("Fax | 0 experts stay | No successor")
     expect tab.count(css("dialog")) == 0
+  })
+}
+
+test "a warning that's too long for a phone keeps its question and its buttons in view" {
+  set_time_limit(3m)
+  play(() => {
+    team = team_with_successors()
+    for i in 0..40 {
+      id = add_service(team.maya, "Service {i}")
+      make_expert(team.ann, id, team.maya)
+      name_successor(team.maya, id, team.ann_id, team.di_id)
+    }
+
+    tab = team.maya.open_tab("/team/accounts")
+    tab.resize(390, 600)
+    manage(tab, "Ann", "Mark as having left")
+    expect warned_of(tab).size == 43 and tab.bounding_box(css("dialog h2")).y > 0.0
+    expect tab.has_text(css("dialog"), "for good (43):")
+    cancel = tab.bounding_box("Cancel")
+    expect cancel.y + cancel.height < 600.0
   })
 }
 

@@ -26,10 +26,14 @@ fn is_within(lost: Losses, known: Losses) -> Bool {
 // Returns a paragraph for each kind of loss that there is.
 pub fn in_words(lost: Losses) -> List<Text> {
   successors = lost.successors.map(it => "{it.name} for {it.service_name}, from {it.leaver_name}")
-  listing("Invitations that will be withdrawn for good:", lost.invitees)
-    + listing("Successors who will be dropped for good:", successors)
+  listing("Invitations that will be withdrawn for good", lost.invitees)
+    + listing("Successors who will be dropped for good", successors)
 }
 
 fn listing(heading: Str, lines: [Text]) -> List<Text> {
-  if lines.is_empty() { [] } else { ["{heading}\n• {lines.join("\n• ")}"] }
+  if lines.is_empty() { return [] }
+
+  // A long list scrolls, which may not show.
+  count = if lines.size > 5 { " ({lines.size})" } else { "" }
+  ["{heading}{count}:\n• {lines.join("\n• ")}"]
 }
