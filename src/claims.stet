@@ -41,7 +41,9 @@ export mutation confirm(user: User, edit db: State, edit tx: Tx, seen: Seen<Clai
 
 export mutation unconfirm(user: User, edit db: State, edit tx: Tx, seen: Seen<ClaimVersion>) {
   claim if succeeds { db.claims.row(key_of(seen))?.stage == Stage.waiting }
-  claim if succeeds { losses.are_as_warned(old db, db, :end_claim(key_of(seen).0, key_of(seen).1)) }
+  claim if succeeds {
+    losses.are_as_warned(old db, db, :end_claim(key_of(seen).0, key_of(seen).1))
+  }
 
   saved = as_seen(db, user, seen, :unconfirm)
   db.claims.put(key_of(seen), new_version(edit tx, saved.evidence, :waiting))
@@ -56,7 +58,9 @@ export mutation send_back(user: User, edit db: State, edit tx: Tx, seen: Seen<Cl
 
 export mutation withdraw(user: User, edit db: State, seen: Seen<ClaimVersion>) {
   claim if succeeds { db.claims.row(key_of(seen)) is none }
-  claim if succeeds { losses.are_as_warned(old db, db, :end_claim(key_of(seen).0, key_of(seen).1)) }
+  claim if succeeds {
+    losses.are_as_warned(old db, db, :end_claim(key_of(seen).0, key_of(seen).1))
+  }
 
   _ = as_seen(db, user, seen, :withdraw)
   db.claims.remove(key_of(seen))

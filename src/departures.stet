@@ -50,7 +50,11 @@ export mutation set_last_day(
 
   claim if succeeds {
     id = seen.value.person_id
-    losses.are_as_warned(old db, db, if last_day is none { :clear_last_day(id) } else { :set_last_day(id) })
+    losses.are_as_warned(
+      old db,
+      db,
+      if last_day is none { :clear_last_day(id) } else { :set_last_day(id) },
+    )
   }
 
   id = seen.value.person_id

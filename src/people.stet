@@ -139,7 +139,8 @@ export mutation set_role(staff: Staff, edit db: State, edit tx: Tx, id: Text, ro
 
   claim if succeeds {
     if is_demotion((old tx).members.get(id), role) {
-      losses.are_as_warned(old db, db, :give_role(id, role))
+      removes_just(old db, db, (old db).invitees_of(id))
+        and losses.are_as_warned(old db, db, :give_role(id, role))
     } else {
       identical(db, old db)
     }
@@ -160,6 +161,17 @@ export mutation set_has_left(staff: Staff, edit db: State, edit tx: Tx, id: Text
   claim if succeeds { db.people.row(id)?.has_left == has_left }
   claim if succeeds and has_left { db.departures.row(id) is none }
   claim if succeeds and has_left { losses.are_as_warned(old db, db, :mark_as_left(id)) }
+
+  // Their invitations go, and nobody but those invitees goes with them.
+  claim if succeeds and has_left {
+    every other_id: Text {
+      is_theirs = (old db).invitations.row(other_id)?.sender_id == id
+      db.invitations.row(other_id)?.sender_id != id
+        and (other_id == id
+          or db.people.row(other_id)
+            == (if is_theirs { none } else { (old db).people.row(other_id) }))
+    }
+  }
 
   if has_left {
     members.disable(edit tx, id, members.as_staff(staff), database)

@@ -99,7 +99,13 @@ view AccountMenu(person: Account, is_admin: Bool, on.last_day) {
 
     detail = "They'll be signed out, and their claims will stop counting for everyone. This isn't a preview."
     question = "Has {person.name} left?"
-    if await warnings.confirm(:mark_as_left(person.id), question, detail, "Yes, they've left", none) {
+    if await warnings.confirm(
+      :mark_as_left(person.id),
+      question,
+      detail,
+      "Yes, they've left",
+      none,
+    ) {
       await Server.people.set_has_left(person.id, true)
     }
   }

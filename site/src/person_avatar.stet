@@ -3,4 +3,6 @@ import avatar
 import ../../share/short_names
 
 // Stet's avatar only takes an ordinary space to separate words.
-pub view Avatar(name: Str) { <avatar.Avatar name={short_names.words_in(name).join(" ")}/> }
+pub view Avatar(name: Str) {
+  <avatar.Avatar name={short_names.words_in(name).join(" ")}/>
+}

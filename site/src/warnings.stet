@@ -13,7 +13,10 @@ pub fn confirm(step: Step, question: Str, detail: Str, accept: Str, told: Losses
     lost = await Server.losses.of(step)
     if accepted is some(known) and is_within(lost, known) { return true }
     text = ([Text(detail)] + in_words(lost)).filter(part => not part.is_empty()).join("\n\n")
-    if not await dialog.confirm(question, text, accept: accept, is_destructive: true) { return false }
+    if not await dialog.confirm(question, text, accept: accept, is_destructive: true) {
+      return false
+    }
+
     accepted = lost
   }
 }
