@@ -2,9 +2,7 @@
 
 ## Open questions
 
-The ticket on signing off is silent on this. It has the answer that the app gives today.
-
-- **What if the manager who signs off is one of the successors?** Nobody can confirm their own claim, so theirs is left off their list, which says so, and stays waiting. If no other is waiting, they have no button. The leaver or another manager can sign it off.
+There are none.
 
 ## Rules that must always hold
 
@@ -49,13 +47,14 @@ The ticket on signing off is silent on this. It has the answer that the app give
 - A naming is dropped for good when its row goes, or its successor gets a last day or is no longer on the team.
 - An out-of-date screen can't overwrite a newer last day or successor.
 - Only a manager or the leaver can sign off a handover.
+- The claim of a manager who is also a successor is left off their own sign-off list, and stays waiting for the leaver or another manager.
 - A sign-off confirms all of the claims that it listed or none, and changes no other claim, naming or last day. It marks nobody as having left.
 - If a listed claim or its naming has changed since it was shown, a sign-off confirms nothing, and asks them to look again.
 
 ### Invitations
 
 - An invitation can't be accepted once its sender has been marked as having left, or given a lower role. It's withdrawn for good, and the invitee is no longer listed.
-- The sender is whoever sent it last. Accounts that have been accepted stay.
+- The sender is whoever sent it last. Accounts that have been accepted stay, and so do invitations whose sender is unknown.
 
 ### Warnings
 
@@ -102,6 +101,7 @@ The ticket on signing off is silent on this. It has the answer that the app give
 - Choices of successor with a waiting claim come first, then learners, then the rest. Ties go to the most days together, then by name.
 - Moving a last day keeps its successors. Clearing it drops them.
 - "Sign off" shows only when there's something to sign off, and still works after the last day. It first lists the successors' waiting claims in the handover's order, each with its service, successor and words. Accepting says how many were confirmed.
+- If the reader's own claim is left off that list, it says so. If no other is waiting, they have no button.
 - That list stays as it was when it opened, so a claim that's made meanwhile stays waiting. Moving the last day meanwhile doesn't stop the sign-off.
 - Whoever signs off is each claim's confirmer, and can take each back singly.
 - A successor who isn't done sees that at the top of their Claims screen, soonest first. The ranking names them too, unless they're ticked in a preview.

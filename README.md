@@ -4,7 +4,7 @@ An ownership directory that shows which services would have nobody able to fix t
 
 A manager lists the services. Engineers say which they could repair alone, or would like to learn, and a colleague confirms each claim. Everyone enters their time off, and sees what it would leave uncovered before they save it. The app draws the coming weeks as a grid, and ranks the services that most need another expert. Under "What if", a manager ticks names to see all that without them, from today or after a chosen day.
 
-When someone gives notice, a manager sets their last day under Team, "Invite and manage". They stop counting after it, and the Team screen links to their handover, where a manager names a successor for each of their services. There, a manager or the leaver presses "Sign off" to read the successors' waiting claims and confirm them in one go. NOTES.md has the rules.
+When someone gives notice, a manager sets their last day under Team, "Invite and manage". They stop counting after it, and the Team screen links to their handover, where a manager names a successor for each of their services. There, a manager or the leaver presses "Sign off" to read the successors' waiting claims and confirm them in one go. Before a step drops an unfinished successor or withdraws a sender's invitations, the app lists them, and it can be cancelled. NOTES.md has the rules.
 
 ## Starting it
 
@@ -33,6 +33,7 @@ The proofs are about calls that return, and take Stet's word for its store, its 
 - Only a manager sets, changes or clears a last day, and only someone on the team has one.
 - Only a manager names, replaces or removes a successor, except that a naming goes when the leaver's claim stops being confirmed. No change both names someone and changes a claim.
 - No naming is kept once its row has gone, or its successor has a last day or is off the team.
+- An invitation's recorded sender is the manager who made that record, and is on the team. The record only goes by the invitee's own change, as when they accept, or when they're removed from the team.
 - Nobody is given a name that someone else has. Which spellings count as the same name is only tested.
 
 **Proved of coverage:**
@@ -43,6 +44,7 @@ The proofs are about calls that return, and take Stet's word for its store, its 
 - A service's gaps have exactly its uncovered days in the weeks shown. They're in order, and none is split.
 - The warning about time off lists exactly the person's confirmed services that no colleague would cover, and on which days. It looks at each day of that time off from today, up to any last day of theirs. There's no warning for time off that's over, or that ends more than 732 days ahead.
 - A preview counts exactly those who are still here on each day, by the earlier of a real and a typed last day, and never makes a day look safer. It keeps every claim but those of people who are ticked with no date, and every successor who isn't ticked. Every manager can open it, and no engineer.
+- A preview's notice names just the ticked people who haven't gone by the last date shown. Its button leads to the week that has the day after a given last day, or to the furthest weeks. That it's given the latest of theirs is only tested.
 - Whenever a preview has fewer services known by one person, it has more known by nobody.
 - The ranking has exactly the services with under two experts or with a gap, in the order that NOTES.md gives. It counts only experts who are still here on the last date shown.
 - No two people are given the same short name for the grid, even if case is ignored. Look-alike letters still count as different.
@@ -63,13 +65,16 @@ Those proofs stop at the functions that the screens call. Sending the directory 
 - Any manager can name anyone who is eligible for a row, or remove its successor, unless their screen is out of date. That changes none of the app's other data, and so no claim and no day's cover.
 - Only a manager or the leaver can sign off a handover. It succeeds just when the list isn't out of date, and each claim on it is a successor's waiting claim and isn't the signer's own.
 - A sign-off confirms all of the listed claims, in the signer's name, or none. It changes no other claim, and none of the app's other data, such as a naming, a last day or who has left.
+- Marking someone as having left, or lowering their role, leaves no invitation that's recorded as theirs. Just those invitees are removed, and any other change of role changes none of the app's data. That their links then stop working is only tested.
+- Marking someone as having left, a demotion, withdrawing an invitation, setting or clearing a last day, and unconfirming or withdrawing a claim each drop just the namings that the step's warning is worked out from. The warning's rows are exactly those whose successor isn't confirmed. Putting names to them, and asking before the step, are only tested.
 - Removing time off removes its days and its note, and no other entry's days.
-- A note on someone else's time off makes no difference to the directory, the preview's data, or your own time off and name, even in a refusal (src/privacy.stet). A new query has to be added there.
+- A note on someone else's time off makes no difference to the directory, the preview's data, a warning's list, or your own time off and name, even in a refusal (src/privacy.stet). A new query has to be added there.
 
 "Out of date" is only partly proved. Each claim, last day and naming has a version. Confirming, signing off, setting a last day and naming a successor are proved to refuse any version but the saved one. That every change makes a new version is only tested.
 
 **Checked by the compiler:**
 - A preview can't save anything. Only the views that site/src/app.stet lists can send a change to the server, and the preview's screen isn't one. The page's code makes no requests but its calls to the server, and doesn't use the browser's storage. Stet itself does keep unsaved typing there, including a time-off note.
+- Every screen draws its avatars by one view, which splits a name as the grid does.
 - Only one function can look inside a time-off note. It's proved to read as the person who is asking.
 
 **Checked on every change, at run time:** service names are unique, and time off runs forward.
@@ -78,10 +83,13 @@ Those proofs stop at the functions that the screens call. Sending the directory 
 - Ticking names and typing dates in a preview sends no request at all, and both are gone on leaving it.
 - A manager can give a last day to just those whom they could mark as having left, and its passing locks nobody out.
 - No screen calls someone away once they've gone, and managers are reminded to mark them.
+- That the recorded sender is whoever sent an invitation last, and that "forgot password" gets a withdrawn invitee nothing.
+- That cancelling a warning changes nothing, that there's none with nothing to lose, and that an out-of-date screen still gets one. The page asks the server just before it sends the step, so something that's added in that instant can go unmentioned.
+- People's initials, and that every screen and dialog fits a phone however long its words are.
 - Whom the ranking suggests or names as taking over, what a successor's Claims screen lists, and that a handover's ties go by name.
 - Who is offered "Sign off" and when, that its list stays as it opened, that cancelling changes nothing, and the count that it reports.
 - The colors of a handover's counts, and the words under a preview's totals.
-- Who can see what, apart from the above. That includes email addresses, and that no other route gives away a note or past time off.
+- Who can see what, apart from the above. That includes email addresses, who sent an invitation, and that no other route gives away a note or past time off.
 - The furthest time off that the server accepts still gets its warning.
 - How dates are put into words, and that a dialog keeps what's typed in it.
 - The totals, the order of other lists, and that other valid requests are accepted and saved.
