@@ -125,4 +125,4 @@ form.card { max-width: none }
 
 /* A question's detail may list what a step would take away, a line each. A long list scrolls, so
    that the question and its buttons both stay in view. */
-dialog p { max-block-size: 50dvh; overflow-y: auto; white-space: pre-line }
+dialog p:not(hgroup > p) { max-block-size: 50dvh; overflow-y: auto; white-space: pre-line }
