@@ -151,7 +151,7 @@ test "a manager who was choosing when someone else named a successor is stopped"
   })
 }
 
-fn takeovers_of(person: TestClient) -> List<Text> {
+pub fn takeovers_of(person: TestClient) -> List<Text> {
   person.open_tab("/claims")
     .texts(css("#to-take-over a, #to-take-over small, #to-take-over .badge"))
 }

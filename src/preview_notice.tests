@@ -10,14 +10,14 @@ with scenarios, test_tabs
 
 const button = "Show the weeks after"
 
-fn tick(tab: BrowserTab, name: Str, last_day: Str) {
+pub fn tick(tab: BrowserTab, name: Str, last_day: Str) {
   if not tab.is_checked("{name} leaves") { tab.click("{name} leaves") }
   tab.type("{name}'s last day", last_day)
 }
 
-fn notice_of(tab: BrowserTab) -> Text { tab.texts(css(".still-here span")).join("") }
+pub fn notice_of(tab: BrowserTab) -> Text { tab.texts(css(".still-here span")).join("") }
 
-fn period_of(tab: BrowserTab) -> Text { tab.texts(css(".period h2")).join("") }
+pub fn period_of(tab: BrowserTab) -> Text { tab.texts(css(".period h2")).join("") }
 
 test "a preview says who is still here throughout, and leads to the weeks after they go" {
   play(() => {

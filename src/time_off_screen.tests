@@ -7,7 +7,7 @@ import ./sample_team { sample_team }
 
 with scenarios, test_tabs
 
-fn type_days(tab: BrowserTab, first: Str, last: Str) {
+pub fn type_days(tab: BrowserTab, first: Str, last: Str) {
   tab.type("First day away", first)
   tab.type("Last day away", last)
 }

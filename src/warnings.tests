@@ -18,13 +18,13 @@ import ./team
 with scenarios, test_tabs
 
 // Chooses this from their menu under Accounts.
-fn manage(tab: BrowserTab, name: Str, choice: Str) {
+pub fn manage(tab: BrowserTab, name: Str, choice: Str) {
   tab.click("Manage {name.lower_ascii()}@example.com")
   tab.click(choice)
 }
 
 // Returns what the open dialog lists as going for good.
-fn warned_of(tab: BrowserTab) -> List<Text> {
+pub fn warned_of(tab: BrowserTab) -> List<Text> {
   text = tab.texts(css("dialog p")).filter(it => it.contains("for good")).join(" ")
   parts = text.replace("Successors who will be dropped for good:", "").split_text("• ").list()
   parts[1..].map(it => Text(it.trim()))
