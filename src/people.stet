@@ -7,12 +7,12 @@
 import time { Date }
 import server/backend { After, Staff, Tx }
 import server/members
-import server/password_reset
 import ./access
 import ./account
 import ./account { UserName }
 import ./account_mail
 import ./departures { DepartureVersion }
+import ./invitations
 import ./losses
 import ./names
 import ./roles
@@ -60,75 +60,26 @@ export query list(staff: Staff) -> List<Account> {
   })
 }
 
-// Adds a member, and mails them a link. Until they've used it, inviting them again sends a new one.
+// This and `withdraw` are here because a call's address has its file's name in it.
+//
 // Checking the mail settings needs a port, which a transaction can't use. So this returns `After`,
-// and Invitation's `save` is the transaction.
-export mutation invite(_: Staff, name: UserName, email: Text, role: Role) -> After<Invitation, ()> {
+// and the request's `save` is the transaction.
+export mutation invite(
+  _: Staff,
+  name: UserName,
+  email: Text,
+  role: Role,
+) -> After<invitations.Request, ()> {
   account_mail.check_can_send()
-  After(Invitation { name, email, role })
+  After(invitations.Request { name, email, role })
 }
 
-data Invitation { name: UserName, email: Text, role: Role }
-
-Invitation is backend.Change {
-  fn save(self, staff: Staff, edit db: State, edit tx: Tx) {
-    if @role is not :engineer { roles.check_may_give_roles(staff.role) }
-    member = password_reset.invite(edit tx, @email, members.as_staff(staff), database)
-    members.set_role(edit tx, member.id, @role.rank(), members.as_staff(staff), database)
-    names.check_free(db, member.id, @name)
-    db.people.put(member.id, state.Person { name: @name })
-    if not db.is_on_team(tx.user_id) { panic("someone who has left can't save a change") }
-    db.invitations.put(member.id, state.Invitation { sender_id: tx.user_id })
-  }
-}
-
-// Removes someone who hasn't accepted, which ends their link and frees their address.
 export mutation withdraw(staff: Staff, edit db: State, edit tx: Tx, id: Text) {
-  claim if succeeds { removes_just(old db, db, [id]) }
+  claim if succeeds { invitations.removes_just(old db, db, [id]) }
   claim if succeeds { members.withdraw_invitation(id: id) returned _ }
   claim if succeeds { losses.are_as_warned(old db, db, :withdraw_invitation(id)) }
 
-  members.withdraw_invitation(edit tx, id, members.as_staff(staff), database)
-  if not db.invitees_of(id).is_empty() { panic("an invitee can't sign in to invite anyone") }
-  db.people.remove(id)
-  db.invitations.remove(id)
-  departures.forget(edit db, id)
-}
-
-// An invitee's address may be the sender's own, and so a way back to what they've just lost.
-fn withdraw_sent_by(staff: Staff, edit db: State, edit tx: Tx, sender_id: Str) {
-  claim if succeeds { removes_just(old db, db, (old db).invitees_of(sender_id)) }
-
-  ids = db.invitees_of(sender_id)
-  for done, id in ids {
-    invariant removes_just(old db, db, ids[..done])
-
-    withdraw(staff, edit db, edit tx, id)
-  }
-}
-
-// Whether these invitees have gone, with every row that names them, and all else is as it was.
-spec fn removes_just(before: State, after: State, ids: [Text]) -> Bool {
-  (every id: Text {
-    if ids.has(id) {
-      after.people.row(id) is none
-        and after.departures.row(id) is none
-        and after.invitations.row(id) is none
-    } else {
-      after.people.row(id) == before.people.row(id)
-        and after.departures.row(id) == before.departures.row(id)
-        and after.invitations.row(id) == before.invitations.row(id)
-        and (if after.invitations.row(id) is some(sent) { not ids.has(sent.sender_id) })
-    }
-  })
-    and (every key: (Text, Text) {
-      was = before.namings.row(key)
-      is_dropped = ids.has(key.1) or (was is some(naming) and ids.has(naming.successor_id))
-      after.namings.row(key) == (if is_dropped { none } else { was })
-    })
-    and identical(after.claims, before.claims)
-    and identical(after.time_off, before.time_off)
-    and identical(after.services, before.services)
+  invitations.withdraw(staff, edit db, edit tx, id)
 }
 
 export mutation set_role(staff: Staff, edit db: State, edit tx: Tx, id: Text, role: Role) {
@@ -139,7 +90,7 @@ export mutation set_role(staff: Staff, edit db: State, edit tx: Tx, id: Text, ro
 
   claim if succeeds {
     if is_demotion((old tx).members.get(id), role) {
-      removes_just(old db, db, (old db).invitees_of(id))
+      invitations.removes_just(old db, db, (old db).invitees_of(id))
         and losses.are_as_warned(old db, db, :give_role(id, role))
     } else {
       identical(db, old db)
@@ -149,7 +100,7 @@ export mutation set_role(staff: Staff, edit db: State, edit tx: Tx, id: Text, ro
   roles.check_may_give_roles(staff.role)
   is_lowered = is_demotion(tx.members.get(id), role)
   members.set_role(edit tx, id, role.rank(), members.as_staff(staff), database)
-  if is_lowered { withdraw_sent_by(staff, edit db, edit tx, id) }
+  if is_lowered { invitations.withdraw_sent_by(staff, edit db, edit tx, id) }
 }
 
 pub fn is_demotion(member: members.Member?, role: Role) -> Bool {
@@ -175,7 +126,7 @@ export mutation set_has_left(staff: Staff, edit db: State, edit tx: Tx, id: Text
 
   if has_left {
     members.disable(edit tx, id, members.as_staff(staff), database)
-    withdraw_sent_by(staff, edit db, edit tx, id)
+    invitations.withdraw_sent_by(staff, edit db, edit tx, id)
     departures.forget(edit db, id)
   } else {
     members.enable(edit tx, id, members.as_staff(staff), database)
