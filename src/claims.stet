@@ -1,6 +1,7 @@
 // Who says that they could repair a service alone, and who has confirmed it.
 import calls { Seen }
 import server/backend { Tx, User }
+import server/members { Members }
 import ../share/directory { ClaimAction, ClaimVersion, Evidence }
 import ./access
 import ./losses
@@ -41,9 +42,7 @@ export mutation confirm(user: User, edit db: State, edit tx: Tx, seen: Seen<Clai
 
 export mutation unconfirm(user: User, edit db: State, edit tx: Tx, seen: Seen<ClaimVersion>) {
   claim if succeeds { db.claims.row(key_of(seen))?.stage == Stage.waiting }
-  claim if succeeds {
-    losses.are_as_warned(old db, db, :end_claim(key_of(seen).0, key_of(seen).1))
-  }
+  claim if succeeds { ends_as_warned(old db, db, seen.value) }
 
   saved = as_seen(db, user, seen, :unconfirm)
   db.claims.put(key_of(seen), new_version(edit tx, saved.evidence, :waiting))
@@ -58,9 +57,7 @@ export mutation send_back(user: User, edit db: State, edit tx: Tx, seen: Seen<Cl
 
 export mutation withdraw(user: User, edit db: State, seen: Seen<ClaimVersion>) {
   claim if succeeds { db.claims.row(key_of(seen)) is none }
-  claim if succeeds {
-    losses.are_as_warned(old db, db, :end_claim(key_of(seen).0, key_of(seen).1))
-  }
+  claim if succeeds { ends_as_warned(old db, db, seen.value) }
 
   _ = as_seen(db, user, seen, :withdraw)
   db.claims.remove(key_of(seen))
@@ -85,6 +82,13 @@ fn as_seen(db: State, user: User, seen: Seen<ClaimVersion>, action: ClaimAction)
 
 fn key_of(seen: Seen<ClaimVersion>) -> (Text, Text) {
   (seen.value.service_id, seen.value.person_id)
+}
+
+// What ending a claim drops doesn't depend on anyone's account.
+spec fn ends_as_warned(before: State, after: State, ended: ClaimVersion) -> Bool {
+  every accounts: Members {
+    losses.are_as_warned(before, after, accounts, :end_claim(ended.service_id, ended.person_id))
+  }
 }
 
 pub fn new_version(edit tx: Tx, evidence: Evidence, stage: Stage) -> Claim {

@@ -50,11 +50,8 @@ export mutation set_last_day(
 
   claim if succeeds {
     id = seen.value.person_id
-    losses.are_as_warned(
-      old db,
-      db,
-      if last_day is none { :clear_last_day(id) } else { :set_last_day(id) },
-    )
+    step: losses.Step = if last_day is none { :clear_last_day(id) } else { :set_last_day(id) }
+    losses.are_as_warned(old db, db, (old tx).members, step)
   }
 
   id = seen.value.person_id

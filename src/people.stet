@@ -77,7 +77,9 @@ export mutation invite(
 export mutation withdraw(staff: Staff, edit db: State, edit tx: Tx, id: Text) {
   claim if succeeds { invitations.removes_just(old db, db, [id]) }
   claim if succeeds { members.withdraw_invitation(id: id) returned _ }
-  claim if succeeds { losses.are_as_warned(old db, db, :withdraw_invitation(id)) }
+  claim if succeeds {
+    losses.are_as_warned(old db, db, (old tx).members, :withdraw_invitation(id))
+  }
 
   invitations.withdraw(staff, edit db, edit tx, id)
 }
@@ -89,29 +91,30 @@ export mutation set_role(staff: Staff, edit db: State, edit tx: Tx, id: Text, ro
   }
 
   claim if succeeds {
-    if is_demotion((old tx).members.get(id), role) {
+    if roles.is_demotion((old tx).members.get(id), role) {
       invitations.removes_just(old db, db, (old db).invitees_of(id))
-        and losses.are_as_warned(old db, db, :give_role(id, role))
     } else {
       identical(db, old db)
     }
   }
 
+  claim if succeeds {
+    losses.are_as_warned(old db, db, (old tx).members, :give_role(id, role))
+  }
+
   roles.check_may_give_roles(staff.role)
-  is_lowered = is_demotion(tx.members.get(id), role)
+  is_lowered = roles.is_demotion(tx.members.get(id), role)
   members.set_role(edit tx, id, role.rank(), members.as_staff(staff), database)
   if is_lowered { invitations.withdraw_sent_by(staff, edit db, edit tx, id) }
-}
-
-pub fn is_demotion(member: members.Member?, role: Role) -> Bool {
-  member is some(found) and role.rank() < found.role
 }
 
 // Someone who has left is signed out, can't sign in, and covers nothing.
 export mutation set_has_left(staff: Staff, edit db: State, edit tx: Tx, id: Text, has_left: Bool) {
   claim if succeeds { db.people.row(id)?.has_left == has_left }
   claim if succeeds and has_left { db.departures.row(id) is none }
-  claim if succeeds and has_left { losses.are_as_warned(old db, db, :mark_as_left(id)) }
+  claim if succeeds and has_left {
+    losses.are_as_warned(old db, db, (old tx).members, :mark_as_left(id))
+  }
 
   // Their invitations go, and nobody but those invitees goes with them.
   claim if succeeds and has_left {

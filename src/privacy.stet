@@ -4,13 +4,13 @@ import server/backend { Now, User }
 import server/private_rows { Private }
 import ../share/directory { Directory }
 import ./account
-import ./losses { Losses, Step }
+import ./losses { Losses, Stakes }
 import ./state { Note, State }
 import ./team
 import ./time_off
 
 // Each query that takes the State. Add a case for a new one.
-pub type Query = overview | for_preview | my_time_off | my_name | losses(Step)
+pub type Query = overview | for_preview | my_time_off | my_name | losses(Stakes)
 
 type Reply = directory(Directory) | entries(List<time_off.Entry>) | name(Text) | losses(Losses)
 type Outcome<E> = replied(Reply) | refused(E)
@@ -21,7 +21,7 @@ fn reply_to(asked: Query, user: User, db: State, now: Now) -> Reply {
     :for_preview => :directory(team.for_preview(user, db, now))
     :my_time_off => :entries(time_off.mine(user, db))
     :my_name => :name(account.my_name(user, db))
-    :losses(step) => :losses(losses.listed(db, step))
+    :losses(stakes) => :losses(losses.listed(db, stakes))
   }
 }
 
