@@ -20,7 +20,6 @@ table, nav, .avatar, .name-key b, .ranking > li::before { overflow-wrap: normal 
 .sign-in-again[open] { display: grid; gap: 1rem }
 .sign-in-again > .row { order: -1 }
 .sign-in-again::backdrop { background: var(--background) }
-fieldset[name=code] { display: contents }
 
 .person { display: flex; align-items: center; gap: 0.6rem }
 .account { text-decoration: none }

@@ -4,7 +4,7 @@ import server/scenarios { TestClient, anonymous, wait }
 import server/two_worlds
 import ../share/days { march }
 import ../share/directory { SignOff }
-import ./account { joined, signed_in }
+import ./account { signed_in }
 import ./claims { make_expert, own_claim }
 import ./departures { give_last_day }
 import ./main { play }
@@ -67,7 +67,7 @@ test "only managers can tell who sent an invitation" with scenarios {
 test "not even an admin can tell what the note on someone's time off says" with scenarios {
   set_time_limit(5m)
   two_worlds.run(play, worlds => {
-    (ann, admin, bo) = (joined("ann"), signed_in("admin"), joined("bo"))
+    (ann, admin, bo) = (invited("ann").0, signed_in("admin"), invited("bo").0)
     wiki = add_service(admin, "Wiki")
     _ = worlds.secretly_either(
       owner: ann,
@@ -85,7 +85,7 @@ test "not even an admin can tell what the note on someone's time off says" with 
 test "not even an admin can tell when someone was away, once it's over" with scenarios {
   set_time_limit(5m)
   two_worlds.run(play, worlds => {
-    (ann, admin, bo) = (joined("ann"), signed_in("admin"), joined("bo"))
+    (ann, admin, bo) = (invited("ann").0, signed_in("admin"), invited("bo").0)
     wiki = add_service(admin, "Wiki")
     _ = worlds.secretly_either(
       owner: ann,
@@ -110,7 +110,7 @@ const only_for_admins = """
 // This is called for each of two users, on one server. If the test can't make an export work, it
 // prints a line to add here, and a release waits for that.
 fn set_up_users(name: Str) -> Customer {
-  (user, signed_out, admin) = (joined(name), joined("old-{name}"), signed_in("admin"))
+  (user, signed_out, admin) = (invited(name).0, invited("old-{name}").0, signed_in("admin"))
   expect signed_out.post("/_calls/sign_out", "").status() == 204
   ((manager, _), (leaver, leaver_id)) =
     (invited("manager-{name}", :manager), invited("left-{name}", :manager))

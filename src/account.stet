@@ -1,10 +1,7 @@
-// Joining, signing in, and a user's own account.
+// Signing in, and a user's own account.
 import calls { Edit }
-import error
 import server/backend { Password, Session, User }
-import ../share/joining { anyone_may_join }
 import ./access
-import ./account_mail
 import ./names
 import ./roles { Role }
 import ./state { database, State }
@@ -28,10 +25,10 @@ export mutation rename(user: User, edit db: State, name: Edit<UserName>) -> User
   person.name
 }
 
-// The page calls this twice: the first call mails a code, and the second brings it. Without that, a
-// stranger could take someone's address, and be given their records by staff who go by it. The
-// function that's passed last runs in the transaction that adds the user. It can refuse them or
-// save rows.
+// Nobody creates their own account, since a stranger could then see who is away, and an engineer
+// could confirm their own claim from a second one. The page never calls this. It's here so that a
+// request to join is told why it's refused.
+// allow(unread): its parameters are the request's fields, which keep their names.
 export mutation join(
   edit session: Session,
   name: UserName,
@@ -41,15 +38,7 @@ export mutation join(
 ) by anyone {
   safe to repeat
 
-  if not anyone_may_join { fail calls.forbidden("You need an invitation to join.") }
-  account_mail.check_can_send()
-  backend.sign_up_with_code(edit session, email, password, code, database, (draft, user) => {
-    names.check_free(draft.state, user.id, name) catch _ {
-      fail error.bad_request("Please choose another name.")
-    }
-
-    draft.state.people.insert(user.id, state.Person { name })
-  })
+  fail calls.forbidden("You need an invitation to join.")
 }
 
 export mutation sign_in(edit session: Session, email: Text, password: Password) by anyone {

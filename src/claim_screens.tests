@@ -1,9 +1,10 @@
 // Claims, as people make and confirm them on the page.
 import test_tabs { css }
 import server/scenarios { wait }
-import ./account { joined, signed_in }
+import ./account { signed_in }
 import ./claims { make_expert }
 import ./main { play }
+import ./people { invited }
 import ./services { add_service }
 
 with scenarios, test_tabs
@@ -11,7 +12,7 @@ with scenarios, test_tabs
 test "an engineer learns a service and claims it, and a colleague confirms that" {
   play(() => {
     wiki = add_service(signed_in("admin"), "Wiki")
-    (ann, bo) = (joined("Ann").open_tab("/claims"), joined("Bo").open_tab("/claims"))
+    (ann, bo) = (invited("Ann").0.open_tab("/claims"), invited("Bo").0.open_tab("/claims"))
     ann.click("I'll learn Wiki")
     expect ann.texts(css("#mine small")) == ["Learning since Mar 1, 2027"]
     ann.click("I can repair Wiki")
@@ -32,7 +33,7 @@ test "an engineer learns a service and claims it, and a colleague confirms that"
 
 test "taking cover away asks first, and a manager can send a claim back" {
   play(() => {
-    (admin, ann) = (signed_in("admin"), joined("Ann"))
+    (admin, ann) = (signed_in("admin"), invited("Ann").0)
     wiki = add_service(admin, "Wiki")
     make_expert(ann, wiki, admin)
     tab = admin.open_tab("/services/{wiki}")
@@ -55,7 +56,7 @@ test "a confirmation is saved with no complaint, whatever the network does" {
   play(() => {
     admin = signed_in("admin")
     wiki = add_service(admin, "Wiki")
-    joined("Ann").send(Server.claims.make(wiki, ""))
+    invited("Ann").0.send(Server.claims.make(wiki, ""))
     tab = admin.open_tab("/services/{wiki}")
     tab.set_network(each(:lost_request(1), :lost_reply(1), :repeat(5s)))
     tab.click("Confirm Ann on Wiki")
@@ -68,8 +69,8 @@ test "a confirmation is saved with no complaint, whatever the network does" {
 test "someone whose confirmation is overtaken is told so" {
   play(() => {
     admin = signed_in("admin")
-    joined("Ann").send(Server.claims.make(add_service(admin, "Wiki"), ""))
-    (slow, quick) = (admin.open_tab("/claims"), joined("Bo").open_tab("/claims"))
+    invited("Ann").0.send(Server.claims.make(add_service(admin, "Wiki"), ""))
+    (slow, quick) = (admin.open_tab("/claims"), invited("Bo").0.open_tab("/claims"))
     slow.set_network(:late_request(2s))
     slow.click("Confirm Ann on Wiki")
     quick.click("Confirm Ann on Wiki")

@@ -3,9 +3,10 @@ import test_tabs { css }
 import time { Date }
 import server/scenarios
 import ../share/days { Span, march }
-import ./account { joined, signed_in }
+import ./account { signed_in }
 import ./claims { make_expert }
 import ./main { play }
+import ./people { invited }
 import ./services { add_service }
 
 with scenarios, test_tabs
@@ -34,7 +35,7 @@ test "time off reads as the days that were entered, on each screen and in any ye
   last = 1 + weeks_ahead * 7
   span = march(last - length + 1, last)
   play(() => {
-    (admin, cy) = (signed_in("admin"), joined("Cy"))
+    (admin, cy) = (signed_in("admin"), invited("Cy").0)
     make_expert(cy, add_service(admin, "Wiki"), admin)
     own = cy.open_tab("/time-off")
     own.type("First day away", "{span.first}")

@@ -2,7 +2,7 @@ import calls { Edit }
 import tasks
 import test_tabs { css }
 import server/scenarios { start }
-import ./account { joined, signed_in }
+import ./account { signed_in }
 import ./claims { make_expert }
 import ./main { play }
 import ./people { invited }
@@ -12,7 +12,7 @@ with scenarios
 
 test "nobody can confirm a claim under a colleague's name" with test_tabs {
   play(() => {
-    (admin, _, bo, cy) = (signed_in("admin"), joined("Ann"), joined("Bo"), joined("Cy"))
+    (admin, _, bo, cy) = (signed_in("admin"), invited("Ann"), invited("Bo").0, invited("Cy").0)
     wiki = add_service(admin, "Wiki")
     tab = bo.open_tab("/account")
     tab.type("Your name", "Ann")
@@ -34,7 +34,7 @@ test "each admin that a new ADMIN_EMAIL adds can be told from the others" with t
 
 test "a colleague's name is refused however it's disguised, even once they've left" {
   play(() => {
-    (admin, bo, (_, zoe_id)) = (signed_in("admin"), joined("Bo"), invited("Zoe"))
+    (admin, bo, (_, zoe_id)) = (signed_in("admin"), invited("Bo").0, invited("Zoe"))
     _ = signed_in("Zoe").send(Server.account.rename(Edit.of("Zoe", "Zoë Li")))
     admin.send(Server.people.set_has_left(zoe_id, each(false, true)))
     disguises: List<UserName> = [
@@ -53,7 +53,7 @@ test "a colleague's name is refused however it's disguised, even once they've le
 
 test "a name that nobody else has is accepted, in any script" {
   play(() => {
-    (admin, bo) = (signed_in("admin"), joined("Bo"))
+    (admin, bo) = (signed_in("admin"), invited("Bo").0)
     for _ in 0..2 {
       admin.send(Server.people.invite("Zoë Li", "zoe@example.com", :engineer))
     }
@@ -76,7 +76,8 @@ test "a name that nobody else has is accepted, in any script" {
 test "of two people who take the same name at once, one is refused" {
   play(() => {
     names: List<UserName> = ["Ann", "Bo"]
-    racing = names.map(name => joined(name).new_call(Server.account.rename(Edit.of(name, "Sam"))))
+    racing =
+      names.map(name => invited(name).0.new_call(Server.account.rename(Edit.of(name, "Sam"))))
     simulate(only: [], () => {
       expect tasks.map_index(2, i => racing[i].send().status()).sorted() == [200, 400]
     })

@@ -1,9 +1,10 @@
 import test_tabs { css }
 import server/scenarios { TestClient, anonymous, kill, start }
 import ../share/directory { Importance, ServiceName }
-import ./account { joined, signed_in }
+import ./account { signed_in }
 import ./claims { make_expert }
 import ./main { play }
+import ./people { invited }
 
 with scenarios
 
@@ -69,7 +70,7 @@ test "a runbook link that's saved is shown, and one that couldn't be is refused"
 
 test "an engineer can't add a service, and a visitor can't see any" with test_tabs {
   play(() => {
-    ann = joined("ann")
+    ann = invited("ann").0
     expect not ann.open_tab("/services").is_visible("Add a service")
     expect add_service(ann, "Wiki") fails e and e.message == "Only a manager can add a service."
     expect anonymous().send(Server.team.overview()) fails e and e.kind is :signed_out
@@ -91,7 +92,7 @@ test "a service is added once, even if it's sent again after the server is kille
 test "a manager edits a service, and then removes it with its claims" with test_tabs {
   play(() => {
     admin = signed_in("admin")
-    make_expert(joined("ann"), add_service(admin, "Wiki"), admin)
+    make_expert(invited("ann").0, add_service(admin, "Wiki"), admin)
     tab = admin.open_tab("/services")
     tab.click("Wiki")
     tab.click("Edit")
@@ -110,7 +111,7 @@ test "a manager edits a service, and then removes it with its claims" with test_
 
 test "a service isn't changed by an engineer, or from a screen that's out of date" {
   play(() => {
-    (admin, ann) = (signed_in("admin"), joined("ann"))
+    (admin, ann) = (signed_in("admin"), invited("ann").0)
     wiki = add_service(admin, "Wiki")
     seen = admin.send(Server.team.overview()).services[0].version()
     renaming = Server.services.update(wiki, Edit.of(seen.details, ServiceDetails { name: "Docs" }))

@@ -1,8 +1,9 @@
 import tasks
 import server/scenarios { TestClient, wait }
 import ../share/days { march }
-import ./account { joined, signed_in }
+import ./account { signed_in }
 import ./main { play }
+import ./people { invited }
 import ./team
 
 with scenarios
@@ -17,7 +18,7 @@ fn spans_seen_by(viewer: TestClient) -> List<Span> {
 
 test "days that have passed, are years away or are already booked are refused" {
   play(() => {
-    ann = joined("Ann")
+    ann = invited("Ann").0
     expect book(ann, march(-5, -1)) fails e and e.message == "Those days have already passed."
     expect book(ann, march(20, 800)) fails e and e.message.contains("within two years")
     expect book(ann, march(-800, 2)) fails e and e.message.contains("within two years")
@@ -33,7 +34,7 @@ test "days that have passed, are years away or are already booked are refused" {
 
 test "a caller can't save time off that ends before it starts" {
   play(() => {
-    ann = joined("Ann")
+    ann = invited("Ann").0
     var call = Server.time_off.add(Plan { span: march(8, 12) })
     call.body = call.body.replace("2027-03-12", "2027-03-07")
     expect ann.send(call) fails _
@@ -43,7 +44,7 @@ test "a caller can't save time off that ends before it starts" {
 
 test "not even an admin can change or remove someone else's time off" {
   play(() => {
-    (admin, ann) = (signed_in("admin"), joined("Ann"))
+    (admin, ann) = (signed_in("admin"), invited("Ann").0)
     book(ann, march(8, 12))
     entry = copy ann.send(Server.time_off.mine())[0]
     moving = Server.time_off.update(entry.id, Edit.of(entry.plan, Plan { span: march(9, 13) }))
@@ -59,7 +60,7 @@ test "not even an admin can change or remove someone else's time off" {
 
 test "someone who is back early can end their time off in the past, but can't move it there" {
   play(() => {
-    ann = joined("Ann")
+    ann = invited("Ann").0
     book(ann, march(-9, 12))
     Entry { id, plan } = copy ann.send(Server.time_off.mine())[0]
     expect ann.send(Server.time_off.update(id, Edit.of(plan, Plan { span: march(-8, -3) }))) fails e
@@ -71,7 +72,7 @@ test "someone who is back early can end their time off in the past, but can't mo
 
 test "leave that began over two years ago can still be cut short or extended" {
   play(() => {
-    ann = joined("Ann")
+    ann = invited("Ann").0
     book(ann, march(-730, 30))
     wait(24h)
     Entry { id, plan } = copy ann.send(Server.time_off.mine())[0]
@@ -83,7 +84,7 @@ test "leave that began over two years ago can still be cut short or extended" {
 
 test "colleagues see time off until its last day is over in every time zone" {
   play(() => {
-    (ann, bo) = (joined("Ann"), joined("Bo"))
+    (ann, bo) = (invited("Ann").0, invited("Bo").0)
     book(ann, march(0, 0))
     wait(2h)
     expect spans_seen_by(bo) == [march(0, 0)]
@@ -94,7 +95,7 @@ test "colleagues see time off until its last day is over in every time zone" {
 
 test "of two devices that book overlapping days at once, one is refused" {
   play(() => {
-    devices = [joined("Ann"), signed_in("Ann")]
+    devices = [invited("Ann").0, signed_in("Ann")]
     simulate(only: [], () => {
       replies = tasks.map_index(2, i => devices[i].post_call(Server.time_off.add(Plan {
         span: march(8 + i, 12),
@@ -108,7 +109,7 @@ test "of two devices that book overlapping days at once, one is refused" {
 
 test "time off is saved once, even if the server crashes or its disk fails" {
   play(() => {
-    ann = joined("Ann")
+    ann = invited("Ann").0
     same_call = ann.with_header("idempotency-key", "trip")
     adding = Server.time_off.add(Plan { span: march(8, 12) })
     _ = simulate(() => same_call.post_call(adding))

@@ -1,8 +1,9 @@
 // The expected figures are worked out by hand, from the table in sample_team.tests.
 import test_tabs { BrowserTab, css, open_blank_tab }
 import server/scenarios { wait }
-import ./account { joined, sign_in_by_form }
+import ./account { sign_in_by_form }
 import ./main { play }
+import ./people { invited }
 import ./sample_team { sample_team }
 
 with scenarios, test_tabs
@@ -102,7 +103,7 @@ test "time off is listed through its last day, and is then past" {
 
 test "days that are backward or past are explained, and what was typed stays" {
   play(() => {
-    tab = joined("Ann").open_tab("/time-off")
+    tab = invited("Ann").0.open_tab("/time-off")
     type_days(tab, "2027-03-09", "2027-03-08")
     tab.click("Add time off")
     expect tab.has_text(css("form"), "The last day can't be before the first.")
@@ -115,7 +116,7 @@ test "days that are backward or past are explained, and what was typed stays" {
 
 test "time off is added once, even if the reply is lost" {
   play(() => {
-    tab = joined("Ann").open_tab("/time-off")
+    tab = invited("Ann").0.open_tab("/time-off")
     type_days(tab, "2028-01-03", "2028-01-03")
     tab.set_network(:lost_reply(1))
     tab.click("Add time off")
