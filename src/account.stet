@@ -20,7 +20,7 @@ export query is_admin(user: User) -> Bool { user.role >= Role.admin.rank() }
 export mutation rename(user: User, edit db: State, name: Edit<UserName>) -> UserName {
   var person = db.people.get(user.id) else fail calls.not_found()
   person.name = name.over(person.name)
-  names.check_free(db, user.id, person.name)
+  names.check_allowed(person.name, db.names_besides(user.id))
   db.people.put(user.id, person)
   person.name
 }

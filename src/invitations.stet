@@ -17,7 +17,7 @@ pub Request is backend.Change {
     if @role is not :engineer { roles.check_may_give_roles(staff.role) }
     member = password_reset.invite(edit tx, @email, members.as_staff(staff), database)
     members.set_role(edit tx, member.id, @role.rank(), members.as_staff(staff), database)
-    names.check_free(db, member.id, @name)
+    names.check_allowed(@name, db.names_besides(member.id))
     db.people.put(member.id, Person { name: @name })
     if not db.is_on_team(tx.user_id) { panic("someone who has left can't save a change") }
     db.invitations.put(member.id, Invitation { sender_id: tx.user_id })

@@ -2,7 +2,7 @@ import calls { Edit }
 import tasks
 import test_tabs { css }
 import server/scenarios { start }
-import ./account { signed_in }
+import ./account { UserName, signed_in }
 import ./claims { make_expert }
 import ./main { play }
 import ./people { invited }

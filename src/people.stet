@@ -27,11 +27,16 @@ pub fn add_first_admin() {
     "ADMIN_PASSWORD",
     database,
     Role.admin.rank(),
-    (draft, admin) => {
-      name = names.for_new_admin(draft.state, admin.id)
-      draft.state.people.insert(admin.id, state.Person { name })
-    },
+    (draft, admin) => name_new_admin(edit draft.state, admin.id),
   )
+}
+
+fn name_new_admin(edit db: State, id: Str) {
+  name = names.for_new_admin(db.names_besides(id))
+  db.people.insert(id, state.Person { name })
+
+  // So the name is still nobody else's, which the rule on names needs.
+  prove every other in db.names_besides(id) { (old db).names_besides(id).has(other) }
 }
 
 pub data Account {

@@ -8,6 +8,7 @@ import server/saved_state
 import server/store
 import ../share/days { Span }
 import ../share/directory { Evidence, ServiceDetails }
+import ./names
 import ./roles { Role }
 
 // A form shows the message that follows each `where`.
@@ -96,24 +97,20 @@ pub fn State.invitees_of(self, sender_id: Str) -> List<Text> {
   rows.filter(((_, sent)) => sent.sender_id == sender_id).map(((id, _)) => id)
 }
 
-// Whether anyone else has this name. That includes those who have left, since their confirmations
-// are still shown.
-pub fn State.has_namesake(self, person_id: Str, name: Str) -> Bool {
-  claim result == (any id: Text {
-    id != person_id
-      and @people.row(id) is some(other)
-      and as_it_reads(other.name) == as_it_reads(name)
-  })
+// Returns everyone else's names. That includes those who have left, since their confirmations are
+// still shown.
+pub fn State.names_besides(self, person_id: Str) -> List<Text> {
+  claim every id: Text {
+    if id != person_id and @people.row(id) is some(other) { result.has(other.name) }
+  }
 
-  (rows, wanted) = (@people.all().to_list(), as_it_reads(name))
-  prove every (id, other) in rows { @people.row(id) == other }
-  rows.any(((id, other)) => id != person_id and as_it_reads(other.name) == wanted)
-}
+  claim every name in result {
+    any id: Text { id != person_id and @people.row(id)?.name == name }
+  }
 
-// Leaves out what a reader can't go by: case, spacing, and characters that aren't drawn.
-fn as_it_reads(name: Str) -> Text {
-  drawn = unicode.split_where(unicode.nfkc(name), unicode.is_default_ignorable).join("")
-  unicode.name_key(unicode.words(drawn).join(" "))
+  rows = @people.all().to_list()
+  prove every (id, person) in rows { @people.row(id) == person }
+  rows.filter(((id, _)) => id != person_id).map(((_, person)) => Text(person.name))
 }
 
 pub const database = saved_state.Database<State>.new()
@@ -151,7 +148,7 @@ pub State is saved_state.Stored {
     // This isn't an invariant, since an earlier release may have saved namesakes.
     names_are_free = people.all_changes(before.people, (id, old_person, new_person) => {
       name = new_person?.name else return true
-      old_person?.name == name or not after.has_namesake(id, name)
+      old_person?.name == name or not names.is_taken(name, after.names_besides(id))
     })
 
     kept_names = tx.keeps_rule("nobody is given a name that someone else has", names_are_free)
