@@ -17,7 +17,7 @@ Sign in at http://127.0.0.1:8081, set your name by clicking your initials, and i
     stet prove --thorough
     stet test --thorough --scripts
 
-Start reading at share/coverage.stet, which has the rule for coverage, and share/handover.stet. src/state.stet has the saved data and its rules, src/access.stet says who may do what, and the screens are in site/src/.
+Start reading at share/coverage.stet, which has the rule for coverage, and share/handover.stet. src/state.stet has the saved data and src/rules.stet its rules, src/access.stet says who may do what, and the screens are in site/src/.
 
 ## What's proved and what's tested
 

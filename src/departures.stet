@@ -37,9 +37,10 @@ export mutation set_last_day(
   // Clearing it drops their own successors. Setting it keeps those, and drops them as a successor.
   claim if succeeds {
     every key: (Text, Text) {
+      (_, leaver_id) = key
       was = (old db).namings.row(key)
       is_dropped = if last_day is none {
-        key.1 == seen.value.person_id
+        leaver_id == seen.value.person_id
       } else {
         was?.successor_id == seen.value.person_id
       }
@@ -91,8 +92,9 @@ fn check_in_reach(day: Date, now: Moment) {
 pub fn forget(edit db: State, person_id: Str) {
   claim sets_just(old db, db, person_id, none)
   claim every key: (Text, Text) {
+    (_, leaver_id) = key
     was = (old db).namings.row(key)
-    is_dropped = key.1 == person_id or was?.successor_id == person_id
+    is_dropped = leaver_id == person_id or was?.successor_id == person_id
     db.namings.row(key) == (if is_dropped { none } else { was })
   }
 
@@ -104,12 +106,14 @@ pub fn forget(edit db: State, person_id: Str) {
 fn cancel(edit db: State, person_id: Str) {
   claim sets_just(old db, db, person_id, none)
   claim every key: (Text, Text) {
-    db.namings.row(key) == (if key.1 == person_id { none } else { (old db).namings.row(key) })
+    (_, leaver_id) = key
+    db.namings.row(key) == (if leaver_id == person_id { none } else { (old db).namings.row(key) })
   }
 
   db.departures.remove(person_id)
   for (key, _) in db.namings.all().to_list() {
-    if key.1 == person_id { db.namings.remove(key) }
+    (_, leaver_id) = key
+    if leaver_id == person_id { db.namings.remove(key) }
   }
 }
 

@@ -67,7 +67,8 @@ pub spec fn removes_just(before: State, after: State, ids: [Text]) -> Bool {
     }
   })
     and (every key: (Text, Text) {
-      ((_, leaver_id), was) = (key, before.namings.row(key))
+      (_, leaver_id) = key
+      was = before.namings.row(key)
       is_dropped = ids.has(leaver_id) or (was is some(naming) and ids.has(naming.successor_id))
       after.namings.row(key) == (if is_dropped { none } else { was })
     })
