@@ -65,7 +65,7 @@ pub fn outlook(team: Directory, service: Service, dates: [Date]) -> Outlook {
   }
 
   experts = team.experts_in(service)
-  covers = dates.map(day => Cover { day, count: experts.count(expert => expert.is_here(day)) })
+  covers = dates.map(day => Cover { day, count: experts.count(expert => expert.is_available(day)) })
   Outlook { service, experts, leavers: team.leavers(), covers }
 }
 
@@ -129,7 +129,7 @@ pub proof fn preview_counts_those_who_stay(
   )
 }
 
-// Returns the experts who are still here on the last date shown.
+// Returns the experts who haven't gone by the last date shown.
 pub fn Outlook.lasting_experts(self) -> List<Member> {
   claim if @covers.last() is some(end) {
     result == @experts.filter(expert => stays_through(expert, end.day))
@@ -198,19 +198,19 @@ pub fn left_uncovered(team: Directory, person_id: Str, span: Span, today: Date) 
   claim (result is none) == (span.days_from(today) is none)
 
   // Nobody is told that they can be spared, if a service would rest on them on one of those days.
-  claim if result is some(warnings) {
+  claim if result is some(exposed) {
     every service in team.services {
       every day: Date {
         if is_to_come(day, span, today) and rests_on(team, person_id, service, day) {
-          any row in warnings { row.service == service }
+          any row in exposed { row.service == service }
         }
       }
     }
   }
 
-  // There are no false alarms, and each warning has just the days on which it rests on them.
-  claim if result is some(warnings) {
-    every row in warnings {
+  // There are no false alarms, and each row has just the days on which it rests on them.
+  claim if result is some(exposed) {
+    every row in exposed {
       team.services.has(row.service)
         and (any cover in row.covers { cover.count == 0 })
         and (every day: Date {

@@ -53,7 +53,7 @@ test "a service that nobody has claimed is never covered" {
   expect weeks[0].gaps() == [march(1, 7)]
 }
 
-test "a warning has just the person's confirmed services, on the coming days that nobody else covers" {
+test "time off leaves uncovered just the person's confirmed services, on the coming days that nobody else covers" {
   members = [member("ann", [march(2, 6)]), member("bo", [march(6, 9), march(1, 4)]), member("cy")]
   team = team_of(members, [
     service("Shared", [("ann", :confirmed), ("bo", :confirmed), ("cy", :waiting)]),
@@ -61,8 +61,8 @@ test "a warning has just the person's confirmed services, on the coming days tha
     service("Not hers yet", [("ann", :waiting), ("bo", :confirmed)]),
     service("Inherited", [("ann", :confirmed), ("gone", :confirmed)]),
   ])
-  warnings = left_uncovered(team, "ann", march(2, 6), day_of_march(3)) else []
-  expect warnings.map(row => row.service.id) == ["Shared", "Inherited"]
-  expect warnings[0].gaps() == [march(3, 4), march(6, 6)] and warnings[1].gaps() == [march(3, 6)]
+  exposed = left_uncovered(team, "ann", march(2, 6), day_of_march(3)) else []
+  expect exposed.map(row => row.service.id) == ["Shared", "Inherited"]
+  expect exposed[0].gaps() == [march(3, 4), march(6, 6)] and exposed[1].gaps() == [march(3, 6)]
   expect left_uncovered(team, "ann", march(2, 6), day_of_march(7)) is none
 }

@@ -94,7 +94,8 @@ pub data Member { key id: Text, name: Text, time_off: List<Span>, last_day: Date
 
 pub fn Member.is_gone(self, day: Date) -> Bool { @last_day is some(last) and last < day }
 
-pub fn Member.is_here(self, day: Date) -> Bool { not @is_gone(day) and not @is_away(day) }
+// Whether they could be called on that day.
+pub fn Member.is_available(self, day: Date) -> Bool { not @is_gone(day) and not @is_away(day) }
 
 pub fn Member.is_away(self, day: Date) -> Bool {
   // Someone who has gone is never called away.

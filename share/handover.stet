@@ -146,16 +146,17 @@ pub fn takeovers(team: Directory, person_id: Str, today: Date) -> List<Takeover>
 // Counts the Mondays to Fridays, from today through the last day, on which neither is away.
 pub fn days_together(leaver: Member, other: Member, today: Date) -> Size {
   claim if leaver.last_day is some(last) and other.last_day is none {
-    result == today.through(last)
-      .count(day => day.weekday() <= 5 and is_free(leaver, day) and is_free(other, day))
+    result == today.through(last).count(
+      day => day.weekday() <= 5 and has_no_time_off(leaver, day) and has_no_time_off(other, day)
+    )
   }
 
   last_day = leaver.last_day else panic("only someone with a last day has a handover")
   today.through(last_day)
-    .count(day => day.weekday() <= 5 and leaver.is_here(day) and other.is_here(day))
+    .count(day => day.weekday() <= 5 and leaver.is_available(day) and other.is_available(day))
 }
 
-spec fn is_free(member: Member, day: Date) -> Bool {
+spec fn has_no_time_off(member: Member, day: Date) -> Bool {
   every span in member.time_off { day < span.first or span.last < day }
 }
 

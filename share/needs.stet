@@ -1,5 +1,5 @@
-// Sums up a grid, and says which services most need another expert. Only those who are still here
-// on its last date count as experts.
+// Sums up a grid, and says which services most need another expert. Only those who haven't gone
+// by its last date count as experts.
 import time { Date }
 import ./coverage { Outlook }
 import ./directory { Directory, Member, Service, Ticks }

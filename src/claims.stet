@@ -28,7 +28,7 @@ export mutation confirm(user: User, edit db: State, edit tx: Tx, seen: Seen<Clai
   // Any colleague can confirm a waiting claim, but only in the version that they read.
   claim succeeds
     == (seen.value.person_id != user.id
-      and team_spec.is_here(old db, seen.value.person_id)
+      and team_spec.is_on_team(old db, seen.value.person_id)
       and (old db).claims.row(key_of(seen)) is some(made)
       and made.stage is :waiting
       and made.revision == seen.value.revision)

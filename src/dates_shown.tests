@@ -40,8 +40,8 @@ test "time off reads as the days that were entered, on each screen and in any ye
     own = cy.open_tab("/time-off")
     own.type("First day away", "{span.first}")
     own.type("Last day away", "{span.last}")
-    warning = own.texts(css(".consequences li"))[0].replace("Wiki on ", "")
-    expect read_days(warning) == (max(span.first, march(1, 1).first), span.last)
+    gap = own.texts(css(".consequences li"))[0].replace("Wiki on ", "")
+    expect read_days(gap) == (max(span.first, march(1, 1).first), span.last)
 
     own.click("Add time off")
     var shown = own.texts(css("#mine .titled > span"))

@@ -26,7 +26,7 @@ export mutation set_last_day(
 ) {
   claim if succeeds {
     (old db).departures.row(seen.value.person_id)?.revision == seen.value.revision
-      and team_spec.is_here(db, seen.value.person_id)
+      and team_spec.is_on_team(db, seen.value.person_id)
       and sets_just(old db, db, seen.value.person_id, last_day)
   }
 
@@ -63,7 +63,7 @@ export mutation set_last_day(
     db.departures.put(id, Departure { last_day: day, revision: tx.new_id() })
     drop_as_successor(edit db, id)
   } else {
-    cancel(edit db, id)
+    clear_last_day(edit db, id)
   }
 }
 
@@ -98,12 +98,12 @@ pub fn forget(edit db: State, person_id: Str) {
     db.namings.row(key) == (if is_dropped { none } else { was })
   }
 
-  cancel(edit db, person_id)
+  clear_last_day(edit db, person_id)
   drop_as_successor(edit db, person_id)
 }
 
-// Clears their last day, and so their handover.
-fn cancel(edit db: State, person_id: Str) {
+// Their handover goes with it.
+fn clear_last_day(edit db: State, person_id: Str) {
   claim sets_just(old db, db, person_id, none)
   claim every key: (Text, Text) {
     (_, leaver_id) = key

@@ -8,10 +8,10 @@ import ../share/handover
 import ./departures
 import ./sign_off
 import ./state { State }
-import ./team_spec { is_here, is_true_to }
+import ./team_spec { is_on_team, is_true_to }
 
 spec fn is_expert(db: State, person_id: Str, service_id: Str) -> Bool {
-  is_here(db, person_id) and db.claims.row((service_id, person_id))?.stage is some(:confirmed(_))
+  is_on_team(db, person_id) and db.claims.row((service_id, person_id))?.stage is some(:confirmed(_))
 }
 
 spec fn is_away(db: State, person_id: Str, day: Date) -> Bool {
@@ -60,15 +60,15 @@ pub proof fn grid_counts_the_saved_rows(
     == team.members.map(member => member.id).count(id => covers(db, id, service.id, day))
   proof permutation_filter(
     team.members.map(member => member.id),
-    team_spec.ids_here(db),
+    team_spec.ids_on_team(db),
     id => covers(db, id, service.id, day),
   )
-  prove cover.count == team_spec.ids_here(db).count(id => covers(db, id, service.id, day))
+  prove cover.count == team_spec.ids_on_team(db).count(id => covers(db, id, service.id, day))
 }
 
-// An expert who plans time off is warned of each service that no colleague covers on one of its
+// An expert who plans time off is shown each service that no colleague covers on one of its
 // days, up to their last.
-pub proof fn warning_misses_no_saved_row(
+pub proof fn left_uncovered_misses_no_saved_row(
   db: State,
   team: Directory,
   person_id: Str,
@@ -82,8 +82,8 @@ pub proof fn warning_misses_no_saved_row(
   require is_expert(db, person_id, service.id), not has_gone(db, person_id, day)
   require every id: Text { id == person_id or not covers(db, id, service.id, day) }
 
-  claim if coverage.left_uncovered(team, person_id, span, today) is some(warnings) {
-    any row in warnings { row.service == service and row.is_uncovered(day) }
+  claim if coverage.left_uncovered(team, person_id, span, today) is some(exposed) {
+    any row in exposed { row.service == service and row.is_uncovered(day) }
   }
 
   prove team_spec.are_the_claims(service.claims, db, service.id)
@@ -132,7 +132,7 @@ pub proof fn progress_follows_the_saved_claim(
   spec named = db.namings.row((service.id, leaver_id))?.successor_id
   claim (progress is :no_successor) == (named is none)
   claim (progress is :done) == (named is some(id) and is_expert(db, id, service.id))
-  claim if named is some(id) and is_here(db, id) {
+  claim if named is some(id) and is_on_team(db, id) {
     stage = db.claims.row((service.id, id))?.stage
     (progress is :learning) == (stage is some(:learning))
       and (progress is :waiting) == (stage is some(:waiting))

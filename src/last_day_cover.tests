@@ -64,24 +64,24 @@ test "no screen calls someone away after their last day" {
   })
 }
 
-fn warning_for(person: TestClient, first: Str, last: Str) -> List<Text> {
+fn consequences_of(person: TestClient, first: Str, last: Str) -> List<Text> {
   tab = person.open_tab("/time-off")
   tab.type("First day away", first)
   tab.type("Last day away", last)
   tab.texts(css("form .success, .consequences li"))
 }
 
-test "a warning about time off counts on nobody who has gone, and stops at one's own last day" {
+test "the gaps shown for time off count on nobody who has gone, and stop at one's own last day" {
   play(() => {
     team = leaving_team()
-    expect warning_for(team.bo, "2027-03-11", "2027-03-14") == ["Payments on Mar 13 – Mar 14"]
-    expect warning_for(team.ann, "2027-03-11", "2027-03-16") == ["Fax on Mar 11 – Mar 12"]
-    expect warning_for(team.ann, "2027-03-13", "2027-03-16")
+    expect consequences_of(team.bo, "2027-03-11", "2027-03-14") == ["Payments on Mar 13 – Mar 14"]
+    expect consequences_of(team.ann, "2027-03-11", "2027-03-16") == ["Fax on Mar 11 – Mar 12"]
+    expect consequences_of(team.ann, "2027-03-13", "2027-03-16")
       == ["No service depends on you alone on those days."]
   })
 }
 
-test "the totals and the ranking count only experts who are still here on the last date shown" {
+test "the totals and the ranking count only experts who haven't gone by the last date shown" {
   play(() => {
     team = leaving_team()
     tab = team.di.open_tab("/")

@@ -28,7 +28,7 @@ type Step =
   | set_claim_back(Who, Which)
   | book(Who, ahead: FewDays, more: FewDays)
   | cut_short(Who)
-  | cancel(Who)
+  | remove_time_off(Who)
   | leave_or_return(Who)
   | set_last_day(Who, ahead: FewDays?)
   | next_day
@@ -88,12 +88,12 @@ fn take_step(edit model: Model, office: Office, step: Step) {
       expect (book(people[who].0, march(first, last)) fails _) == is_taken
       if not is_taken { model.trips.push(Trip { who, first, last }) }
     }
-    :cut_short(who) | :cancel(who) if not model.gone.has(who) => {
+    :cut_short(who) | :remove_time_off(who) if not model.gone.has(who) => {
       at = model.trips.find_where(trip => trip.who == who) else return
       (person, one_day) = (people[who].0, march(model.trips[at].first, model.trips[at].first))
       entries = person.send(Server.time_off.mine())
       entry = entries.first_where(it => it.plan.span.first == one_day.first) else panic("it's lost")
-      if step is :cancel(_) {
+      if step is :remove_time_off(_) {
         person.send(Server.time_off.remove(Seen.of(entry)))
         model.trips.remove(at)
       } else {

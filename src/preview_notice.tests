@@ -89,23 +89,23 @@ test "each ticked person goes within the weeks shown, or is named beside the tot
   play(() => {
     tab = team_with_successors().maya.open_tab("/what-if?weeks={weeks}&ahead={ahead}")
     last_shown = (ahead + weeks) * 7  // All of these days count from the start of March.
-    var still_here = List<(Str, Int)>()
+    var yet_to_go = List<(Str, Int)>()
     for (name, chosen) in [("Ann", ticks.0), ("Bo", ticks.1), ("Cy", ticks.2)] {
       if chosen is :undated { tick(tab, name, "") }
       :dated(offset) = chosen else continue
       tick(tab, name, "{day_of_march(last_shown + offset)}")
       last_day = if name == "Ann" { min(12, last_shown + offset) } else { last_shown + offset }
-      if last_day >= last_shown { still_here.push((name, last_day)) }
+      if last_day >= last_shown { yet_to_go.push((name, last_day)) }
     }
 
     for name in ["Ann", "Bo", "Cy"] {
-      expect notice_of(tab).contains(name) == still_here.any(it => it.0 == name)
+      expect notice_of(tab).contains(name) == yet_to_go.any(it => it.0 == name)
     }
 
-    expect tab.is_visible(button) == (not still_here.is_empty() and ahead < 104)
+    expect tab.is_visible(button) == (not yet_to_go.is_empty() and ahead < 104)
     if not tab.is_visible(button) { return }
 
-    latest = still_here.map(it => it.1).max() else panic("someone is named")
+    latest = yet_to_go.map(it => it.1).max() else panic("someone is named")
     var expected = ahead
     while expected < 104 and (expected + 1) * 7 < latest + 1 { expected += 1 }
     described = tab.texts(css(".preview b"))

@@ -62,7 +62,7 @@ export mutation accept(user: User, edit db: State, edit tx: Tx, seen: Seen<SignO
 
 pub spec fn waits_as_shown(db: State, leaver_id: Str, listed: ListedClaim) -> Bool {
   (service_id, person_id) = (listed.version.service_id, listed.version.person_id)
-  team_spec.is_here(db, person_id)
+  team_spec.is_on_team(db, person_id)
     and db.namings.row((service_id, leaver_id)) is some(naming)
     and naming.successor_id == person_id
     and naming.revision == listed.naming_revision

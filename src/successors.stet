@@ -58,7 +58,7 @@ fn check_can_be_named(db: State, service_id: Str, id: Str) {
 }
 
 spec fn can_be_named(db: State, service_id: Str, id: Str) -> Bool {
-  team_spec.is_here(db, id)
+  team_spec.is_on_team(db, id)
     and db.departures.row(id) is none
     and db.claims.row((service_id, id))?.stage is not some(:confirmed(_))
 }

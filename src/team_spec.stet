@@ -9,17 +9,17 @@ pub spec fn is_true_to(team: Directory, db: State) -> Bool {
   are_the_members(team.members, db, team.known_from) and are_the_services(team.services, db)
 }
 
-pub spec fn is_here(db: State, person_id: Str) -> Bool {
+pub spec fn is_on_team(db: State, person_id: Str) -> Bool {
   db.people.row(person_id) is some(person) and not person.has_left
 }
 
-pub spec fn ids_here(db: State) -> [Text] {
+pub spec fn ids_on_team(db: State) -> [Text] {
   db.people.entries().filter(((_, person)) => not person.has_left).map(((id, _)) => id)
 }
 
 // Everyone who hasn't left is listed once, with their name, time off and last day. Nobody else is.
 pub spec fn are_the_members(members: [Member], db: State, known_from: Date) -> Bool {
-  is_permutation(members.map(member => member.id), ids_here(db))
+  is_permutation(members.map(member => member.id), ids_on_team(db))
     and (every member in members { is_called(db, member.id, member.name) })
     and (every member in members { is_the_time_off(member.time_off, db, member.id, known_from) })
     and (every member in members { member.last_day == db.departures.row(member.id)?.last_day })
@@ -66,13 +66,13 @@ pub spec fn are_the_successors(successors: [Successor], db: State, service_id: S
 // It has the claims to this service by people who haven't left, and no others.
 pub spec fn are_the_claims(claims: [Claim], db: State, service_id: Str) -> Bool {
   (every shown in claims {
-    is_here(db, shown.person_id)
+    is_on_team(db, shown.person_id)
       and db.claims.row((service_id, shown.person_id)) is some(saved)
       and shows(shown, saved, db)
       and shown.version.service_id == service_id
   })
     and (every person_id: Text {
-      if is_here(db, person_id) and db.claims.row((service_id, person_id)) is not none {
+      if is_on_team(db, person_id) and db.claims.row((service_id, person_id)) is not none {
         any shown in claims { shown.person_id == person_id }
       }
     })

@@ -67,12 +67,13 @@ fn save(edit db: State, user: User, id: Str, plan: Plan, now: Moment) {
 
   // It's never refused for leaving a gap.
   claim succeeds
-    == (is_in_reach(plan.span, keeps_start, now) and is_free(old db, user.id, id, plan.span))
+    == (is_in_reach(plan.span, keeps_start, now)
+      and is_clear_of_other_entries(old db, user.id, id, plan.span))
   claim if succeeds { saves_just(old db, db, user.id, id, plan) }
 
   // However long someone has been away, they can still say when they're back.
   claim if keeps_start and plan.span.last <= time.date(now + 24h * 731) {
-    succeeds == is_free(old db, user.id, id, plan.span)
+    succeeds == is_clear_of_other_entries(old db, user.id, id, plan.span)
   }
 
   // Someone who has come back early may move just their last day into the past.
@@ -102,8 +103,7 @@ spec fn is_in_reach(span: Span, keeps_start: Bool, now: Moment) -> Bool {
   (keeps_start or is_recent) and span.last <= time.date(now + 24h * 731)
 }
 
-// Whether the span is clear of this person's other entries.
-spec fn is_free(db: State, person_id: Str, id: Str, span: Span) -> Bool {
+spec fn is_clear_of_other_entries(db: State, person_id: Str, id: Str, span: Span) -> Bool {
   every other_id: Text {
     if other_id != id and db.time_off.row((person_id, other_id)) is some(other) {
       other.span.last < span.first or span.last < other.span.first

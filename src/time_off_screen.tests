@@ -28,7 +28,7 @@ test "someone is told what their time off would leave uncovered, and can still t
   })
 }
 
-test "the furthest day that can be booked gets its warning, even where it's still yesterday" {
+test "the furthest day that can be booked is shown its gap, even where it's still yesterday" {
   play(() => {
     _ = sample_team()
     tab = open_blank_tab()

@@ -19,7 +19,7 @@ pub view DayDialog(row: Outlook, day: Date, today: Date, on.close) {
         <p class="alert danger">"Everyone who could repair it is away."</p>
       } else if row.experts.all(expert => expert.is_gone(day)) {
         <p class="alert danger">"Everyone who could repair it has gone."</p>
-      } else if not row.experts.any(expert => expert.is_here(day)) {
+      } else if not row.experts.any(expert => expert.is_available(day)) {
         <p class="alert danger">"Nobody who could repair it is here."</p>
       }
       <ul class="list">

@@ -123,7 +123,7 @@ view ServiceRow(
 }
 
 view CoverButton(row: Outlook, cover: Cover, shorts: Map<Text, Text>, ...button) {
-  live present = row.experts.filter(expert => expert.is_here(cover.day))
+  live present = row.experts.filter(expert => expert.is_available(cover.day))
   live who = match cover.level() {
     :nobody => "nobody"
     :one => "only {words.names(@present)}"

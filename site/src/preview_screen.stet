@@ -37,7 +37,7 @@ view Preview(overview: Directory, edit weeks: Weeks, edit ahead: WeeksAhead) {
   } else {
     <Figures rows={@rows} actual={@actual}/>
     if @dates.last() is some(last) {
-      <StillHere people={overview.yet_to_go(@leaving, last)} today={@date} ahead={edit @ahead}/>
+      <YetToGo people={overview.yet_to_go(@leaving, last)} today={@date} ahead={edit @ahead}/>
     }
     <div class="stack weeks">
       <PeriodBar weeks={edit @weeks} ahead={edit @ahead} shown={@dates}/>
@@ -55,7 +55,7 @@ view Preview(overview: Directory, edit weeks: Weeks, edit ahead: WeeksAhead) {
 }
 
 // The totals can't show what these people's going would do, so "No change" could mislead.
-view StillHere(people: List<Member>, today: Date, edit ahead: WeeksAhead) {
+view YetToGo(people: List<Member>, today: Date, edit ahead: WeeksAhead) {
   live verb = if people.size == 1 { "is" } else { "are" }
 
   if people.filter_map(person => person.last_day).max() is some(latest) {

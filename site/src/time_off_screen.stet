@@ -77,7 +77,7 @@ view OwnEntry(entry: Entry, overview: Directory, on.open) {
     <div class="titled">
       <span>{words.span_and_length(entry.plan.span, today.date(overview))}</span>
       if not entry.plan.note.is_blank() { <small>{entry.plan.note}</small> }
-      <GapWarning person_id={overview.my_id} span={entry.plan.span} overview={overview}/>
+      <GapNote person_id={overview.my_id} span={entry.plan.span} overview={overview}/>
     </div>
     <button class="small ghost" aria-label="Change {@dates}" on.click={on.open()}>"Change"</button>
     <button class="small ghost" aria-label="Remove {@dates}" on.click={remove()}>"Remove"</button>
@@ -103,7 +103,7 @@ view Colleagues(overview: Directory) {
               {member.name} if span.has(@date) { " " <span class="badge">"Away now"</span> }
             </span>
             <small>{words.span_and_length(span, @date)}</small>
-            <GapWarning person_id={member.id} span={span} overview={overview}/>
+            <GapNote person_id={member.id} span={span} overview={overview}/>
           </div>
         </li>
       }
@@ -111,7 +111,7 @@ view Colleagues(overview: Directory) {
   </section>
 }
 
-view GapWarning(person_id: Str, span: Span, overview: Directory) {
+view GapNote(person_id: Str, span: Span, overview: Directory) {
   live exposed = coverage.left_uncovered(overview, person_id, span, today.date(overview)) else []
 
   if not @exposed.is_empty() {
