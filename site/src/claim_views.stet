@@ -4,9 +4,8 @@ import locale
 import widgets/dialog
 import ../../share/directory { Claim, ClaimAction, Service }
 import ../../src/claims
-import ../../src/losses { Step }
 import ./person_avatar { Avatar }
-import ./warnings
+import ./warnings { Question }
 
 // `title` begins the row, and `children` follow it.
 pub view ClaimRow(service: Service, shown: Claim, title: Str, children: view()) {
@@ -44,10 +43,13 @@ pub view ClaimButtons(service: Service, shown: Claim) {
     skip if running
 
     if shown.stage is :confirmed {
-      detail = "{shown.name} will stop counting as cover for {service.details.name}."
-      question = "{verb(deed)} this claim?"
-      step = Step.end_claim(service.id, shown.person_id)
-      if not await warnings.confirm(step, question, detail, verb(deed), none) { return }
+      question = Question {
+        title: "{verb(deed)} this claim?",
+        detail: "{shown.name} will stop counting as cover for {service.details.name}.",
+        accept: verb(deed),
+      }
+
+      if not await warnings.always_ask(:end_claim(service.id, shown.person_id), question) { return }
     }
 
     match deed {

@@ -7,23 +7,24 @@ import ../../src/departures { DepartureVersion }
 import ../../src/losses { Losses }
 import ../../src/people { Account }
 import ./layout { Field }
-import ./warnings
+import ./warnings { Question }
 
 pub view LastDayDialog(person: Account, on.close) {
   live decision = calls.deciding_on(person.departure)
   live lost = Server.losses.of(:set_last_day(person.id))
 
   fn save(seen: Seen<DepartureVersion>, last_day: Date) {
-    (question, told) = ("Give {person.name} a last day?", @lost else Losses {})
-    if await warnings.confirm(:set_last_day(person.id), question, "", "Set the day", told) {
+    question = Question { title: "Give {person.name} a last day?", accept: "Set the day" }
+    in_form = @lost else Losses {}
+    if await warnings.ask_if_losing(:set_last_day(person.id), question, already_shown: in_form) {
       await Server.departures.set_last_day(seen, last_day)
       await on.close()
     }
   }
 
   fn clear() {
-    question = "Clear {person.name}'s last day?"
-    if await warnings.confirm(:clear_last_day(person.id), question, "", "Clear it", Losses {}) {
+    question = Question { title: "Clear {person.name}'s last day?", accept: "Clear it" }
+    if await warnings.ask_if_losing(:clear_last_day(person.id), question) {
       await Server.departures.set_last_day(@decision.seen, none)
       await on.close()
     }

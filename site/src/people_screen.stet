@@ -5,12 +5,11 @@ import extra/data_table { DataTable }
 import widgets/menus { Menu, MenuItem }
 import widgets/toasts
 import ../../src/account
-import ../../src/losses { Losses, Step }
 import ../../src/people { Account }
 import ../../src/roles { Role }
 import ./last_day_form { LastDayDialog }
 import ./layout { Field, Shell }
-import ./warnings
+import ./warnings { Question }
 
 data Listing { id: Text, name: Text, email: Text, role: Text, status: Text }
 
@@ -97,15 +96,13 @@ view AccountMenu(person: Account, is_admin: Bool, on.last_day) {
   action mark_as_left() {
     skip if running
 
-    detail = "They'll be signed out, and their claims will stop counting for everyone. This isn't a preview."
-    question = "Has {person.name} left?"
-    if await warnings.confirm(
-      :mark_as_left(person.id),
-      question,
-      detail,
-      "Yes, they've left",
-      none,
-    ) {
+    question = Question {
+      title: "Has {person.name} left?",
+      detail: "They'll be signed out, and their claims will stop counting for everyone. This isn't a preview.",
+      accept: "Yes, they've left",
+    }
+
+    if await warnings.always_ask(:mark_as_left(person.id), question) {
       await Server.people.set_has_left(person.id, true)
     }
   }
@@ -113,8 +110,8 @@ view AccountMenu(person: Account, is_admin: Bool, on.last_day) {
   action give_role(role: Role) {
     queue if running
 
-    (question, accept) = ("Change {person.name}'s role to {role.name}?", "Change their role")
-    if await warnings.confirm(:give_role(person.id, role), question, "", accept, Losses {}) {
+    question = Question { title: "Change {person.name}'s role to {role.name}?", accept: "Change their role" }
+    if await warnings.ask_if_losing(:give_role(person.id, role), question) {
       await Server.people.set_role(person.id, role)
     }
   }
@@ -122,8 +119,8 @@ view AccountMenu(person: Account, is_admin: Bool, on.last_day) {
   action withdraw() {
     skip if running
 
-    (step, question) = (Step.withdraw_invitation(person.id), "Withdraw {person.name}'s invitation?")
-    if await warnings.confirm(step, question, "", "Withdraw", Losses {}) {
+    question = Question { title: "Withdraw {person.name}'s invitation?", accept: "Withdraw" }
+    if await warnings.ask_if_losing(:withdraw_invitation(person.id), question) {
       await Server.people.withdraw(person.id)
     }
   }

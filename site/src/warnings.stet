@@ -2,23 +2,33 @@
 import widgets/dialog
 import ../../src/losses { Losses, Step }
 
-// Returns whether to go ahead. `told` is what they've already been shown. If that's none, they're
-// asked even with nothing to lose.
+// `accept` is the label of the button that goes ahead.
+pub data Question { title: Text, detail: Text = "", accept: Text }
+
+// Returns whether to go ahead. They're asked even if there's nothing to lose.
+pub fn always_ask(step: Step, question: Question) -> Bool {
+  lost = await Server.losses.of(step)
+  if not await ask(question, lost) { return false }
+  await ask_if_losing(step, question, already_shown: lost)
+}
+
+// Returns whether to go ahead. They're asked only if there's a loss that they haven't been shown.
 //
 // A screen may be out of date, and more may be at stake by the time that they answer. So this asks
 // the server each time, until they've accepted all of it.
-pub fn confirm(step: Step, question: Str, detail: Str, accept: Str, told: Losses?) -> Bool {
-  var accepted = told
+pub fn ask_if_losing(step: Step, question: Question, already_shown: Losses = Losses {}) -> Bool {
+  var accepted = already_shown
   loop {
     lost = await Server.losses.of(step)
-    if accepted is some(known) and is_within(lost, known) { return true }
-    text = ([Text(detail)] + in_words(lost)).filter(part => not part.is_empty()).join("\n\n")
-    if not await dialog.confirm(question, text, accept: accept, is_destructive: true) {
-      return false
-    }
-
+    if is_within(lost, accepted) { return true }
+    if not await ask(question, lost) { return false }
     accepted = lost
   }
+}
+
+fn ask(question: Question, lost: Losses) -> Bool {
+  text = ([question.detail] + in_words(lost)).filter(part => not part.is_empty()).join("\n\n")
+  await dialog.confirm(question.title, text, accept: question.accept, is_destructive: true)
 }
 
 fn is_within(lost: Losses, known: Losses) -> Bool {
