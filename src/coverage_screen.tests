@@ -61,6 +61,17 @@ test "the buttons choose which weeks are drawn" {
   })
 }
 
+test "each day is headed by its weekday's letter in English, whatever the browser's language" {
+  language = each("en-US", "en-GB", "vi")
+  play(() => {
+    (_, tab) = (sample_team(), open_blank_tab())
+    tab.set_language(language)
+    tab.visit("/?weeks=1")
+    sign_in_by_form(tab, "bo", "a-password")
+    expect tab.texts(css(".cover-grid thead small")).join(" ") == "M T W T F S S"
+  })
+}
+
 test "the arrow keys reach a cell, which says who is away and who doesn't count" {
   play(() => {
     tab = sample_team().bo.open_tab("/")

@@ -20,6 +20,8 @@ test "each service is listed with its experts and its next gap" {
       "Wiki|Standard|Only Cy|Now",
       "Fax|Minor|Nobody|Now",
     ]
+    expect tab.texts(css("td .badge.danger")) == ["Now", "Nobody", "Now"]
+    expect tab.texts(css("td .badge.warning")) == ["Only Cy"]
     tab.click("Payments")
     expect grid_of(tab) == ["22BB0AAAA{"2".repeat(19)}"]
     expect tab.texts(css(".absences th[scope=row]")) == ["Ann", "Bo"]

@@ -9,6 +9,11 @@ pub view ImportanceBadge(importance: Importance) {
   }
 }
 
+// It's red if a service has no expert, and amber if it has one.
+pub view ExpertsBadge(count: Int, children: view()) {
+  <span class="badge" class.danger={count == 0} class.warning={count == 1}>children()</span>
+}
+
 pub view StageBadge(stage: Stage) {
   match stage {
     :confirmed => <span class="badge success">"Confirmed"</span>

@@ -81,7 +81,7 @@ view DayHeadings(dates: List<Date>, today: Date) {
           if i == 0 or day.day == 1 {
             <span class="month">{locale.date(day, :short_month)}</span>
           }
-          <small>{initials(locale.date(day, :weekday))}</small>
+          <small>{words.weekday_letter(day)}</small>
           <b>"{day.day}"</b>
         </th>
       }

@@ -9,9 +9,10 @@ import ../../src/account
 import ../../src/sign_off
 import ../../src/successors
 import ../../src/team
-import ./badges { ImportanceBadge, ProgressBadges, StageBadge }
+import ./badges { ExpertsBadge, ProgressBadges, StageBadge }
 import ./layout { Shell }
 import ./person_avatar { Avatar }
+import ./service_link { ServiceLink }
 import ./sign_off_dialog { SignOffDialog }
 import ./today
 
@@ -71,10 +72,7 @@ view HandoverRow(row: Row, leaver: Member, overview: Directory, is_manager: Bool
 
   <li tabindex="-1">
     <div class="titled">
-      <span>
-        <a href="/services/{@service.id}">{@service.details.name}</a> " "
-        <ImportanceBadge importance={@service.details.importance}/>
-      </span>
+      <ServiceLink service={@service}/>
       <small><Staying count={row.staying}/></small>
     </div>
     <div class="titled successor">
@@ -129,15 +127,10 @@ view HandoverRow(row: Row, leaver: Member, overview: Directory, is_manager: Bool
   </li>
 }
 
-// None and one are marked as the ranking marks "No expert" and "Only Bo".
 view Staying(count: Size) {
   live words = count.with_noun("expert stays", "experts stay")
 
-  match count {
-    0 => <span class="badge danger">{@words}</span>
-    1 => <span class="badge warning">{@words}</span>
-    else => "{@words}"
-  }
+  if count < 2 { <ExpertsBadge count={count}>{@words}</ExpertsBadge> } else { "{@words}" }
 }
 
 view ChoiceDialog(

@@ -8,6 +8,7 @@ import ../../share/days
 import ../../share/directory { Importance }
 import ../../src/account
 import ../../src/team
+import ./badges { ExpertsBadge }
 import ./layout { Shell }
 import ./service_forms { NewServiceDialog }
 import ./today
@@ -88,8 +89,8 @@ view ServiceCell(listing: Listing, field: Str, date: Date) {
     </div>
     "importance" => "{listing.importance.label}"
     "experts" => match listing.expert_count {
-      0 => <span class="badge danger">"Nobody"</span>
-      1 => <span class="badge warning">"Only {listing.experts}"</span>
+      0 => <ExpertsBadge count={0}>"Nobody"</ExpertsBadge>
+      1 => <ExpertsBadge count={1}>"Only {listing.experts}"</ExpertsBadge>
       else => "{listing.experts}"
     }
     else => match listing.next_gap {

@@ -3,10 +3,11 @@ import locale
 import time { Date }
 import ../../share/coverage { Outlook }
 import ../../share/days { Span }
-import ../../share/directory { Member, Service, Stage }
+import ../../share/directory { Member, Stage }
 import ../../share/handover
 import ../../share/needs { Figure }
-import ./badges { ImportanceBadge }
+import ./badges { ExpertsBadge }
+import ./service_link { ServiceLink }
 import ./words
 
 // In a preview, `actual` is the real grid to compare with.
@@ -94,11 +95,13 @@ pub view Needs(rows: List<Outlook>) {
             }
           </div>
           experts = row.lasting_experts()
-          match experts {
-            [] => <span class="badge danger">"No expert"</span>
-            [only] => <span class="badge warning">"Only {only.name}"</span>
-            else => <span class="badge">"{experts.size} experts, away together"</span>
-          }
+          <ExpertsBadge count={experts.size}>
+            match experts {
+              [] => "No expert"
+              [only] => "Only {only.name}"
+              else => "{experts.size} experts, away together"
+            }
+          </ExpertsBadge>
         </li>
       }
     </ol>
@@ -116,11 +119,4 @@ fn names_at(row: Outlook, stage: Stage) -> Text? {
   end = try row.covers.last()
   names = row.hopefuls_on(end.day).filter(it => it.stage == stage).map(it => it.name)
   if names.is_empty() { none } else { locale.list(names) }
-}
-
-view ServiceLink(service: Service) {
-  <span>
-    <a href="/services/{service.id}">{service.details.name}</a> " "
-    <ImportanceBadge importance={service.details.importance}/>
-  </span>
 }

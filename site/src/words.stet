@@ -6,6 +6,9 @@ import ../../share/directory { Member }
 
 pub fn day(date: Date) -> Text { locale.date(date, :month_and_day) }
 
+// The shortest weekday that `locale` has is "Mon", which is too wide for a column of the grid.
+pub fn weekday_letter(date: Date) -> Text { "{locale.date(date, :weekday).chars.list()[0]}" }
+
 // Leaves out a year only where the reader can tell which it is.
 pub fn span(run: Span, today: Date) -> Text {
   if run.first.year != run.last.year { return "{locale.date(run.first)} – {locale.date(run.last)}" }
