@@ -1,10 +1,9 @@
 // Claims, as people make and confirm them on the page.
 import test_tabs { css }
 import server/scenarios { wait }
-import ./account { signed_in }
 import ./claims { make_expert }
+import ./helpers/users { invited, signed_in }
 import ./main { play }
-import ./people { invited }
 import ./services { add_service }
 
 with scenarios, test_tabs

@@ -1,10 +1,10 @@
 import tasks
 import server/scenarios { TestClient, kill, start }
-import ./account { signed_in }
+import ./helpers/users { invited, signed_in }
 import ./main { play }
-import ./people { invited }
 import ./services { add_service }
 import ./team
+import ./people
 
 with scenarios
 

@@ -2,8 +2,9 @@
 import calls { Edit }
 import test_tabs { css, open_blank_tab, role }
 import server/scenarios { becomes_true, wait }
-import ./account { sign_in_by_form, signed_in }
+import ./account { sign_in_by_form }
 import ./claims { own_claim }
+import ./helpers/users { rename, signed_in }
 import ./main { play }
 import ./people
 import ./sample_team { gaps_of, grid_of, ranking_of, sample_team }
@@ -126,8 +127,8 @@ test "a new team is told where to begin" {
 test "people who share their initials read differently, and the same in every grid" {
   play(() => {
     team = sample_team()
-    _ = team.ann.send(Server.account.rename(Edit.of("Ann", "Ann Lee")))
-    _ = team.cy.send(Server.account.rename(Edit.of("Cy", "Alex Liu")))
+    rename(team.ann, "Ann Lee")
+    rename(team.cy, "Alex Liu")
     tab = team.admin.open_tab("/?weeks=1")
     expect grid_of(tab)[..2] == ["22BB0AnLAnL", "2222AlL22"]
     expect tab.texts(css(".name-key li")) == ["AlL Alex Liu", "AnL Ann Lee"]

@@ -3,10 +3,9 @@ import test_tabs { css }
 import time { Date }
 import server/scenarios
 import ../share/days { Span, march }
-import ./account { signed_in }
 import ./claims { make_expert }
+import ./helpers/users { invited, signed_in }
 import ./main { play }
-import ./people { invited }
 import ./services { add_service }
 
 with scenarios, test_tabs

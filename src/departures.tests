@@ -2,11 +2,11 @@ import calls { Edit }
 import tasks
 import server/scenarios { TestClient, kill, start, wait }
 import ../share/days { day_of_march }
-import ./account { signed_in }
+import ./helpers/users { id_of, invited, rename, signed_in }
 import ./main { play }
-import ./people { id_of, invited }
 import ./roles { Role }
 import ./team
+import ./people
 
 with scenarios
 
@@ -29,7 +29,7 @@ test "a manager sets, moves and clears a last day, which outlasts a new name and
   play(() => {
     ((maya, _), (ann, ann_id), (bo, _)) = (invited("Maya", :manager), invited("Ann"), invited("Bo"))
     give_last_day(maya, ann_id, 12)
-    _ = ann.send(Server.account.rename(Edit.of("Ann", "Ann Lee")))
+    rename(ann, "Ann Lee")
     kill()
     start([])
     expect last_days_seen_by(bo) == [day_of_march(12)]

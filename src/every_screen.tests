@@ -1,7 +1,7 @@
 // What has to be true of every screen.
 import test_tabs { css, open_tab }
 import server/scenarios
-import ./account { signed_in }
+import ./helpers/users { signed_in }
 import ./leaving_team { leaving_team }
 import ./main { play }
 import ./sample_team { sample_team }

@@ -1,9 +1,9 @@
 // The figures are worked out by hand from leaving_team.tests.
 import test_tabs { BrowserTab, css }
 import server/scenarios { TestClient, becomes_true, wait }
-import ./account { signed_in }
 import ./claims { make_expert, own_claim }
 import ./departures { give_last_day }
+import ./helpers/users { signed_in }
 import ./leaving_team { leaving_team, team_in_handover }
 import ./main { play }
 import ./people

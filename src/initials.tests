@@ -1,17 +1,13 @@
 // A person's initials, in the grid and in their avatar. The team is in leaving_team.tests.
-import calls { Edit }
 import test_tabs { BrowserTab, css }
 import unicode
 import server/scenarios { TestClient }
 import ./account { UserName }
+import ./helpers/users { rename }
 import ./leaving_team { team_with_successors }
 import ./main { play }
 
 with scenarios, test_tabs
-
-pub fn rename(person: TestClient, name: UserName) {
-  _ = person.send(Server.account.rename(Edit.of(person.send(Server.account.my_name()), name)))
-}
 
 // Ann alone can repair Fax, which is the third row, on the first day.
 fn cell_and_avatar(tab: BrowserTab) -> List<Text> {

@@ -1,8 +1,8 @@
 // Setting a last day, and where the team reads it. The team is in leaving_team.tests.
 import test_tabs { BrowserTab, css }
 import server/scenarios { TestClient, wait }
-import ./account { signed_in }
 import ./departures { give_last_day }
+import ./helpers/users { signed_in }
 import ./leaving_team { leaving_team }
 import ./main { play }
 

@@ -8,10 +8,9 @@
 import calls { Edit }
 import server/scenarios { TestClient }
 import ../share/days { march }
-import ./account { signed_in }
 import ./claims { make_expert, own_claim }
 import ./departures { give_last_day }
-import ./people { invited }
+import ./helpers/users { invited, rename, signed_in }
 import ./services { add_service }
 import ./successors { name_successor }
 import ./time_off { book }
@@ -33,7 +32,7 @@ pub data LeavingTeam {
 
 pub fn leaving_team() -> LeavingTeam {
   maya = signed_in("admin")
-  _ = maya.send(Server.account.rename(Edit.of("Admin", "Maya")))
+  rename(maya, "Maya")
   ((di, di_id), (cy, cy_id), (bo, bo_id), (ann, ann_id)) =
     (invited("Di"), invited("Cy"), invited("Bo"), invited("Ann"))
   (fax, search, payments) = (

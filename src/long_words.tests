@@ -4,9 +4,8 @@ import test_tabs { BrowserTab, css }
 import server/scenarios { TestClient, wait }
 import ../share/days { march }
 import ../share/directory { ServiceDetails }
-import ./account { signed_in }
 import ./every_screen { addresses }
-import ./initials { rename }
+import ./helpers/users { rename, signed_in }
 import ./leaving_team { LeavingTeam, team_with_successors }
 import ./main { play }
 import ./successors { service_seen_by }

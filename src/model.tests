@@ -4,14 +4,14 @@ import calls { Edit, Seen }
 import test_tabs { BrowserTab, css }
 import server/scenarios { TestClient, kill, start, wait }
 import ../share/days { day_of_march, march }
-import ./account { signed_in }
 import ./claims { make_expert, own_claim }
 import ./departures { give_last_day }
+import ./helpers/users { invited, signed_in }
 import ./main { play }
-import ./people { invited }
 import ./sample_team { grid_of }
 import ./services { add_service }
 import ./time_off { Plan, book }
+import ./people
 
 with scenarios, test_tabs
 

@@ -2,11 +2,12 @@ import calls { Edit }
 import tasks
 import test_tabs { css }
 import server/scenarios { start }
-import ./account { UserName, signed_in }
+import ./account { UserName }
 import ./claims { make_expert }
+import ./helpers/users { invited, rename, signed_in }
 import ./main { play }
-import ./people { invited }
 import ./services { add_service }
+import ./people
 
 with scenarios
 
@@ -35,14 +36,14 @@ test "each admin that a new ADMIN_EMAIL adds can be told from the others" with t
 test "a colleague's name is refused however it's disguised, even once they've left" {
   play(() => {
     (admin, bo, (_, zoe_id)) = (signed_in("admin"), invited("Bo").0, invited("Zoe"))
-    _ = signed_in("Zoe").send(Server.account.rename(Edit.of("Zoe", "Zoë Li")))
+    rename(signed_in("Zoe"), "Zoë Li")
     admin.send(Server.people.set_has_left(zoe_id, each(false, true)))
     disguises: List<UserName> = [
       "Zoë Li", "ZOË li", " Zoë  Li ", "Zoe\u{308} Li", "Zoë\u{a0}Li", "Zoë\nLi", "Zo\u{200d}ë Li",
       "Zoë Li\u{ad}", "Zoë Li\u{2800}", "\u{ff3a}oë Li", "\u{202e}iL ëoZ",
     ]
     for name in disguises {
-      expect bo.send(Server.account.rename(Edit.of("Bo", name))) fails e and e.kind is :invalid
+      expect rename(bo, name) fails e and e.kind is :invalid
       expect admin.send(Server.people.invite(name, "new@example.com", :engineer)) fails e
         and e.kind is :invalid
     }

@@ -8,9 +8,8 @@
 import test_tabs { BrowserTab, css }
 import server/scenarios { TestClient }
 import ../share/days { march }
-import ./account { signed_in }
 import ./claims { make_expert }
-import ./people { invited }
+import ./helpers/users { invited, signed_in }
 import ./services { add_service }
 import ./time_off { book }
 

@@ -1,10 +1,9 @@
 import test_tabs { css }
 import server/scenarios { TestClient, anonymous, kill, start }
 import ../share/directory { Importance, ServiceName }
-import ./account { signed_in }
 import ./claims { make_expert }
+import ./helpers/users { invited, signed_in }
 import ./main { play }
-import ./people { invited }
 
 with scenarios
 

@@ -3,12 +3,13 @@ import tasks
 import server/scenarios { TestClient, kill, start }
 import ./claims { own_claim }
 import ./departures { give_last_day }
+import ./helpers/users { invited }
 import ./leaving_team { LeavingTeam, team_in_handover }
 import ./main { play }
-import ./people { invited }
 import ./services
 import ./successors { name_successor, service_seen_by }
 import ./team
+import ./people
 
 with scenarios
 

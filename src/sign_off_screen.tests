@@ -1,13 +1,12 @@
 // The figures are worked out by hand from `team_in_handover`, in leaving_team.tests.
 import test_tabs { BrowserTab, css }
 import server/scenarios { TestClient, becomes_true, wait }
-import ./account { signed_in }
 import ./claims { own_claim }
 import ./departures { give_last_day }
 import ./handover_screen { open_handover, rows_of }
+import ./helpers/users { id_of, signed_in }
 import ./leaving_team { team_in_handover }
 import ./main { play }
-import ./people { id_of }
 import ./sign_off { still_waiting }
 import ./successors { name_successor }
 

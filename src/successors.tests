@@ -5,11 +5,12 @@ import ../share/days { day_of_march }
 import ../share/directory { Service }
 import ./claims { make_expert, own_claim }
 import ./departures { departure_of, give_last_day }
+import ./helpers/users { id_of }
 import ./leaving_team { LeavingTeam, leaving_team }
 import ./main { play }
-import ./people { id_of }
 import ./services
 import ./team
+import ./people
 
 with scenarios
 

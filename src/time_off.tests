@@ -1,9 +1,8 @@
 import tasks
 import server/scenarios { TestClient, wait }
 import ../share/days { march }
-import ./account { signed_in }
+import ./helpers/users { invited, signed_in }
 import ./main { play }
-import ./people { invited }
 import ./team
 
 with scenarios

@@ -2,8 +2,8 @@
 import test_tabs { BrowserTab, css, open_blank_tab }
 import server/scenarios { wait }
 import ./account { sign_in_by_form }
+import ./helpers/users { invited }
 import ./main { play }
-import ./people { invited }
 import ./sample_team { sample_team }
 
 with scenarios, test_tabs

@@ -2,7 +2,7 @@
 import test_tabs { BrowserTab, css, role }
 import server/scenarios { kill, start, wait }
 import ../share/days { march }
-import ./account { signed_in }
+import ./helpers/users { signed_in }
 import ./main { play }
 import ./sample_team { sample_team }
 import ./services { add_service }

@@ -3,17 +3,17 @@
 import test_tabs { BrowserTab, css, role }
 import server/scenarios { TestClient, wait }
 import ../share/directory { Directory }
-import ./account { signed_in }
 import ./claims { make_expert }
 import ./departures { give_last_day }
 import ./handover_screen { open_handover, rows_of }
-import ./invitations { accepts, gets_new_link, send_invitation }
+import ./helpers/users { accepts, gets_new_link, id_of, invited, send_invitation, signed_in }
 import ./leaving_team { LeavingTeam, team_with_successors }
 import ./main { play }
-import ./people { id_of, invited }
 import ./services { add_service }
 import ./successors { name_successor }
 import ./team
+import ./people
+import ./account
 
 with scenarios, test_tabs
 

@@ -1,15 +1,13 @@
 // Longer stories that cross several screens, with their figures worked out by hand.
 import test_tabs { BrowserTab, css, open_tab }
 import server/scenarios { checkpoint, wait }
-import ./account { mailed_code, sign_in_by_form }
+import ./account { sign_in_by_form }
 import ./claims { make_expert }
 import ./departures { give_last_day }
 import ./handover_screen { open_handover, rows_of, takeovers_of }
-import ./initials { rename }
-import ./invitations { send_invitation }
+import ./helpers/users { invited, mailed_code, rename, send_invitation }
 import ./leaving_team { team_with_successors }
 import ./main { play }
-import ./people { invited }
 import ./preview_notice { notice_of, period_of, tick }
 import ./sample_team { gaps_of, grid_of }
 import ./successors { name_successor }

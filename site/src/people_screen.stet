@@ -110,7 +110,11 @@ view AccountMenu(person: Account, is_admin: Bool, on.last_day) {
   action give_role(role: Role) {
     queue if running
 
-    question = Question { title: "Change {person.name}'s role to {role.name}?", accept: "Change their role" }
+    question = Question {
+      title: "Change {person.name}'s role to {role.name}?",
+      accept: "Change their role",
+    }
+
     if await warnings.ask_if_losing(:give_role(person.id, role), question) {
       await Server.people.set_role(person.id, role)
     }
