@@ -1,29 +1,13 @@
 import tasks
 import server/scenarios { TestClient, kill, start }
+import ./helpers/requests { add_service, claims_seen_by, make_expert, own_claim }
 import ./helpers/users { invited, signed_in }
 import ./main { play }
-import ./services { add_service }
 import ./team
 import ./people
+import ./services
 
 with scenarios
-
-// Returns every claim that the viewer is shown.
-fn claims_seen_by(viewer: TestClient) -> List<directory.Claim> {
-  viewer.send(Server.team.overview()).services.flat_map(service => service.claims)
-}
-
-pub fn own_claim(owner: TestClient, service_id: Str) -> Seen<ClaimVersion> {
-  my_id = owner.send(Server.team.overview()).my_id
-  found = claims_seen_by(owner)
-    .first_where(it => it.person_id == my_id and it.version.service_id == service_id)
-  Seen.of((found else panic("they have no such claim")).version)
-}
-
-pub fn make_expert(engineer: TestClient, service_id: Str, colleague: TestClient) {
-  engineer.send(Server.claims.make(service_id, ""))
-  colleague.send(Server.claims.confirm(own_claim(engineer, service_id)))
-}
 
 test "not even an admin can confirm their own claim, but a colleague can" {
   play(() => {

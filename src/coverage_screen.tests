@@ -3,11 +3,12 @@ import calls { Edit }
 import test_tabs { css, open_blank_tab, role }
 import server/scenarios { becomes_true, wait }
 import ./account { sign_in_by_form }
-import ./claims { own_claim }
+import ./helpers/requests { own_claim }
 import ./helpers/users { rename, signed_in }
 import ./main { play }
 import ./people
-import ./sample_team { gaps_of, grid_of, ranking_of, sample_team }
+import ./helpers/sample_team { gaps_of, grid_of, ranking_of, sample_team }
+import ./claims
 
 with scenarios, test_tabs
 

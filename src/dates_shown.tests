@@ -3,10 +3,9 @@ import test_tabs { css }
 import time { Date }
 import server/scenarios
 import ../share/days { Span, march }
-import ./claims { make_expert }
+import ./helpers/requests { add_service, make_expert }
 import ./helpers/users { invited, signed_in }
 import ./main { play }
-import ./services { add_service }
 
 with scenarios, test_tabs
 

@@ -2,6 +2,7 @@ import calls { Edit }
 import tasks
 import server/scenarios { TestClient, kill, start, wait }
 import ../share/days { day_of_march }
+import ./helpers/requests { departure_of, give_last_day }
 import ./helpers/users { id_of, invited, rename, signed_in }
 import ./main { play }
 import ./roles { Role }
@@ -9,17 +10,6 @@ import ./team
 import ./people
 
 with scenarios
-
-pub fn departure_of(manager: TestClient, person_id: Str) -> Seen<DepartureVersion> {
-  found = manager.send(Server.people.list()).first_where(it => it.id == person_id)
-  Seen.of((found else panic("not listed")).departure)
-}
-
-// `day` is a day of March.
-pub fn give_last_day(manager: TestClient, person_id: Str, day: Int?) {
-  seen = departure_of(manager, person_id)
-  manager.send(Server.departures.set_last_day(seen, day.map(day_of_march)))
-}
 
 fn last_days_seen_by(viewer: TestClient) -> List<Date> {
   viewer.send(Server.team.overview()).members.filter_map(member => member.last_day)

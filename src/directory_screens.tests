@@ -2,7 +2,7 @@
 import test_tabs { BrowserTab, css }
 import server/scenarios { wait }
 import ./main { play }
-import ./sample_team { grid_of, sample_team }
+import ./helpers/sample_team { grid_of, sample_team }
 
 with scenarios, test_tabs
 

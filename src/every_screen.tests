@@ -1,11 +1,11 @@
 // What has to be true of every screen.
 import test_tabs { css, open_tab }
 import server/scenarios
+import ./helpers/requests { name_successor }
 import ./helpers/users { signed_in }
-import ./leaving_team { leaving_team }
+import ./helpers/leaving_team { leaving_team }
 import ./main { play }
-import ./sample_team { sample_team }
-import ./successors { name_successor }
+import ./helpers/sample_team { sample_team }
 
 with scenarios, test_tabs
 

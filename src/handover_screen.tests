@@ -1,14 +1,13 @@
 // The figures are worked out by hand from leaving_team.tests.
 import test_tabs { BrowserTab, css }
 import server/scenarios { TestClient, becomes_true, wait }
-import ./claims { make_expert, own_claim }
-import ./departures { give_last_day }
+import ./helpers/requests { give_last_day, make_expert, name_successor, own_claim }
 import ./helpers/users { signed_in }
-import ./leaving_team { leaving_team, team_in_handover }
+import ./helpers/leaving_team { leaving_team, team_in_handover }
 import ./main { play }
 import ./people
-import ./sample_team { gaps_of, grid_of }
-import ./successors { name_successor }
+import ./helpers/sample_team { gaps_of, grid_of }
+import ./claims
 
 with scenarios, test_tabs
 

@@ -4,7 +4,7 @@ import unicode
 import server/scenarios { TestClient }
 import ./account { UserName }
 import ./helpers/users { rename }
-import ./leaving_team { team_with_successors }
+import ./helpers/leaving_team { team_with_successors }
 import ./main { play }
 
 with scenarios, test_tabs

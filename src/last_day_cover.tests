@@ -2,11 +2,10 @@
 import test_tabs { css }
 import server/scenarios { TestClient, becomes_true }
 import ../share/days { march }
-import ./departures { give_last_day }
-import ./leaving_team { leaving_team }
+import ./helpers/requests { book, give_last_day }
+import ./helpers/leaving_team { leaving_team }
 import ./main { play }
-import ./sample_team { gaps_of, grid_of, ranking_of }
-import ./time_off { book }
+import ./helpers/sample_team { gaps_of, grid_of, ranking_of }
 
 with scenarios, test_tabs
 

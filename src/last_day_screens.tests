@@ -1,9 +1,9 @@
 // Setting a last day, and where the team reads it. The team is in leaving_team.tests.
 import test_tabs { BrowserTab, css }
 import server/scenarios { TestClient, wait }
-import ./departures { give_last_day }
+import ./helpers/requests { give_last_day }
 import ./helpers/users { signed_in }
-import ./leaving_team { leaving_team }
+import ./helpers/leaving_team { leaving_team }
 import ./main { play }
 
 with scenarios, test_tabs

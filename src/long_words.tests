@@ -5,11 +5,10 @@ import server/scenarios { TestClient, wait }
 import ../share/days { march }
 import ../share/directory { ServiceDetails }
 import ./every_screen { addresses }
+import ./helpers/requests { book, service_seen_by }
 import ./helpers/users { rename, signed_in }
-import ./leaving_team { LeavingTeam, team_with_successors }
+import ./helpers/leaving_team { LeavingTeam, team_with_successors }
 import ./main { play }
-import ./successors { service_seen_by }
-import ./time_off { book }
 import ./services
 import ./claims
 import ./people

@@ -4,14 +4,13 @@ import calls { Edit, Seen }
 import test_tabs { BrowserTab, css }
 import server/scenarios { TestClient, kill, start, wait }
 import ../share/days { day_of_march, march }
-import ./claims { make_expert, own_claim }
-import ./departures { give_last_day }
+import ./helpers/requests { add_service, book, give_last_day, make_expert, own_claim }
 import ./helpers/users { invited, signed_in }
 import ./main { play }
-import ./sample_team { grid_of }
-import ./services { add_service }
-import ./time_off { Plan, book }
+import ./helpers/sample_team { grid_of }
+import ./time_off { Plan }
 import ./people
+import ./claims
 
 with scenarios, test_tabs
 

@@ -3,10 +3,9 @@ import tasks
 import test_tabs { css }
 import server/scenarios { start }
 import ./account { UserName }
-import ./claims { make_expert }
+import ./helpers/requests { add_service, make_expert }
 import ./helpers/users { invited, rename, signed_in }
 import ./main { play }
-import ./services { add_service }
 import ./people
 
 with scenarios

@@ -2,7 +2,7 @@
 import test_tabs { BrowserTab, css }
 import server/scenarios { wait }
 import ../share/days { day_of_march }
-import ./leaving_team { team_with_successors }
+import ./helpers/leaving_team { team_with_successors }
 import ./main { play }
 import ./team
 

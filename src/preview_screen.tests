@@ -3,9 +3,9 @@ import test_tabs { BrowserTab, TabStorageArea, css }
 import server/scenarios { StoredRow, TestClient, checkpoint, stored_rows, wait }
 import ./every_screen { addresses }
 import ./helpers/users { invited }
-import ./leaving_team { leaving_team, team_in_handover }
+import ./helpers/leaving_team { leaving_team, team_in_handover }
 import ./main { play }
-import ./sample_team { gaps_of, grid_of, ranking_of, sample_team }
+import ./helpers/sample_team { gaps_of, grid_of, ranking_of, sample_team }
 
 with scenarios, test_tabs
 

@@ -1,19 +1,11 @@
 import test_tabs { css }
 import server/scenarios { TestClient, anonymous, kill, start }
 import ../share/directory { Importance, ServiceName }
-import ./claims { make_expert }
+import ./helpers/requests { add_service, make_expert }
 import ./helpers/users { invited, signed_in }
 import ./main { play }
 
 with scenarios
-
-pub fn add_service(
-  manager: TestClient,
-  name: ServiceName,
-  importance: Importance = :standard,
-) -> Text {
-  manager.send(Server.services.add(ServiceDetails { name, importance }))
-}
 
 test "a manager lists services, which show by importance and then by name" with test_tabs {
   play(() => {

@@ -1,27 +1,17 @@
 // The team is in leaving_team.tests.
 import tasks
 import server/scenarios { TestClient, kill, start }
-import ./claims { own_claim }
-import ./departures { give_last_day }
+import ./helpers/requests {
+  give_last_day, listing, name_successor, own_claim, service_seen_by, still_waiting,
+}
 import ./helpers/users { invited }
-import ./leaving_team { LeavingTeam, team_in_handover }
+import ./helpers/leaving_team { LeavingTeam, team_in_handover }
 import ./main { play }
 import ./services
-import ./successors { name_successor, service_seen_by }
 import ./team
 import ./people
 
 with scenarios
-
-// Lists this person's claim beside the row's naming, whether or not they're its successor.
-pub fn listing(leaver: TestClient, service_id: Str, person_id: Str) -> ListedClaim {
-  service = service_seen_by(leaver, service_id)
-  leaver_id = leaver.send(Server.team.overview()).my_id
-  ListedClaim {
-    version: service.claim_by(person_id)?.version else panic("they have no such claim"),
-    naming_revision: service.successor_to(leaver_id)?.revision else panic("nobody is named"),
-  }
-}
 
 fn fax_and_payments(office: LeavingTeam, others: [ListedClaim] = []) -> Seen<SignOff> {
   both: List<ListedClaim> = [
@@ -29,16 +19,6 @@ fn fax_and_payments(office: LeavingTeam, others: [ListedClaim] = []) -> Seen<Sig
     listing(office.ann, office.payments, office.cy_id),
   ]
   Seen.of(SignOff { leaver_id: office.ann_id, claims: both + others })
-}
-
-pub fn still_waiting(viewer: TestClient) -> List<Text> {
-  waiting = viewer.send(Server.team.overview()).services.flat_map(service => {
-    service.claims
-      .filter(it => it.stage is :waiting)
-      .map(it => "{it.name} on {service.details.name}")
-  })
-
-  waiting.sorted()
 }
 
 test "any manager or the leaver confirms the listed claims in their own name, and nothing else changes" {

@@ -1,14 +1,12 @@
 // The figures are worked out by hand from `team_in_handover`, in leaving_team.tests.
 import test_tabs { BrowserTab, css }
 import server/scenarios { TestClient, becomes_true, wait }
-import ./claims { own_claim }
-import ./departures { give_last_day }
 import ./handover_screen { open_handover, rows_of }
+import ./helpers/requests { give_last_day, name_successor, own_claim, still_waiting }
 import ./helpers/users { id_of, signed_in }
-import ./leaving_team { team_in_handover }
+import ./helpers/leaving_team { team_in_handover }
 import ./main { play }
-import ./sign_off { still_waiting }
-import ./successors { name_successor }
+import ./claims
 
 with scenarios, test_tabs
 

@@ -3,29 +3,19 @@ import tasks
 import server/scenarios { TestClient, kill, start }
 import ../share/days { day_of_march }
 import ../share/directory { Service }
-import ./claims { make_expert, own_claim }
-import ./departures { departure_of, give_last_day }
+import ./helpers/requests {
+  departure_of, give_last_day, make_expert, name_successor, naming_of, own_claim, service_seen_by,
+}
 import ./helpers/users { id_of }
-import ./leaving_team { LeavingTeam, leaving_team }
+import ./helpers/leaving_team { LeavingTeam, leaving_team }
 import ./main { play }
 import ./services
 import ./team
 import ./people
+import ./claims
+import ./departures
 
 with scenarios
-
-pub fn service_seen_by(viewer: TestClient, id: Str) -> Service {
-  viewer.send(Server.team.overview()).services.first_where(it => it.id == id)
-    else panic("not listed")
-}
-
-fn naming_of(viewer: TestClient, service_id: Str, leaver_id: Str) -> Seen<NamingVersion> {
-  Seen.of(service_seen_by(viewer, service_id).naming_version(leaver_id))
-}
-
-pub fn name_successor(manager: TestClient, service_id: Str, leaver_id: Str, successor_id: Text?) {
-  manager.send(Server.successors.set(naming_of(manager, service_id, leaver_id), successor_id))
-}
 
 fn namings_seen_by(viewer: TestClient) -> List<Text> {
   viewer.send(Server.team.overview()).services

@@ -1,15 +1,12 @@
 import tasks
 import server/scenarios { TestClient, wait }
 import ../share/days { march }
+import ./helpers/requests { book }
 import ./helpers/users { invited, signed_in }
 import ./main { play }
 import ./team
 
 with scenarios
-
-pub fn book(person: TestClient, span: Span, note: NoteText = "") {
-  person.send(Server.time_off.add(Plan { span, note }))
-}
 
 fn spans_seen_by(viewer: TestClient) -> List<Span> {
   viewer.send(Server.team.overview()).members.flat_map(member => member.time_off)

@@ -4,7 +4,7 @@ import server/scenarios { wait }
 import ./account { sign_in_by_form }
 import ./helpers/users { invited }
 import ./main { play }
-import ./sample_team { sample_team }
+import ./helpers/sample_team { sample_team }
 
 with scenarios, test_tabs
 

@@ -2,11 +2,10 @@
 import test_tabs { BrowserTab, css, role }
 import server/scenarios { kill, start, wait }
 import ../share/days { march }
+import ./helpers/requests { add_service, book }
 import ./helpers/users { signed_in }
 import ./main { play }
-import ./sample_team { sample_team }
-import ./services { add_service }
-import ./time_off { book }
+import ./helpers/sample_team { sample_team }
 
 with scenarios, test_tabs
 

@@ -3,17 +3,15 @@
 import test_tabs { BrowserTab, css, role }
 import server/scenarios { TestClient, wait }
 import ../share/directory { Directory }
-import ./claims { make_expert }
-import ./departures { give_last_day }
 import ./handover_screen { open_handover, rows_of }
+import ./helpers/requests { add_service, give_last_day, make_expert, name_successor }
 import ./helpers/users { accepts, gets_new_link, id_of, invited, send_invitation, signed_in }
-import ./leaving_team { LeavingTeam, team_with_successors }
+import ./helpers/leaving_team { LeavingTeam, team_with_successors }
 import ./main { play }
-import ./services { add_service }
-import ./successors { name_successor }
 import ./team
 import ./people
 import ./account
+import ./claims
 
 with scenarios, test_tabs
 

@@ -2,15 +2,13 @@
 import test_tabs { BrowserTab, css, open_tab }
 import server/scenarios { checkpoint, wait }
 import ./account { sign_in_by_form }
-import ./claims { make_expert }
-import ./departures { give_last_day }
 import ./handover_screen { open_handover, rows_of, takeovers_of }
+import ./helpers/requests { give_last_day, make_expert, name_successor }
 import ./helpers/users { invited, mailed_code, rename, send_invitation }
-import ./leaving_team { team_with_successors }
+import ./helpers/leaving_team { team_with_successors }
 import ./main { play }
 import ./preview_notice { notice_of, period_of, tick }
-import ./sample_team { gaps_of, grid_of }
-import ./successors { name_successor }
+import ./helpers/sample_team { gaps_of, grid_of }
 import ./time_off_screen { type_days }
 import ./warnings { manage, warned_of }
 

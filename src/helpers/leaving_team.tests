@@ -7,13 +7,10 @@
 //   Fax (minor)           Ann            Cy is learning   Cy    4 to 9
 import calls { Edit }
 import server/scenarios { TestClient }
-import ../share/days { march }
-import ./claims { make_expert, own_claim }
-import ./departures { give_last_day }
-import ./helpers/users { invited, rename, signed_in }
-import ./services { add_service }
-import ./successors { name_successor }
-import ./time_off { book }
+import ../../share/days { march }
+import ./requests { add_service, book, give_last_day, make_expert, name_successor, own_claim }
+import ./users { invited, rename, signed_in }
+import ../claims
 
 pub data LeavingTeam {
   maya: TestClient,

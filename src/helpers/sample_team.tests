@@ -7,11 +7,10 @@
 //   Fax (minor)
 import test_tabs { BrowserTab, css }
 import server/scenarios { TestClient }
-import ../share/days { march }
-import ./claims { make_expert }
-import ./helpers/users { invited, signed_in }
-import ./services { add_service }
-import ./time_off { book }
+import ../../share/days { march }
+import ./requests { add_service, book, make_expert }
+import ./users { invited, signed_in }
+import ../claims
 
 pub data SampleTeam {
   admin: TestClient,
