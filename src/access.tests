@@ -4,17 +4,17 @@ import server/scenarios { TestClient, anonymous, wait }
 import server/two_worlds
 import ../share/days { march }
 import ../share/directory { SignOff }
+import ./claims
 import ./helpers/requests {
   add_service, book, give_last_day, listing, make_expert, name_successor, own_claim,
 }
 import ./helpers/users { id_of, invited, signed_in }
-import ./main { play }
-import ./time_off { Plan }
-import ./team
 import ./losses
+import ./main { play }
 import ./people
-import ./claims
 import ./sign_off
+import ./team
+import ./time_off { Plan }
 
 // This finds each export by itself, and fails if a user can see or change what's another's, or use
 // what's only for managers. What the team is meant to share is listed here.

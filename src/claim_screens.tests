@@ -1,10 +1,10 @@
 // Claims, as people make and confirm them on the page.
 import test_tabs { css }
 import server/scenarios { wait }
+import ./claims
 import ./helpers/requests { add_service, make_expert }
 import ./helpers/users { invited, signed_in }
 import ./main { play }
-import ./claims
 
 with scenarios, test_tabs
 

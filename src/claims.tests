@@ -3,9 +3,9 @@ import server/scenarios { TestClient, kill, start }
 import ./helpers/requests { add_service, claims_seen_by, make_expert, own_claim }
 import ./helpers/users { invited, signed_in }
 import ./main { play }
-import ./team
 import ./people
 import ./services
+import ./team
 
 with scenarios
 

@@ -1,14 +1,13 @@
 // The expected figures are worked out by hand, from the table in sample_team.tests.
-import calls { Edit }
 import test_tabs { css, open_blank_tab, role }
 import server/scenarios { becomes_true, wait }
-import ./account { sign_in_by_form }
+import ./claims
 import ./helpers/requests { own_claim }
+import ./helpers/sample_team { sample_team }
+import ./helpers/screens { gaps_of, grid_of, ranking_of, sign_in_by_form }
 import ./helpers/users { rename, signed_in }
 import ./main { play }
 import ./people
-import ./helpers/sample_team { gaps_of, grid_of, ranking_of, sample_team }
-import ./claims
 
 with scenarios, test_tabs
 

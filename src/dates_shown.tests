@@ -2,8 +2,9 @@
 import test_tabs { css }
 import time { Date }
 import server/scenarios
-import ../share/days { Span, march }
+import ../share/days { march }
 import ./helpers/requests { add_service, make_expert }
+import ./helpers/screens { type_days }
 import ./helpers/users { invited, signed_in }
 import ./main { play }
 
@@ -36,8 +37,7 @@ test "time off reads as the days that were entered, on each screen and in any ye
     (admin, cy) = (signed_in("admin"), invited("Cy").0)
     make_expert(cy, add_service(admin, "Wiki"), admin)
     own = cy.open_tab("/time-off")
-    own.type("First day away", "{span.first}")
-    own.type("Last day away", "{span.last}")
+    type_days(own, "{span.first}", "{span.last}")
     gap = own.texts(css(".consequences li"))[0].replace("Wiki on ", "")
     expect read_days(gap) == (max(span.first, march(1, 1).first), span.last)
 

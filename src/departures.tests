@@ -1,13 +1,12 @@
-import calls { Edit }
 import tasks
 import server/scenarios { TestClient, kill, start, wait }
 import ../share/days { day_of_march }
 import ./helpers/requests { departure_of, give_last_day }
 import ./helpers/users { id_of, invited, rename, signed_in }
 import ./main { play }
+import ./people
 import ./roles { Role }
 import ./team
-import ./people
 
 with scenarios
 

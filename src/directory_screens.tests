@@ -1,12 +1,13 @@
 // The expected figures are worked out by hand, from the table in sample_team.tests.
 import test_tabs { BrowserTab, css }
 import server/scenarios { wait }
+import ./helpers/sample_team { sample_team }
+import ./helpers/screens { grid_of }
 import ./main { play }
-import ./helpers/sample_team { grid_of, sample_team }
 
 with scenarios, test_tabs
 
-fn rows_of(tab: BrowserTab, columns: Int) -> List<Text> {
+fn table_of(tab: BrowserTab, columns: Int) -> List<Text> {
   cells = tab.texts(css("tbody .row-link, tbody b, tbody tr > :not(:first-child)"))
   cells.chunks(columns).map(row => row.join("|"))
 }
@@ -14,7 +15,7 @@ fn rows_of(tab: BrowserTab, columns: Int) -> List<Text> {
 test "each service is listed with its experts and its next gap" {
   play(() => {
     tab = sample_team().bo.open_tab("/services")
-    expect rows_of(tab, 4) == [
+    expect table_of(tab, 4) == [
       "Payments|Critical|Ann and Bo|Mar 5",
       "Search|Standard|Ann, Bo, and Cy|None in 12 weeks",
       "Wiki|Standard|Only Cy|Now",
@@ -32,7 +33,7 @@ test "each person is listed with what they know, and with time off that isn't ov
   play(() => {
     bo = sample_team().bo
     wait(48h)
-    expect rows_of(bo.open_tab("/team"), 4) == [
+    expect table_of(bo.open_tab("/team"), 4) == [
       "Admin|||",
       "Ann|Payments, Search||Mar 3 – Mar 5 · 3 days",
       "Bo|Payments, Search||Mar 5 – Mar 9 · 5 days",

@@ -1,17 +1,14 @@
 // What has to be true of every screen.
 import test_tabs { css, open_tab }
 import server/scenarios
-import ./helpers/requests { name_successor }
-import ./helpers/users { signed_in }
 import ./helpers/leaving_team { leaving_team }
-import ./main { play }
+import ./helpers/requests { name_successor }
 import ./helpers/sample_team { sample_team }
+import ./helpers/screens { addresses, check_fits_phone, phone_width }
+import ./helpers/users { signed_in }
+import ./main { play }
 
 with scenarios, test_tabs
-
-pub const addresses: [Str] = [
-  "/", "/services", "/claims", "/time-off", "/team", "/team/accounts", "/what-if", "/account",
-]
 
 test "a visitor is only asked to sign in" {
   play(() => {
@@ -56,10 +53,10 @@ test "each screen fits a phone, and six weeks fit a laptop" {
     tab = sample_team().admin.open_tab("/?weeks=6")
     tab.resize(1200, 800)
     expect not tab.overflows_horizontally(css("html"))
-    tab.resize(390, 800)
+    tab.resize(phone_width, 800)
     for address in addresses {
       tab.visit(address)
-      expect not tab.overflows_horizontally(css("html"))
+      check_fits_phone(tab)
     }
   })
 }
@@ -81,10 +78,10 @@ test "the screens that show a departure fit a phone, and random clicks don't bre
     handover: Text = "/team/handovers/{team.ann_id}"
     expect open_tab(handover).texts(css("h1")) == ["Welcome"]
     tab = team.maya.open_tab("/")
-    tab.resize(390, 800)
+    tab.resize(phone_width, 800)
     for address in ["/", "/team", handover[..]] {
       tab.visit(address)
-      expect not tab.overflows_horizontally(css("html"))
+      check_fits_phone(tab)
     }
 
     tab.run_random_steps(30)

@@ -1,34 +1,21 @@
 // The figures are worked out by hand from leaving_team.tests.
-import test_tabs { BrowserTab, css }
-import server/scenarios { TestClient, becomes_true, wait }
-import ./helpers/requests { give_last_day, make_expert, name_successor, own_claim }
-import ./helpers/users { signed_in }
+import test_tabs { css }
+import server/scenarios { becomes_true, wait }
+import ./claims
 import ./helpers/leaving_team { leaving_team, team_in_handover }
+import ./helpers/requests { give_last_day, make_expert, name_successor, own_claim }
+import ./helpers/screens { gaps_of, grid_of, handover_of, open_handover, takeovers_of }
+import ./helpers/users { signed_in }
 import ./main { play }
 import ./people
-import ./helpers/sample_team { gaps_of, grid_of }
-import ./claims
 
 with scenarios, test_tabs
-
-pub fn open_handover(viewer: TestClient) -> BrowserTab {
-  tab = viewer.open_tab("/team")
-  tab.click("Ann's handover")
-  tab
-}
-
-// Waits for any live update first.
-pub fn rows_of(tab: BrowserTab) -> List<Text> {
-  wait(3s)
-  cells = tab.texts(css(".handover a, .handover > li > :first-child small, .successor > span"))
-  cells.chunks(3).map(row => row.join(" | "))
-}
 
 test "everyone sees a handover, and only a manager has its buttons" {
   play(() => {
     team = leaving_team()
     tab = open_handover(team.di)
-    expect rows_of(tab) == [
+    expect handover_of(tab) == [
       "Fax | 0 experts stay | No successor",
       "Payments | 1 expert stays | No successor",
       "Search | 2 experts stay | No successor",
@@ -71,7 +58,7 @@ test "a manager picks a successor by their claim and days together, replaces the
     tab.click("Name Di")
     expect tab.texts(css(".successor > *"))[..2] == ["Di Not started", "9 days together"]
     tab.click("Remove the successor for Fax")
-    expect rows_of(tab)[0] == "Fax | 0 experts stay | No successor"
+    expect handover_of(tab)[0] == "Fax | 0 experts stay | No successor"
   })
 }
 
@@ -81,19 +68,19 @@ test "naming someone changes no cell, and the row then follows their claim both 
     (tab, grid) = (open_handover(team.bo), team.bo.open_tab("/"))
     (cells, gaps) = (grid_of(grid), gaps_of(grid))
     name_successor(team.maya, team.fax, team.ann_id, team.di_id)
-    expect rows_of(tab)[0] == "Fax | 0 experts stay | Di Not started" and grid_of(grid) == cells
+    expect handover_of(tab)[0] == "Fax | 0 experts stay | Di Not started" and grid_of(grid) == cells
 
     team.di.send(Server.claims.make(team.fax, ""))
-    expect rows_of(tab)[0] == "Fax | 0 experts stay | Di Waiting to be confirmed"
+    expect handover_of(tab)[0] == "Fax | 0 experts stay | Di Waiting to be confirmed"
     team.ann.send(Server.claims.confirm(own_claim(team.di, team.fax)))
-    expect rows_of(tab) == [
+    expect handover_of(tab) == [
       "Payments | 1 expert stays | No successor",
       "Fax | 1 expert stays | Di Done",
       "Search | 2 experts stay | No successor",
     ]
     expect gaps_of(grid) == gaps[2..]
     team.ann.send(Server.claims.unconfirm(own_claim(team.di, team.fax)))
-    expect rows_of(tab)[0] == "Fax | 0 experts stay | Di Waiting to be confirmed"
+    expect handover_of(tab)[0] == "Fax | 0 experts stay | Di Waiting to be confirmed"
       and gaps_of(grid) == gaps
   })
 }
@@ -105,13 +92,13 @@ test "a row loses its successor to a last day, and comes back without one after 
     name_successor(team.maya, team.fax, team.ann_id, team.di_id)
     name_successor(team.maya, team.payments, team.ann_id, team.cy_id)
     for day in [some(122), none] { give_last_day(team.maya, team.di_id, day) }  // June 30
-    expect rows_of(tab)[..2]
+    expect handover_of(tab)[..2]
       == ["Fax | 0 experts stay | No successor", "Payments | 1 expert stays | Cy Not started"]
     team.ann.send(Server.claims.withdraw(own_claim(team.ann, team.payments)))
-    expect rows_of(tab)
+    expect handover_of(tab)
       == ["Fax | 0 experts stay | No successor", "Search | 2 experts stay | No successor"]
     make_expert(team.ann, team.payments, team.bo)
-    expect rows_of(tab)[1] == "Payments | 1 expert stays | No successor"
+    expect handover_of(tab)[1] == "Payments | 1 expert stays | No successor"
   })
 }
 
@@ -128,7 +115,7 @@ test "a handover is overdue after the last day, and ends when the leaver is mark
       == ["Di Not started Overdue", "0 days together", "No successor", "No successor"]
 
     for has_left in [true, false] { maya.send(Server.people.set_has_left(team.ann_id, has_left)) }
-    expect rows_of(tab).is_empty() and tab.is_visible("There's no such handover")
+    expect handover_of(tab).is_empty() and tab.is_visible("There's no such handover")
     expect grid_of(grid)[2] == "A".repeat(28) and not grid.is_visible("Who's leaving")
   })
 }
@@ -146,13 +133,8 @@ test "a manager who was choosing when someone else named a successor is stopped"
     tab.set_network(:ok)
     wait(20s)
     expect tab.has_text(css("dialog"), "Di is named now.")
-    expect rows_of(open_handover(team.bo))[0] == "Fax | 0 experts stay | Di Not started"
+    expect handover_of(open_handover(team.bo))[0] == "Fax | 0 experts stay | Di Not started"
   })
-}
-
-pub fn takeovers_of(person: TestClient) -> List<Text> {
-  person.open_tab("/claims")
-    .texts(css("#to-take-over a, #to-take-over small, #to-take-over .badge"))
 }
 
 test "a successor's Claims screen has what they've yet to take over, soonest first" {

@@ -1,10 +1,10 @@
 // A person's initials, in the grid and in their avatar. The team is in leaving_team.tests.
 import test_tabs { BrowserTab, css }
 import unicode
-import server/scenarios { TestClient }
+import server/scenarios
 import ./account { UserName }
-import ./helpers/users { rename }
 import ./helpers/leaving_team { team_with_successors }
+import ./helpers/users { rename }
 import ./main { play }
 
 with scenarios, test_tabs

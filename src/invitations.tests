@@ -1,12 +1,12 @@
 // An invitation is only as good as its sender.
 import tasks
-import server/scenarios { TestClient, anonymous, checkpoint, kill, start, wait }
+import server/scenarios { TestClient, anonymous, kill, start }
 import ./helpers/users { accepts, gets_new_link, id_of, invited, send_invitation, signed_in }
 import ./main { play }
-import ./roles { Role }
-import ./reset
-import ./team
 import ./people
+import ./reset
+import ./roles { Role }
+import ./team
 
 with scenarios
 

@@ -2,10 +2,10 @@
 import test_tabs { css }
 import server/scenarios { TestClient, becomes_true }
 import ../share/days { march }
-import ./helpers/requests { book, give_last_day }
 import ./helpers/leaving_team { leaving_team }
+import ./helpers/requests { book, give_last_day }
+import ./helpers/screens { gaps_of, grid_of, ranking_of, totals_of, type_days }
 import ./main { play }
-import ./helpers/sample_team { gaps_of, grid_of, ranking_of }
 
 with scenarios, test_tabs
 
@@ -63,20 +63,19 @@ test "no screen calls someone away after their last day" {
   })
 }
 
-fn consequences_of(person: TestClient, first: Str, last: Str) -> List<Text> {
-  tab = person.open_tab("/time-off")
-  tab.type("First day away", first)
-  tab.type("Last day away", last)
-  tab.texts(css("form .success, .consequences li"))
-}
-
 test "the gaps shown for time off count on nobody who has gone, and stop at one's own last day" {
   play(() => {
     team = leaving_team()
-    expect consequences_of(team.bo, "2027-03-11", "2027-03-14") == ["Payments on Mar 13 – Mar 14"]
-    expect consequences_of(team.ann, "2027-03-11", "2027-03-16") == ["Fax on Mar 11 – Mar 12"]
-    expect consequences_of(team.ann, "2027-03-13", "2027-03-16")
-      == ["No service depends on you alone on those days."]
+    cases: List<(TestClient, Str, Str, Text)> = [
+      (team.bo, "2027-03-11", "2027-03-14", "Payments on Mar 13 – Mar 14"),
+      (team.ann, "2027-03-11", "2027-03-16", "Fax on Mar 11 – Mar 12"),
+      (team.ann, "2027-03-13", "2027-03-16", "No service depends on you alone on those days."),
+    ]
+    for (person, first, last, shown) in cases {
+      tab = person.open_tab("/time-off")
+      type_days(tab, first, last)
+      expect tab.texts(css("form .success, .consequences li")) == [shown]
+    }
   })
 }
 
@@ -84,13 +83,13 @@ test "the totals and the ranking count only experts who haven't gone by the last
   play(() => {
     team = leaving_team()
     tab = team.di.open_tab("/")
-    expect tab.texts(css(".stats dd")) == ["2", "20", "1", "1"]
+    expect totals_of(tab) == ["2", "20", "1", "1"]
     expect ranking_of(tab)
       == ["Fax | Learning it: Cy | No expert", "Payments | Nobody is learning it yet | Only Bo"]
     give_last_day(team.maya, team.ann_id, 27)
-    expect becomes_true(5s, () => tab.texts(css(".stats dd")) == ["1", "2", "1", "1"])
+    expect becomes_true(5s, () => totals_of(tab) == ["1", "2", "1", "1"])
     give_last_day(team.maya, team.ann_id, 28)
-    expect becomes_true(5s, () => tab.texts(css(".stats dd")) == ["1", "1", "1", "0"])
+    expect becomes_true(5s, () => totals_of(tab) == ["1", "1", "1", "0"])
     expect ranking_of(tab) == ["Fax | Learning it: Cy | Only Ann"]
   })
 }

@@ -1,9 +1,10 @@
 // Setting a last day, and where the team reads it. The team is in leaving_team.tests.
 import test_tabs { BrowserTab, css }
 import server/scenarios { TestClient, wait }
-import ./helpers/requests { give_last_day }
-import ./helpers/users { signed_in }
 import ./helpers/leaving_team { leaving_team }
+import ./helpers/requests { give_last_day }
+import ./helpers/screens { manage }
+import ./helpers/users { signed_in }
 import ./main { play }
 
 with scenarios, test_tabs
@@ -14,8 +15,7 @@ fn leavers_seen_by(viewer: TestClient) -> List<Text> {
 
 fn open_form_for_ann(manager: TestClient) -> BrowserTab {
   tab = manager.open_tab("/team/accounts")
-  tab.click("Manage ann@example.com")
-  tab.click("Change the last day")
+  manage(tab, "Ann", "Change the last day")
   tab
 }
 
@@ -23,8 +23,7 @@ test "a manager is told that everyone will see a last day, and then they do" {
   play(() => {
     team = leaving_team()
     tab = team.maya.open_tab("/team/accounts")
-    tab.click("Manage bo@example.com")
-    tab.click("Set a last day")
+    manage(tab, "Bo", "Set a last day")
     expect tab.has_text(css("dialog"), "Everyone on the team will see this date, including Bo.")
     for (day, refusal) in [
       ("2027-02-26", "That day has already passed."),
@@ -84,8 +83,7 @@ test "once the day has passed they can still sign in, and only managers are remi
     if not has_passed { return }
 
     tab.click("Mark Ann as having left")
-    tab.click("Manage ann@example.com")
-    tab.click("Mark as having left")
+    manage(tab, "Ann", "Mark as having left")
     tab.click("Yes, they've left")
     tab.click("Team")
     expect tab.count(css("#leaving, .reminder")) == 0

@@ -4,33 +4,22 @@ import test_tabs { BrowserTab, css }
 import server/scenarios { TestClient, wait }
 import ../share/days { march }
 import ../share/directory { ServiceDetails }
-import ./every_screen { addresses }
-import ./helpers/requests { book, service_seen_by }
-import ./helpers/users { rename, signed_in }
-import ./helpers/leaving_team { LeavingTeam, team_with_successors }
-import ./main { play }
-import ./services
 import ./claims
+import ./helpers/leaving_team { LeavingTeam, team_with_successors }
+import ./helpers/requests { book, service_seen_by }
+import ./helpers/screens { addresses, check_fits_phone, manage, phone_width }
+import ./helpers/users { rename, signed_in }
+import ./main { play }
 import ./people
+import ./services
 
 with scenarios, test_tabs
-
-const phone_width = 390
 
 fn describe(manager: TestClient, service_id: Str, change: fn(edit ServiceDetails)) {
   saved = service_seen_by(manager, service_id).details
   var details = copy saved
   change(edit details)
   _ = manager.send(Server.services.update(service_id, Edit.of(saved, details)))
-}
-
-// The page is no wider than the window, and any dialog is wholly in view.
-fn check_fits(tab: BrowserTab) {
-  expect not tab.overflows_horizontally(css("html"))
-  if tab.count(css("dialog")) == 0 { return }
-  box = tab.bounding_box(css("dialog"))
-  expect box.x >= 0.0 and box.x + box.width <= F64(phone_width)
-  expect not tab.overflows_horizontally(css("dialog"))
 }
 
 test "a long link and a long name fit a phone" {
@@ -45,14 +34,14 @@ test "a long link and a long name fit a phone" {
 
     tab = team.maya.open_tab("/services/{team.fax}")
     tab.resize(phone_width, 800)
-    check_fits(tab)
+    check_fits_phone(tab)
     tab.click("Edit")
-    check_fits(tab)
+    check_fits_phone(tab)
     tab.click("Cancel")
     for address in addresses.map(it => Text(it)) + ["/team/handovers/{team.ann_id}"] {
       tab.visit(address)
       if address == "/what-if" { tab.click("{name} leaves") }
-      check_fits(tab)
+      check_fits_phone(tab)
     }
   })
 }
@@ -91,11 +80,11 @@ fn team_of_long_words() -> LeavingTeam {
 // Also presses each of these in turn, and checks the dialog that it opens.
 fn check_screen(tab: BrowserTab, address: Str, openers: [Text] = []) {
   tab.visit(address)
-  check_fits(tab)
+  check_fits_phone(tab)
   for opener in openers {
     tab.click(opener)
     expect tab.count(css("dialog")) == 1
-    check_fits(tab)
+    check_fits_phone(tab)
     tab.press("escape")
   }
 }
@@ -122,16 +111,15 @@ test "every screen and dialog fits a phone, however long its words are" {
 
     tab.visit("/team/accounts")
     for choice in ["Set a last day", "Mark as having left"] {
-      tab.click("Manage di@example.com")
-      tab.click(choice)
-      check_fits(tab)
+      manage(tab, "Di", choice)
+      check_fits_phone(tab)
       tab.click("Cancel")
     }
 
     tab.visit("/what-if")
     for name in [ann, one_word("Bo", 100)] { tab.click("{name} leaves") }
     tab.type("{one_word("Bo", 100)}'s last day", "2027-04-01")
-    check_fits(tab)
+    check_fits_phone(tab)
 
     // The grid and the tables keep their columns, and scroll by themselves.
     expect tab.overflows_horizontally(css(".grid-scroller"))

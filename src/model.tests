@@ -4,13 +4,13 @@ import calls { Edit, Seen }
 import test_tabs { BrowserTab, css }
 import server/scenarios { TestClient, kill, start, wait }
 import ../share/days { day_of_march, march }
+import ./claims
 import ./helpers/requests { add_service, book, give_last_day, make_expert, own_claim }
+import ./helpers/screens { grid_of }
 import ./helpers/users { invited, signed_in }
 import ./main { play }
-import ./helpers/sample_team { grid_of }
-import ./time_off { Plan }
 import ./people
-import ./claims
+import ./time_off { Plan }
 
 with scenarios, test_tabs
 

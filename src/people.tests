@@ -1,8 +1,8 @@
-import test_tabs { open_tab }
-import server/scenarios { TestClient, anonymous, checkpoint }
+import test_tabs
+import server/scenarios { anonymous, checkpoint }
+import ./helpers/screens { manage }
 import ./helpers/users { id_of, invited, mailed_code, signed_in }
 import ./main { play }
-import ./people
 import ./reset
 import ./team
 
@@ -18,11 +18,9 @@ test "an admin invites someone as a manager, demotes them, and marks them as hav
 
     ann = signed_in("ann")
     expect ann.send(Server.people.list()).size == 2
-    office.click("Manage ann@example.com")
-    office.click("Make engineer")
+    manage(office, "ann", "Make engineer")
     expect ann.send(Server.people.list()) fails e and e.kind is :forbidden
-    office.click("Manage ann@example.com")
-    office.click("Mark as having left")
+    manage(office, "ann", "Mark as having left")
     office.click("Yes, they've left")
     expect ann.send(Server.people.list()) fails e and e.kind is :signed_out
   })

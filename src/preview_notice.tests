@@ -1,8 +1,9 @@
 // A preview of last days that come after the weeks shown. The team is in leaving_team.tests.
-import test_tabs { BrowserTab, css }
+import test_tabs { css }
 import server/scenarios { wait }
 import ../share/days { day_of_march }
 import ./helpers/leaving_team { team_with_successors }
+import ./helpers/screens { notice_of, period_of, tick, totals_of }
 import ./main { play }
 import ./team
 
@@ -10,22 +11,13 @@ with scenarios, test_tabs
 
 const button = "Show the weeks after"
 
-pub fn tick(tab: BrowserTab, name: Str, last_day: Str) {
-  if not tab.is_checked("{name} leaves") { tab.click("{name} leaves") }
-  tab.type("{name}'s last day", last_day)
-}
-
-pub fn notice_of(tab: BrowserTab) -> Text { tab.texts(css(".still-here span")).join("") }
-
-pub fn period_of(tab: BrowserTab) -> Text { tab.texts(css(".period h2")).join("") }
-
 test "a preview says who is still here throughout, and leads to the weeks after they go" {
   play(() => {
     team = team_with_successors()
     (tab, onlooker) = (team.maya.open_tab("/what-if"), team.di.open_tab("/"))
     (real_screen, saved) = (onlooker.screen(), team.di.send(Server.team.overview()))
     tick(tab, "Bo", "2027-04-01")
-    expect tab.texts(css(".stats dd"))
+    expect totals_of(tab)
       == ["2", "No change", "20", "No change", "1", "No change", "1", "No change"]
     expect notice_of(tab) == "Bo is still here throughout these weeks."
 

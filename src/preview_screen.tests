@@ -1,11 +1,11 @@
 // The expected figures are worked out by hand, from the table in sample_team.tests.
 import test_tabs { BrowserTab, TabStorageArea, css }
 import server/scenarios { StoredRow, TestClient, checkpoint, stored_rows, wait }
-import ./every_screen { addresses }
-import ./helpers/users { invited }
 import ./helpers/leaving_team { leaving_team, team_in_handover }
+import ./helpers/sample_team { sample_team }
+import ./helpers/screens { addresses, gaps_of, grid_of, ranking_of, totals_of }
+import ./helpers/users { invited }
 import ./main { play }
-import ./helpers/sample_team { gaps_of, grid_of, ranking_of, sample_team }
 
 with scenarios, test_tabs
 
@@ -15,7 +15,7 @@ test "a preview redraws the grid, the figures and the ranking without the ticked
     tab.click("Bo leaves")
     expect grid_of(tab) == ["AA000AAAAAAAAA", "AACCC222222222", "00CCCCCCCCCCCC", "00000000000000"]
     expect tab.texts(css(".cover.worse")).join("") == "AA00AAAAA" + "AACC"
-    expect tab.texts(css(".stats dd"))
+    expect totals_of(tab)
       == ["3", "No change", "19", "Up from 17", "2", "Up from 1", "1", "No change"]
 
     tab.click("Ann leaves")
@@ -31,7 +31,7 @@ test "a preview redraws the grid, the figures and the ranking without the ticked
     tab.click("Clear")
     expect not tab.is_checked("Ann leaves") and tab.count(css(".cover.worse")) == 0
     tab.click("Cy leaves")
-    expect tab.texts(css(".stats dd")) == [
+    expect totals_of(tab) == [
       "4",
       "Up from 3",
       "30",
@@ -48,7 +48,7 @@ test "a preview says why fewer services are known by one person" {
   play(() => {
     tab = team_in_handover().maya.open_tab("/what-if")
     for name in ["Bo", "Cy"] { tab.click("{name} leaves") }
-    expect tab.texts(css(".stats dd"))[4..]
+    expect totals_of(tab)[4..]
       == ["0", "Down from 1, as more are known by nobody", "3", "Up from 1"]
   })
 }

@@ -1,6 +1,5 @@
 import test_tabs { css }
-import server/scenarios { TestClient, anonymous, kill, start }
-import ../share/directory { Importance, ServiceName }
+import server/scenarios { anonymous, kill, start }
 import ./helpers/requests { add_service, make_expert }
 import ./helpers/users { invited, signed_in }
 import ./main { play }

@@ -1,15 +1,15 @@
 // The team is in leaving_team.tests.
 import tasks
-import server/scenarios { TestClient, kill, start }
+import server/scenarios { kill, start }
+import ./helpers/leaving_team { LeavingTeam, team_in_handover }
 import ./helpers/requests {
   give_last_day, listing, name_successor, own_claim, service_seen_by, still_waiting,
 }
 import ./helpers/users { invited }
-import ./helpers/leaving_team { LeavingTeam, team_in_handover }
 import ./main { play }
+import ./people
 import ./services
 import ./team
-import ./people
 
 with scenarios
 

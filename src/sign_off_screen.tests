@@ -1,12 +1,12 @@
 // The figures are worked out by hand from `team_in_handover`, in leaving_team.tests.
 import test_tabs { BrowserTab, css }
 import server/scenarios { TestClient, becomes_true, wait }
-import ./handover_screen { open_handover, rows_of }
-import ./helpers/requests { give_last_day, name_successor, own_claim, still_waiting }
-import ./helpers/users { id_of, signed_in }
-import ./helpers/leaving_team { team_in_handover }
-import ./main { play }
 import ./claims
+import ./helpers/leaving_team { team_in_handover }
+import ./helpers/requests { give_last_day, name_successor, own_claim, still_waiting }
+import ./helpers/screens { check_fits_phone, handover_of, open_handover, phone_width, totals_of }
+import ./helpers/users { id_of, signed_in }
+import ./main { play }
 
 with scenarios, test_tabs
 
@@ -21,8 +21,6 @@ fn open_list(tab: BrowserTab) -> List<Text> {
 
 fn list_of(tab: BrowserTab) -> List<Text> { tab.texts(css(".to-sign-off .titled > *")) }
 
-fn totals_of(viewer: TestClient) -> List<Text> { viewer.open_tab("/").texts(css(".stats dd")) }
-
 // Returns what it says under their claims to Payments, Search and Fax.
 fn histories_of(owner: TestClient) -> List<Text> {
   owner.open_tab("/claims").texts(css("#mine small"))
@@ -35,18 +33,18 @@ test "a manager reads the list and cancels, then accepts it, and the gaps close"
     expect open_list(tab) == both and not tab.has_text(css("dialog"), "your own")
     tab.click("Cancel")
     expect still_waiting(team.bo) == ["Cy on Payments", "Di on Fax"]
-    expect totals_of(team.bo) == ["2", "20", "1", "1"]
+    expect totals_of(team.bo.open_tab("/")) == ["2", "20", "1", "1"]
 
     expect open_list(tab) == both
     tab.click("Confirm 2 claims")
     expect tab.is_visible("2 claims confirmed")
-    expect rows_of(tab) == [
+    expect handover_of(tab) == [
       "Fax | 1 expert stays | Di Done",
       "Payments | 2 experts stay | Cy Done",
       "Search | 2 experts stay | Di Learning",
     ]
     expect not tab.is_visible("Sign off") and list_of(tab).is_empty()
-    expect totals_of(team.bo) == ["0", "0", "1", "0"]
+    expect totals_of(team.bo.open_tab("/")) == ["0", "0", "1", "0"]
     expect tab.is_visible("Last day Friday, March 12, 2027")
   })
 }
@@ -64,11 +62,11 @@ test "the leaver signs off in her own name, and takes one confirmation back" {
     fax = team.ann.open_tab("/services/{team.fax}")
     fax.click("Unconfirm Di on Fax")
     fax.click("Unconfirm")
-    expect rows_of(tab)[..2] == [
+    expect handover_of(tab)[..2] == [
       "Fax | 0 experts stay | Di Waiting to be confirmed",
       "Payments | 2 experts stay | Cy Done",
     ]
-    expect totals_of(team.bo) == ["1", "17", "0", "1"]
+    expect totals_of(team.bo.open_tab("/")) == ["1", "17", "0", "1"]
     expect open_list(tab) == both[..2]
   })
 }
@@ -148,8 +146,8 @@ test "another leaver signs off only his own handover, though a claim may be in b
     expect not anns.is_visible("Sign off") and open_list(own) == both[2..]
     own.click("Confirm 1 claim")
     expect own.is_visible("1 claim confirmed")
-    expect rows_of(own)[0] == "Payments | 1 expert stays | Cy Done"
-    expect rows_of(anns)[..2] == [
+    expect handover_of(own)[0] == "Payments | 1 expert stays | Cy Done"
+    expect handover_of(anns)[..2] == [
       "Fax | 0 experts stay | Di Waiting to be confirmed",
       "Payments | 1 expert stays | Cy Done",
     ]
@@ -214,9 +212,9 @@ test "a list that's too long for a phone opens at its start, and fits its width"
     team = team_in_handover()
     team.di.send(Server.claims.make(team.search, "W".repeat(300)))
     tab = open_handover(team.maya)
-    tab.resize(390, 500)
+    tab.resize(phone_width, 500)
     tab.click("Sign off")
     expect tab.bounding_box(css("dialog h2")).y > 0.0
-    expect not tab.overflows_horizontally(css("dialog"))
+    check_fits_phone(tab)
   })
 }

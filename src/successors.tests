@@ -2,18 +2,17 @@
 import tasks
 import server/scenarios { TestClient, kill, start }
 import ../share/days { day_of_march }
-import ../share/directory { Service }
+import ./claims
+import ./departures
+import ./helpers/leaving_team { LeavingTeam, leaving_team }
 import ./helpers/requests {
   departure_of, give_last_day, make_expert, name_successor, naming_of, own_claim, service_seen_by,
 }
 import ./helpers/users { id_of }
-import ./helpers/leaving_team { LeavingTeam, leaving_team }
 import ./main { play }
+import ./people
 import ./services
 import ./team
-import ./people
-import ./claims
-import ./departures
 
 with scenarios
 

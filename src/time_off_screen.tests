@@ -1,17 +1,12 @@
 // The expected figures are worked out by hand, from the table in sample_team.tests.
-import test_tabs { BrowserTab, css, open_blank_tab }
+import test_tabs { css, open_blank_tab }
 import server/scenarios { wait }
-import ./account { sign_in_by_form }
+import ./helpers/sample_team { sample_team }
+import ./helpers/screens { sign_in_by_form, type_days }
 import ./helpers/users { invited }
 import ./main { play }
-import ./helpers/sample_team { sample_team }
 
 with scenarios, test_tabs
-
-pub fn type_days(tab: BrowserTab, first: Str, last: Str) {
-  tab.type("First day away", first)
-  tab.type("Last day away", last)
-}
 
 test "someone is told what their time off would leave uncovered, and can still take it" {
   play(() => {

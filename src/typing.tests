@@ -3,9 +3,9 @@ import test_tabs { BrowserTab, css, role }
 import server/scenarios { kill, start, wait }
 import ../share/days { march }
 import ./helpers/requests { add_service, book }
+import ./helpers/sample_team { sample_team }
 import ./helpers/users { signed_in }
 import ./main { play }
-import ./helpers/sample_team { sample_team }
 
 with scenarios, test_tabs
 

@@ -3,30 +3,17 @@
 import test_tabs { BrowserTab, css, role }
 import server/scenarios { TestClient, wait }
 import ../share/directory { Directory }
-import ./handover_screen { open_handover, rows_of }
-import ./helpers/requests { add_service, give_last_day, make_expert, name_successor }
-import ./helpers/users { accepts, gets_new_link, id_of, invited, send_invitation, signed_in }
-import ./helpers/leaving_team { LeavingTeam, team_with_successors }
-import ./main { play }
-import ./team
-import ./people
 import ./account
 import ./claims
+import ./helpers/leaving_team { LeavingTeam, team_with_successors }
+import ./helpers/requests { add_service, give_last_day, make_expert, name_successor }
+import ./helpers/screens { handover_of, manage, open_handover, phone_width, warned_of }
+import ./helpers/users { accepts, gets_new_link, id_of, invited, send_invitation, signed_in }
+import ./main { play }
+import ./people
+import ./team
 
 with scenarios, test_tabs
-
-// Chooses this from their menu under Accounts.
-pub fn manage(tab: BrowserTab, name: Str, choice: Str) {
-  tab.click("Manage {name.lower_ascii()}@example.com")
-  tab.click(choice)
-}
-
-// Returns what the open dialog lists as going for good.
-pub fn warned_of(tab: BrowserTab) -> List<Text> {
-  text = tab.texts(css("dialog p")).filter(it => it.contains("for good")).join(" ")
-  parts = text.replace("Successors who will be dropped for good:", "").split_text("• ").list()
-  parts[1..].map(it => Text(it.trim()))
-}
 
 fn still_invited(manager: TestClient) -> List<Text> {
   manager.send(Server.people.list()).filter(it => it.is_invited).map(it => it.name)
@@ -71,7 +58,7 @@ test "a change of role asks first only if it's a demotion that withdraws an invi
     manage(tab, "Max", "Make manager")
     tab.click("Change their role")
     expect not max.send(Server.account.is_admin()) and not accepts(code)
-    expect rows_of(open_handover(team.bo))[0] == "Fax | 0 experts stay | No successor"
+    expect handover_of(open_handover(team.bo))[0] == "Fax | 0 experts stay | No successor"
 
     manage(tab, "Max", "Make engineer")
     expect tab.count(css("dialog")) == 0 and not max.send(Server.account.is_manager())
@@ -101,11 +88,11 @@ test "marking a leaver as having left first lists their successors who aren't do
     wait(24h * 14)
     (tab, handover) =
       (signed_in("admin").open_tab("/team/accounts"), open_handover(signed_in("Bo")))
-    rows = rows_of(handover)
+    rows = handover_of(handover)
     manage(tab, "Ann", "Mark as having left")
     expect warned_of(tab) == di_for_both
     tab.click("Cancel")
-    expect rows_of(handover) == rows
+    expect handover_of(handover) == rows
     manage(tab, "Ann", "Mark as having left")
     tab.click("Yes, they've left")
     expect not signed_in("Di").open_tab("/claims").is_visible("Yours to take over")
@@ -177,9 +164,9 @@ test "a screen that's out of date still warns, and is then allowed to go ahead" 
     wait(20s)
     expect warned_of(tab).has("{name} for Fax, from Ann")
     handover = open_handover(team.di)
-    expect rows_of(handover)[0] == "Fax | 0 experts stay | {name} Not started"
+    expect handover_of(handover)[0] == "Fax | 0 experts stay | {name} Not started"
     tab.click(if is_last_day { "Set the day" } else { "Withdraw" })
-    expect rows_of(handover).has("Fax | 0 experts stay | No successor")
+    expect handover_of(handover).has("Fax | 0 experts stay | No successor")
     expect tab.count(css("dialog")) == 0
   })
 }
@@ -195,7 +182,7 @@ test "a warning that's too long for a phone keeps its question and its buttons i
     }
 
     tab = team.maya.open_tab("/team/accounts")
-    tab.resize(390, 600)
+    tab.resize(phone_width, 600)
     manage(tab, "Ann", "Mark as having left")
     expect warned_of(tab).size == 43 and tab.bounding_box(css("dialog h2")).y > 0.0
     expect tab.has_text(css("dialog"), "for good (43):")

@@ -1,20 +1,16 @@
 // Longer stories that cross several screens, with their figures worked out by hand.
-import test_tabs { BrowserTab, css, open_tab }
+import test_tabs { css, open_tab }
 import server/scenarios { checkpoint, wait }
-import ./account { sign_in_by_form }
-import ./handover_screen { open_handover, rows_of, takeovers_of }
-import ./helpers/requests { give_last_day, make_expert, name_successor }
-import ./helpers/users { invited, mailed_code, rename, send_invitation }
 import ./helpers/leaving_team { team_with_successors }
+import ./helpers/requests { give_last_day, make_expert, name_successor }
+import ./helpers/screens {
+  gaps_of, grid_of, handover_of, manage, notice_of, open_handover, period_of, sign_in_by_form,
+  takeovers_of, tick, totals_of, type_days, warned_of,
+}
+import ./helpers/users { invited, mailed_code, rename, send_invitation }
 import ./main { play }
-import ./preview_notice { notice_of, period_of, tick }
-import ./helpers/sample_team { gaps_of, grid_of }
-import ./time_off_screen { type_days }
-import ./warnings { manage, warned_of }
 
 with scenarios, test_tabs
-
-fn totals_of(tab: BrowserTab) -> List<Text> { tab.texts(css(".stats dt + dd")) }
 
 // This is the example in README.md, so change them together.
 test "a new team gets as far as its first gap" {
@@ -77,7 +73,7 @@ test "with two leavers, a warning lists a successor once for each, and clearing 
     tab.click("Clear the last day")
     expect warned_of(tab) == ["Cy for Payments, from Bo", "Di for Search, from Bo"]
     tab.click("Clear it")
-    expect rows_of(open_handover(team.di)) == [
+    expect handover_of(open_handover(team.di)) == [
       "Fax | 0 experts stay | Di Not started",
       "Payments | 1 expert stays | Cy Not started",
       "Search | 2 experts stay | Di Not started",
@@ -115,7 +111,7 @@ test "a confirmer's new name is shown, and a successor who is done is dropped wi
     tab.type(css("dialog input"), "2027-06-30")
     tab.click("Save")
     expect tab.count(css("dialog")) == 0
-    expect rows_of(open_handover(team.di))[1] == "Payments | 1 expert stays | No successor"
+    expect handover_of(open_handover(team.di))[1] == "Payments | 1 expert stays | No successor"
   })
 }
 
@@ -138,12 +134,13 @@ test "a preview of two weeks leads to the two after a last day that ends them, a
     tab = team_with_successors().maya.open_tab("/what-if")
     tab.click("2 weeks")
     tick(tab, "Cy", "2027-03-14")
-    expect tab.texts(css(".stats dd"))
+    expect totals_of(tab)
       == ["1", "No change", "3", "No change", "1", "No change", "1", "No change"]
     expect notice_of(tab) == "Cy is still here throughout these weeks."
 
     tab.click("Show the weeks after")
-    expect period_of(tab) == "Mar 15 – Mar 28, 2027" and totals_of(tab) == ["3", "20", "2", "1"]
+    expect period_of(tab) == "Mar 15 – Mar 28, 2027"
+    expect tab.texts(css(".stats dt + dd")) == ["3", "20", "2", "1"]
     expect tab.texts(css("#needs a")) == ["Fax", "Payments", "Search"]
     tab.click("Today")
     expect period_of(tab) == "Mar 1 – Mar 14, 2027"

@@ -5,12 +5,11 @@
 //   Payments (critical)   Ann, Bo                         Ann   2
 //   Search                Ann, Bo, Cy                     Bo    15 to 17
 //   Fax (minor)           Ann            Cy is learning   Cy    4 to 9
-import calls { Edit }
 import server/scenarios { TestClient }
 import ../../share/days { march }
+import ../claims
 import ./requests { add_service, book, give_last_day, make_expert, name_successor, own_claim }
 import ./users { invited, rename, signed_in }
-import ../claims
 
 pub data LeavingTeam {
   maya: TestClient,

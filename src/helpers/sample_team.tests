@@ -5,12 +5,11 @@
 //   Search                Ann, Bo, Cy                     Bo    5 to 9
 //   Wiki                  Cy             Bo is learning   Cy    February 27 to 2
 //   Fax (minor)
-import test_tabs { BrowserTab, css }
 import server/scenarios { TestClient }
 import ../../share/days { march }
+import ../claims
 import ./requests { add_service, book, make_expert }
 import ./users { invited, signed_in }
-import ../claims
 
 pub data SampleTeam {
   admin: TestClient,
@@ -36,17 +35,4 @@ pub fn sample_team() -> SampleTeam {
   book(bo, march(5, 9))
   book(cy, march(-1, 2))
   SampleTeam { admin, ann, bo, cy, ann_id, payments }
-}
-
-// Returns what's written in each service's cells, as one text for each row.
-pub fn grid_of(tab: BrowserTab) -> List<Text> {
-  tab.texts(css(".cover")).chunks(tab.count(css(".cover-grid thead th"))).map(row => row.join(""))
-}
-
-pub fn gaps_of(tab: BrowserTab) -> List<Text> {
-  tab.texts(css("#gaps a, #gaps small, #gaps .danger")).chunks(3).map(row => row.join(" | "))
-}
-
-pub fn ranking_of(tab: BrowserTab) -> List<Text> {
-  tab.texts(css("#needs a, #needs small, #needs li > .badge")).chunks(3).map(row => row.join(" | "))
 }
