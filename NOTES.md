@@ -8,7 +8,7 @@ There are none.
 
 ### Who may see and do what
 
-One server is one team, and one account counts as one person. Nobody may see or do what's listed only for a higher role.
+One server is one team. Nobody may see or do what's listed only for a higher role.
 
 | Person | Sees | Does |
 |-|-|-|
@@ -22,7 +22,7 @@ One server is one team, and one account counts as one person. Nobody may see or 
 
 ### Coverage
 
-- A service is covered on a day only if someone with a confirmed claim is not away that day. Someone is away on just the days that they've entered, and weekends are days like any other.
+- A service is covered on a day only if someone with a confirmed claim is not away that day. Weekends are days like any other.
 - Someone counts through their last day. After it, or once they're marked as having left, they cover nothing and are never called away.
 - Neither giving someone a last day who had none, nor a preview, makes any day look safer.
 - Previewing a departure never changes anything that other people see.
@@ -95,7 +95,7 @@ One server is one team, and one account counts as one person. Nobody may see or 
 - An admin that ADMIN_EMAIL adds is called "Admin", or "Admin 2" and so on if that's taken.
 - Initials are the first characters of a name's first and last words, in the grid and in an avatar alike. One word gives one, and any kind of space separates words.
 - The grid shows a lone expert's initials. Experts who share theirs, even in different services, get another letter, as in "AnL" and "AlL", or failing that a number, and a key under the grid says who is who.
-- No expert is marked in red, and one in amber, in the ranking, the list of services and a handover alike.
+- A service with no expert is marked in red, and one with a single expert in amber, in the ranking, the list of services and a handover alike.
 - To reword a claim, withdraw it and make it again. It then needs a new confirmation.
 - A runbook link is refused unless it's an http or https address with a valid host, and no user name or backslash.
 - A dialog that has a form is closed by Cancel or Escape, and not by a click beside it.
