@@ -110,9 +110,12 @@ pub fn State.names_besides(self, person_id: Str) -> List<Text> {
     any id: Text { id != person_id and @people.row(id)?.name == name }
   }
 
-  rows = @people.all().to_list()
-  prove every (id, person) in rows { @people.row(id) == person }
-  rows.filter(((id, _)) => id != person_id).map(((_, person)) => Text(person.name))
+  var found = List<Text>()
+  for row in @people.all() {
+    if row.key() != person_id { found.push(row.value().name) }
+  }
+
+  found
 }
 
 pub const database = saved_state.Database<State>.new()
