@@ -8,7 +8,7 @@ There are none.
 
 ### Who may see and do what
 
-One server is one team. Nobody may see or do what's listed only for a higher role.
+One server is one team, which people join only by invitation. Nobody may see or do what's listed only for a higher role.
 
 | Person | Sees | Does |
 |-|-|-|
